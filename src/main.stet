@@ -1,0 +1,24 @@
+// ovens MENU
+//
+// Schedules a menu's dishes backward from serving time, and prints a sheet for each cook and oven.
+import cli
+import io
+import system
+import ./menu
+
+// Schedules a menu backward from serving time, and prints a sheet for each cook and oven.
+data Options { menu: cli.File }
+
+Options is cli.Cli { menu as "MENU" }
+
+fn report_error(exit_code: u8, message: Str) -> u8 {
+  io.report(exit_code, "ovens: {system.unquoted_line(message)}")
+}
+
+fn main() -> u8 {
+  options = cli.read<Options>("ovens") catch e { return cli.report(e) }
+  source = io.read(options.menu.path()) catch e { return report_error(2, "{e}") }
+  dinner = menu.read(source) catch e { return report_error(2, "{options.menu}: {e}") }
+  Console.print("{dinner.dishes.size.with_noun("dish", "dishes")} due at {dinner.serve_at}")
+  0
+}

@@ -1,0 +1,94 @@
+// The menu file: who's cooking, in which ovens, and the dishes that are due.
+import json { Json }
+
+// Every oven starts the day at this temperature.
+pub const room_celsius = 20
+
+// The upper limit only keeps the arithmetic in range. As minutes, it's 45 days.
+pub type Amount = Int where 0 <= it <= 65_535
+pub type Count = Int where 1 <= it <= 65_535
+pub type Celsius = Int where room_celsius < it <= 65_535
+
+pub type Name = Text where is_printable(it), "must be one line of text, and not blank"
+pub type ClockTime = Text where parse_clock(it) is not none, "must be a time such as 18:00"
+
+// Work takes one cook. A bake takes room in an oven, and a rest takes neither.
+pub type Kind is Json = work | bake | rest
+
+pub data RecipeStep is Json {
+  task: Name,
+  kind: Kind,
+  minutes: Amount,
+  minutes_per_tray: Amount = 0,
+  celsius: Celsius? = none,
+  may_wait: Amount = 0,  // the minutes allowed before the next step, or before serving
+}
+  where minutes + minutes_per_tray > 0, "must take at least a minute",
+    (kind == :bake) == (celsius is not none), "must have celsius if it's a bake, and only then"
+
+pub type Recipe = List<RecipeStep> where not it.is_empty(), "must have a step"
+
+pub data Dish is Json { name: Name, portions: Count, portions_per_tray: Count, recipe: Recipe }
+
+pub data Oven is Json { name: Name, trays: Count, heats_per_minute: Count, cools_per_minute: Count }
+
+pub data Menu is Json {
+  serve_at: ClockTime,
+  cooks: List<Name>,
+  ovens: List<Oven>,
+  dishes: List<Dish>,
+}
+
+pub type MenuError = no_cooks | no_dishes | no_oven_for(Text) | repeated_name(Text)
+
+MenuError is Shown {
+  fn text(self) -> LogLine {
+    match self {
+      :no_cooks => "there are no cooks"
+      :no_dishes => "there are no dishes"
+      :no_oven_for(dish) => "there's no oven to bake {dish} in"
+      :repeated_name(name) => "the name {name} is used twice"
+    }
+  }
+}
+
+pub fn read(source: [u8]) -> Menu {
+  menu = json.decode_strict<Menu>(source)
+  if menu.cooks.is_empty() { fail MenuError.no_cooks }
+  if menu.dishes.is_empty() { fail MenuError.no_dishes }
+  if menu.ovens.is_empty() and menu.dishes.first_where(is_baked) is some(dish) {
+    fail MenuError.no_oven_for(dish.name)
+  }
+
+  refuse_repeats(menu.cooks)
+  refuse_repeats(menu.ovens.map(oven => oven.name))
+  refuse_repeats(menu.dishes.map(dish => dish.name))
+  menu
+}
+
+// Serving time, in minutes after midnight.
+pub fn Menu.serving_minute(self) -> Int {
+  parse_clock(@serve_at) else panic("a ClockTime always parses")
+}
+
+fn is_baked(dish: Dish) -> Bool { dish.recipe.any(step => step.kind == :bake) }
+
+fn refuse_repeats(names: [Name]) {
+  var seen = Set<Text>()
+  for name in names {
+    if seen.has(name) { fail MenuError.repeated_name(name) }
+    seen.add(name)
+  }
+}
+
+fn is_printable(text: Str) -> Bool {
+  not text.is_blank() and not text.chars.any(char => char.is_unsafe_to_print())
+}
+
+fn parse_clock(text: Str) -> Int? {
+  (hours, some(minutes)) = text.cut(':') else return none
+  if hours.size != 2 or minutes.size != 2 { return none }
+  hour = try hours.parse_digits(10)
+  minute = try minutes.parse_digits(10)
+  if hour < 24 and minute < 60 { Int(hour * 60 + minute) } else { none }
+}

@@ -1,0 +1,55 @@
+const oven = `{"name": "Big", "trays": 4, "heats_per_minute": 10, "cools_per_minute": 5}`
+const bake = `{"task": "Bake", "kind": "bake", "minutes": 30, "celsius": 180}`
+const pie = `{"name": "Pie", "portions": 8, "portions_per_tray": 4, "recipe": [` + bake + `]}`
+
+fn sample() -> Text {
+  `{"serve_at": "18:30", "cooks": ["Ana"], "ovens": [` + oven + `], "dishes": [` + pie + `]}`
+}
+
+// What's wrong with the sample, after one piece of it is replaced.
+fn complaint(piece: Str, replacement: Str) -> Text {
+  _ = read(sample().replace(piece, replacement)) catch e { return "{e}" }
+  "accepted"
+}
+
+test "a menu is read, and a step may not wait unless it says so" {
+  menu = read(sample())
+  expect menu.serving_minute() == 18 * 60 + 30
+  expect menu.dishes[0].recipe
+    == [RecipeStep { task: "Bake", kind: :bake, minutes: 30, celsius: 180, may_wait: 0 }]
+}
+
+test "serving time is on the 24-hour clock" {
+  expect complaint("18:30", each("24:00", "18:60", "6:00", "6pm", "-1:00", ""))
+    .contains("must be a time such as 18:00")
+}
+
+test "a mistake in a value is reported with its place" {
+  expect complaint(`"trays": 4`, `"trays": 0`).contains("ovens[0].trays")
+  expect complaint("180", "20").contains("dishes[0].recipe[0].celsius")
+  expect complaint(`"minutes": 30`, `"minutes": 0`).contains("must take at least a minute")
+  expect complaint(`"minutes": 30`, `"minutes": 30, "may_wiat": 5`).contains("may_wiat")
+  expect complaint(`"bake"`, `"rest"`).contains("must have celsius if it's a bake")
+  expect complaint(`, "celsius": 180`, "").contains("must have celsius if it's a bake")
+  expect complaint(bake, "").contains("must have a step")
+  expect complaint("Ana", each(" ", `A\nna`)).contains("must be one line of text")
+}
+
+test "a menu needs a cook, a dish, and an oven if anything is baked" {
+  expect complaint(`"Ana"`, "") == "there are no cooks"
+  expect complaint(pie, "") == "there are no dishes"
+  expect complaint(oven, "") == "there's no oven to bake Pie in"
+}
+
+test "two cooks, ovens or dishes can't share a name" {
+  twin = each(`"Ana"`, oven, pie)
+  expect complaint(twin, "{twin}, {twin}").ends_with("is used twice")
+}
+
+test "a damaged file is read or refused, without a panic" (position: u16, new_byte: u8?) {
+  var source = sample().into_bytes()
+  at = Int(position) % source.size
+  if new_byte is some(byte) { source[at] = byte } else { source.truncate(at) }
+  menu = read(source) catch _ { return }
+  expect 0 <= menu.serving_minute() < 24 * 60
+}
