@@ -4,7 +4,9 @@
 import cli
 import io
 import system
+import ./clock { WallClock }
 import ./menu
+import ./old_planner
 
 // Schedules a menu backward from serving time, and prints a sheet for each cook and oven.
 data Options { menu: cli.File }
@@ -19,6 +21,8 @@ fn main() -> u8 {
   options = cli.read<Options>("ovens") catch e { return cli.report(e) }
   source = io.read(options.menu.path()) catch e { return report_error(2, "{e}") }
   dinner = menu.read(source) catch e { return report_error(2, "{options.menu}: {e}") }
-  Console.print("{dinner.dishes.size.with_noun("dish", "dishes")} due at {dinner.serve_at}")
+  (job, old_slots) = old_planner.expand_and_book(dinner) catch e { return report_error(3, "{e}") }
+  wall = WallClock { serving_minute: dinner.serving_minute() }
+  Console.print("The old schedule starts at {wall.show(job.kitchen_start(old_slots))}.")
   0
 }

@@ -7,9 +7,10 @@ fn with_menu(source: [u8], scene: fn()) {
   scenarios.run(main, autostart: false, files: [("menu.json", source)], scene)
 }
 
-test "the example is read" with scenarios {
+test "the example is booked by the old planner" with scenarios {
   with_menu(wedding, () => {
-    expect run_command("menu.json") == CommandResult { stdout: "12 dishes due at 18:00\n" }
+    expect run_command("menu.json")
+      == CommandResult { stdout: "The old schedule starts at 14:14.\n" }
   })
 }
 

@@ -1,0 +1,2 @@
+# The old planner needs no packages.
+# files: legacy/planner.py

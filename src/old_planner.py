@@ -1,0 +1,44 @@
+"""The Python side of old_planner.stet. It only converts values to and from the old planner's dicts."""
+import planner
+from stet import Need, OldPlan, Place, Slot, Step
+
+
+def fields(record, *names):
+    return {name: getattr(record, name) for name in names}
+
+
+def old_step(step):
+    return {**fields(step, "task", "minutes", "minutes_per_tray", "celsius", "may_wait"), "kind": step.kind.name}
+
+
+def old_dish(dish):
+    return {**fields(dish, "name", "portions", "portions_per_tray"), "recipe": [old_step(step) for step in dish.recipe]}
+
+
+def old_menu(menu):
+    return {
+        "cooks": menu.cooks,
+        "ovens": [fields(oven, "name", "trays", "heats_per_minute", "cools_per_minute") for oven in menu.ovens],
+        "dishes": [old_dish(dish) for dish in menu.dishes],
+    }
+
+
+def need_and_place(step, number):
+    if step["kind"] == "work":
+        return Need.hands, Place.cook(number)
+    if step["kind"] == "bake":
+        return Need.heat(step["celsius"]), Place.oven(number)
+    return Need.nothing, Place.counter
+
+
+def plan(menu):
+    menu = old_menu(menu)
+    batches = planner.expand(menu)
+    steps, slots = [], []
+    for batch, bookings in zip(batches, planner.book(menu, batches), strict=True):
+        for step, (start, number) in zip(batch["steps"], bookings, strict=True):
+            need, place = need_and_place(step, number)
+            is_last = step is batch["steps"][-1]
+            steps.append(Step(batch["name"], step["task"], batch["trays"], step["minutes"], need, step["may_wait"], is_last))
+            slots.append(Slot(start, place))
+    return OldPlan(steps, slots)

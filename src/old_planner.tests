@@ -1,0 +1,48 @@
+// These tests call the real Python, in its sandbox.
+import ./menu { Dish, Oven, RecipeStep }
+
+fn pie_menu() -> Menu {
+  recipe: List<RecipeStep> = [
+    RecipeStep { task: "Fill", kind: :work, minutes: 4, minutes_per_tray: 3, may_wait: 60 },
+    RecipeStep { task: "Bake", kind: :bake, minutes: 30, celsius: 180 },
+    RecipeStep { task: "Cool", kind: :rest, minutes: 5, may_wait: 45 },
+  ]
+
+  Menu {
+    serve_at: "18:00",
+    cooks: ["Ana"],
+    ovens: [Oven { name: "Big", trays: 2, heats_per_minute: 10, cools_per_minute: 5 }],
+    dishes: [Dish { name: "Pie", portions: 25, portions_per_tray: 10, recipe }],
+  }
+}
+
+test "a recipe is expanded into timed steps for each batch" {
+  (job, _) = expand_and_book(pie_menu())
+  expect job.steps.map(s => "{s.batch} {s.task} {s.trays} {s.minutes} {s.may_wait}") == [
+    "Pie (1 of 2) Fill 2 10 60",
+    "Pie (1 of 2) Bake 2 30 0",
+    "Pie (1 of 2) Cool 2 5 45",
+    "Pie (2 of 2) Fill 1 7 60",
+    "Pie (2 of 2) Bake 1 30 0",
+    "Pie (2 of 2) Cool 1 5 45",
+  ]
+  expect job.steps[..3].map(step => step.need) == [:hands, :heat(180), :nothing]
+  expect job.steps.map(step => step.is_last) == [false, false, true, false, false, true]
+}
+
+test "the old schedule starts when its oven is switched on" {
+  (job, slots) = expand_and_book(pie_menu())
+  expect slots.map(slot => slot.start) == [-45, -35, -5, -72, -65, -35]
+  expect slots[..3].map(slot => slot.place) == [:cook(0), :oven(0), :counter]
+  expect job.kitchen_start(slots) == -65 - 16
+}
+
+test "an exception in Python is a failure" {
+  // `menu.read` refuses a menu that bakes without an oven.
+  expect expand_and_book(Menu { ..pie_menu(), ovens: [] }) fails :raised(_)
+}
+
+test "an answer that doesn't fit its type is a failure" {
+  OldPlanner.plan.answer_next(:malformed)
+  expect expand_and_book(pie_menu()) fails :no_answer
+}

@@ -1,0 +1,53 @@
+// What there is to schedule, and what a schedule is. Times are whole minutes from serving time, so
+// -90 is an hour and a half before it.
+import ./menu { Amount, Celsius, Count, Name, Oven, room_celsius }
+
+// These ranges are far beyond what any menu can reach.
+pub type Length = Int where 1 <= it <= 1 << 32
+pub type Minute = Int where -(1 << 60) <= it <= 1 << 60
+
+pub type Need = hands | heat(Celsius) | nothing
+
+// One timed step of a batch, which is a dish or as much of one as fits in an oven.
+pub data Step {
+  batch: Name,
+  task: Name,
+  trays: Count,
+  minutes: Length,
+  need: Need,
+  may_wait: Amount,
+  is_last: Bool,  // whether serving comes next, and not the following step in the list
+}
+
+// Each batch's steps are side by side, in the recipe's order.
+pub data Job { cooks: List<Name>, ovens: List<Oven>, steps: List<Step> }
+  where steps.size > 0 and steps[steps.size - 1].is_last
+
+pub type Place = cook(Size) | oven(Size) | counter
+
+// A schedule is a list with one of these for each of a job's steps, in the same order.
+pub data Slot { start: Minute, place: Place }
+
+// How long an empty oven takes to heat up or cool down.
+pub fn minutes_to_reach(oven: Oven, current: Amount, wanted: Amount) -> Amount {
+  if wanted >= current { return (wanted - current).ceil_div(oven.heats_per_minute) }
+  (current - wanted).ceil_div(oven.cools_per_minute)
+}
+
+// How early the kitchen has to open for one step. A bake needs time to heat its oven from cold.
+pub fn Job.opening_for(self, step: Step, slot: Slot) -> Int {
+  if step.need is :heat(celsius) and slot.place is :oven(number) and number < @ovens.size {
+    return slot.start - minutes_to_reach(@ovens[number], room_celsius, celsius)
+  }
+
+  slot.start
+}
+
+// When the kitchen starts, which is when the first step begins or the first oven is switched on.
+pub fn Job.kitchen_start(self, slots: [Slot]) -> Int {
+  require slots.size == @steps.size
+
+  var start = @opening_for(@steps[0], slots[0])
+  for at, slot in slots { start = min(start, @opening_for(@steps[at], slot)) }
+  start
+}
