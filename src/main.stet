@@ -7,6 +7,7 @@ import system
 import ./clock { WallClock }
 import ./menu
 import ./old_planner
+import ./report
 
 // Schedules a menu backward from serving time, and prints a sheet for each cook and oven.
 data Options { menu: cli.File }
@@ -23,6 +24,7 @@ fn main() -> u8 {
   dinner = menu.read(source) catch e { return report_error(2, "{options.menu}: {e}") }
   (job, old_slots) = old_planner.expand_and_book(dinner) catch e { return report_error(3, "{e}") }
   wall = WallClock { serving_minute: dinner.serving_minute() }
-  Console.print("The old schedule starts at {wall.show(job.kitchen_start(old_slots))}.")
+  output = report.verdict("The old schedule", job, old_slots, wall)
+  io.write_stdout(output) catch e { return report_error(3, "the output is incomplete: {e}") }
   0
 }

@@ -9,8 +9,8 @@ fn with_menu(source: [u8], scene: fn()) {
 
 test "the example is booked by the old planner" with scenarios {
   with_menu(wedding, () => {
-    expect run_command("menu.json")
-      == CommandResult { stdout: "The old schedule starts at 14:14.\n" }
+    expect run_command("menu.json").stdout
+      .starts_with("The old schedule starts at 14:14, but can't be used:\n  Stuffed peppers waits")
   })
 }
 

@@ -4,4 +4,4 @@ set -eu
 examples=$(dirname "$0")/../examples
 
 "$PROGRAM" "$examples/wedding.json" > out
-grep -qF 'The old schedule starts at 14:14.' out
+grep -qF 'The old schedule starts at 14:14' out

@@ -1,0 +1,89 @@
+// Finds the rules that a schedule breaks. Both the old schedule and the new one come through here.
+import ./schedule { Job, Slot, Step, minutes_to_reach }
+
+// Each number is a position in the job's steps.
+pub type Fault =
+  | misplaced(Size)       // it has no cook or oven of the kind that it needs
+  | unfinished(Size)      // it isn't over when the next step or serving is due
+  | waits_too_long(Size)  // its dish waits for too long after it
+  | overfull(Size)        // its oven has too many trays once it has gone in
+  | cook_clash(Size, Size)
+  | heat_clash(Size, Size)  // one oven has both temperatures, or no time to change between them
+
+pub fn faults(job: Job, slots: [Slot]) -> List<Fault> {
+  require slots.size == job.steps.size
+
+  var found = List<Fault>()
+  for at in 0..slots.size {
+    if own_fault(job, slots, at) is some(fault) { found.push(fault) }
+    for other in 0..at {
+      if clash(job, slots, other, at) is some(fault) { found.push(fault) }
+    }
+  }
+
+  found
+}
+
+// The minutes between the end of a step and the start of the next, or serving time.
+pub fn wait_after(steps: [Step], slots: [Slot], at: Size) -> Int {
+  next_start = if steps[at].is_last { 0 } else { slots[at + 1].start }
+  next_start - (slots[at].start + steps[at].minutes)
+}
+
+fn own_fault(job: Job, slots: [Slot], at: Size) -> Fault? {
+  step = job.steps[at]
+  slot = slots[at]
+  is_placed = match slot.place {
+    :cook(number) => step.need is :hands and number < job.cooks.size
+    :oven(number) => step.need is :heat(_) and number < job.ovens.size
+    :counter => step.need is :nothing
+  }
+
+  if not is_placed { return :misplaced(at) }
+
+  // An oven only gets fuller when something goes in, so those are the only times to count.
+  if slot.place is :oven(number)
+      and trays_in(job.steps, slots, number, slot.start) > job.ovens[number].trays {
+    return :overfull(at)
+  }
+
+  wait = wait_after(job.steps, slots, at)
+  if wait < 0 { return :unfinished(at) }
+  if wait > step.may_wait { return :waits_too_long(at) }
+  none
+}
+
+fn trays_in(steps: [Step], slots: [Slot], oven: Size, minute: Int) -> Int {
+  var trays = 0
+  for at, slot in slots {
+    if slot.place == :oven(oven) and slot.start <= minute < slot.start + steps[at].minutes {
+      trays += steps[at].trays
+    }
+  }
+
+  trays
+}
+
+fn clash(job: Job, slots: [Slot], a: Size, b: Size) -> Fault? {
+  if slots[a].place != slots[b].place { return none }
+
+  // At most one of these gaps isn't negative, and neither is if the steps overlap.
+  a_then_b = slots[b].start - (slots[a].start + job.steps[a].minutes)
+  b_then_a = slots[a].start - (slots[b].start + job.steps[b].minutes)
+  match slots[a].place {
+    :cook(_) => if a_then_b < 0 and b_then_a < 0 { return :cook_clash(a, b) }
+    :oven(number) => {
+      // `own_fault` reports a step that doesn't belong here.
+      (:heat(a_celsius), :heat(b_celsius)) = (job.steps[a].need, job.steps[b].need) else return none
+      oven = job.ovens.get(number) else return none
+      if a_celsius != b_celsius
+          and a_then_b < minutes_to_reach(oven, a_celsius, b_celsius)
+          and b_then_a < minutes_to_reach(oven, b_celsius, a_celsius) {
+        return :heat_clash(a, b)
+      }
+    }
+    :counter => {}
+  }
+
+  none
+}

@@ -1,0 +1,52 @@
+import ./samples { bake, first, job_of, rest, slots_at, work }
+import ./schedule { Minute, Place }
+
+fn faults_at(steps: [Step], starts: [Minute]) -> List<Fault> {
+  job = job_of(steps)
+  faults(job, slots_at(job, starts))
+}
+
+test "a dish is ready by serving time, and no sooner than it may wait" {
+  salad = [work("Salad", 10, may_wait: 5)]
+  expect faults_at(salad, [-9]) == [:unfinished(0)]
+  expect faults_at(salad, [each(-10, -15)]).is_empty()
+  expect faults_at(salad, [-16]) == [:waits_too_long(0)]
+}
+
+test "the same holds between two steps" {
+  jelly = [first(work("Jelly", 10, may_wait: 5)), rest("Jelly", 20)]
+  expect faults_at(jelly, [-29, -20]) == [:unfinished(0)]
+  expect faults_at(jelly, [each(-30, -35), -20]).is_empty()
+  expect faults_at(jelly, [-36, -20]) == [:waits_too_long(0)]
+}
+
+test "a cook does one job at a time, but any number of dishes can rest" {
+  salads = [work("Salad", 10, may_wait: 60), work("Slaw", 10, may_wait: 60)]
+  expect faults_at(salads, [-20, -10]).is_empty()
+  expect faults_at(salads, [-19, -10]) == [:cook_clash(0, 1)]
+  expect faults_at([rest("Jelly", 10), rest("Mousse", 10)], [-10, -10]).is_empty()
+}
+
+test "dishes share an oven until it's full" {
+  pies = [bake("A", 30, 180, 2, 60), bake("B", 30, 180, 2, 60), bake("C", 10, 180, 1, 60)]
+  expect faults_at(pies, [-30, -40, -40]).is_empty()
+  expect faults_at(pies, [-30, -40, -39]) == [:overfull(0)]
+  expect faults_at([bake("A", 30, 180, trays: 5)], [-30]) == [:overfull(0)]
+}
+
+test "an oven has one temperature, and time to heat or cool to the next" {
+  pies = [bake("Low", 30, 180, may_wait: 60), bake("High", 30, 200, may_wait: 60)]
+  expect faults_at(pies, [-30, -30]) == [:heat_clash(0, 1)]
+  expect faults_at(pies, [-61, -30]) == [:heat_clash(0, 1)]
+  expect faults_at(pies, [-62, -30]).is_empty()
+  expect faults_at(pies, [-30, -63]) == [:heat_clash(0, 1)]
+  expect faults_at(pies, [-30, -64]).is_empty()
+}
+
+test "a step needs a real cook or oven, of the right kind" {
+  place: Place = each(Place.cook(1), Place.oven(1), Place.counter)
+  step = each(work("Salad", 10), bake("Pie", 10, 180))
+  expect faults(job_of([step]), [Slot { start: -10, place }]) == [:misplaced(0)]
+  expect faults(job_of([bake("Pie", 10, 180)]), [Slot { start: -10, place: :cook(0) }])
+    == [:misplaced(0)]
+}

@@ -1,0 +1,34 @@
+// Says in words what the check found in a schedule.
+import ./check { Fault }
+import ./clock { WallClock }
+import ./schedule { Job, Slot, Step }
+
+// A line such as "The old schedule starts at 14:14 and keeps every rule.", and one for each fault.
+pub fn verdict(title: Str, job: Job, slots: [Slot], wall: WallClock) -> Text {
+  faults = check.faults(job, slots)
+  opening = "{title} starts at {wall.show(job.kitchen_start(slots))}"
+  if faults.is_empty() { return "{opening} and keeps every rule.\n" }
+
+  var text = "{opening}, but can't be used:\n"
+  for fault in faults { text.add("  {describe(fault, job, slots)}\n") }
+  text
+}
+
+fn describe(fault: Fault, job: Job, slots: [Slot]) -> Text {
+  steps = job.steps
+  match fault {
+    :misplaced(at) => "{label(steps[at])} is booked in the wrong place."
+    :unfinished(at) => "{label(steps[at])} isn't over in time."
+    :waits_too_long(at) => {
+      step = steps[at]
+      wait = check.wait_after(steps, slots, at)
+      "{step.batch} waits {wait} min after \"{step.task}\", and may only wait {step.may_wait}."
+    }
+    :overfull(at) => "{label(steps[at])} goes into an oven that has no room for it."
+    :cook_clash(a, b) => "{label(steps[a])} and {label(steps[b])} need the same cook at once."
+    :heat_clash(a, b) =>
+      "{label(steps[a])} and {label(steps[b])} leave their oven no time to change temperature."
+  }
+}
+
+fn label(step: Step) -> Text { "\"{step.task}\" for {step.batch}" }

@@ -1,0 +1,27 @@
+import ./samples { bake, job_of, slots_at, work }
+
+const six = WallClock { serving_minute: 18 * 60 }
+
+test "a valid schedule takes one line" {
+  job = job_of([bake("Pie", 30, 180)])
+  expect verdict("It", job, slots_at(job, [-30]), six)
+    == "It starts at 17:14 and keeps every rule.\n"
+}
+
+test "each fault has a line" {
+  job = job_of([
+    work("Salad", 10),
+    work("Slaw", 10, 1),
+    bake("Pie", 9, 180),
+    bake("Tart", 5, 200, 4),
+  ])
+  expect verdict("It", job, slots_at(job, [-9, -12, -9, -5]), six) == """
+    It starts at 17:35, but can't be used:
+      "Chop" for Salad isn't over in time.
+      Slaw waits 2 min after "Chop", and may only wait 1.
+      "Chop" for Salad and "Chop" for Slaw need the same cook at once.
+      "Bake" for Tart goes into an oven that has no room for it.
+      "Bake" for Pie and "Bake" for Tart leave their oven no time to change temperature.
+
+    """
+}

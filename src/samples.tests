@@ -1,0 +1,45 @@
+// Small jobs for the tests of several modules.
+import ./menu { Amount, Celsius, Count, Oven }
+import ./schedule { Job, Length, Minute, Need, Slot, Step }
+
+// It holds four trays. It takes 16 minutes to reach 180 from cold, 2 more to reach 200, and 4 to
+// cool back.
+pub fn big_oven() -> Oven {
+  Oven { name: "Big", trays: 4, heats_per_minute: 10, cools_per_minute: 5 }
+}
+
+// A kitchen with one cook and one oven.
+pub fn job_of(steps: [Step]) -> Job { Job { cooks: ["Ana"], ovens: [big_oven()], steps } }
+
+// Each of these three is a whole dish, unless `first` makes it lead to the step after it.
+pub fn work(batch: Str, minutes: Length, may_wait: Amount = 0) -> Step {
+  Step { batch, task: "Chop", trays: 1, minutes, need: :hands, may_wait, is_last: true }
+}
+
+pub fn rest(batch: Str, minutes: Length, may_wait: Amount = 0) -> Step {
+  Step { ..work(batch, minutes, may_wait), task: "Cool", need: :nothing }
+}
+
+pub fn bake(
+  batch: Str,
+  minutes: Length,
+  celsius: Celsius,
+  trays: Count = 1,
+  may_wait: Amount = 0,
+) -> Step {
+  Step { ..work(batch, minutes, may_wait), task: "Bake", need: :heat(celsius), trays }
+}
+
+pub fn first(step: Step) -> Step { Step { ..step, is_last: false } }
+
+// Books each step at the given time, with the first cook or oven if it needs one.
+pub fn slots_at(job: Job, starts: [Minute]) -> List<Slot> {
+  List.filled_by(starts.size, at => Slot {
+    start: starts[at],
+    place: match job.steps[at].need {
+      :hands => :cook(0)
+      :heat(_) => :oven(0)
+      :nothing => :counter
+    },
+  })
+}
