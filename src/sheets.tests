@@ -1,0 +1,51 @@
+import ./samples { bake, first, job_of, rest, slots_at, work }
+
+const six = WallClock { serving_minute: 18 * 60 }
+
+test "a cook's tasks are in order of time, and an idle cook or oven has a sheet too" {
+  steps = [work("Salad", 10), first(work("Crème brûlée", 15)), rest("Crème brûlée", 60)]
+  job = Job { ..job_of(steps), cooks: ["Ana", "Ben"] }
+  expect all(job, slots_at(job, [-10, -75, -60]), six) == """
+
+    == Cook: Ana ==
+    16:45 to 17:00  Crème brûlée  Chop  1 tray
+    17:50 to 18:00  Salad         Chop  1 tray
+
+    == Cook: Ben ==
+    Nothing to do.
+
+    == Oven: Big, room for 4 trays ==
+    Nothing to do.
+
+    == Left to itself ==
+    17:00 to 18:00  Crème brûlée  Cool  1 tray
+
+    """
+}
+
+test "an oven's dial is only turned once it's empty" {
+  job = job_of([bake("Pie", 20, 180), bake("Roast", 60, 200, 3, 60), bake("Buns", 10, 200, 1, 90)])
+  expect all(job, slots_at(job, [-20, -90, -80]), six) == """
+
+    == Cook: Ana ==
+    Nothing to do.
+
+    == Oven: Big, room for 4 trays ==
+    16:12  On   200 °C           Ready at 16:30
+    16:30  In   Roast   3 trays  Bake until 17:30
+    16:40  In   Buns    1 tray   Bake until 16:50
+    16:50  Out  Buns    1 tray
+    17:30  Out  Roast   3 trays
+    17:30  Set  180 °C           Ready at 17:34
+    17:40  In   Pie     1 tray   Bake until 18:00
+    18:00  Out  Pie     1 tray
+    18:00  Off
+
+    """
+}
+
+test "trays come out before others go in" {
+  job = job_of([bake("Pie", 20, 180, 4), bake("Tart", 20, 180, 4, 20)])
+  expect all(job, slots_at(job, [-20, -40]), six)
+    .contains("17:40  Out  Tart    4 trays\n17:40  In ")
+}
