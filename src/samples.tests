@@ -43,3 +43,33 @@ pub fn slots_at(job: Job, starts: [Minute]) -> List<Slot> {
     },
   })
 }
+
+// Generated jobs use few values, so that steps often compete for a cook or an oven.
+pub type Few = Int where 1 <= it <= 3
+pub type Patience = Int where 0 <= it <= 6
+pub data StepSketch { kind: Few, length: Few, heat: Few, patience: Patience }
+pub data BatchSketch { trays: Few, steps: List<StepSketch> } where 1 <= steps.size <= 4
+
+pub data JobSketch { cooks: Few, has_small_oven: Bool, batches: List<BatchSketch> }
+  where 1 <= batches.size <= 6
+
+pub fn JobSketch.job(self) -> Job {
+  var steps = List<Step>(), ovens: List<Oven> = [big_oven()]
+  for number, batch in @batches {
+    for at, sketch in batch.steps {
+      needs: List<Need> = [:hands, :heat(160 + 17 * sketch.heat), :nothing]
+      steps.push(Step {
+        ..work("Dish {number}", 7 * sketch.length, 3 * sketch.patience * sketch.patience),
+        trays: batch.trays,
+        need: needs[sketch.kind - 1],
+        is_last: at == batch.steps.size - 1,
+      })
+    }
+  }
+
+  if @has_small_oven {
+    ovens.push(Oven { name: "Small", trays: 2, heats_per_minute: 15, cools_per_minute: 3 })
+  }
+
+  Job { cooks: List.filled_by(@cooks, number => "Cook {number}"), ovens, steps }
+}

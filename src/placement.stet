@@ -1,0 +1,134 @@
+// Turns an order of steps into a schedule, by booking each in its turn as late as it fits.
+//
+// The result keeps every rule but one: a dish may wait too long. Every job for a cook is given to
+// cook 0, which stands for whoever is free. crew.stet picks the names.
+import ./menu { room_celsius }
+import ./schedule { Job, Place, Slot, Step }
+import ./timeline { Demand, Timeline }
+
+pub data Order {
+  turns: List<Size>,   // each step's position in the job, starting with the one that picks first
+  ovens: List<Size?>,  // for each step, the oven that it must use, if it can't take any
+}
+
+// Holds the timelines between orders, so that trying another allocates next to nothing.
+pub type Placer {
+  job: read Job,
+  cooks: Timeline,
+  ovens: List<Timeline>,
+  earliest_starts: List<Int>,
+  is_booked: List<Bool>,
+  end_by: List<Int>,
+  pub readonly slots: List<Slot>,
+  pub readonly lookups: Int = 0,  // how often a step has looked for room, as a measure of effort
+}
+
+// The job needs a cook, and an oven that's large enough for each bake.
+pub fn Placer.new(job: Job) -> Placer {
+  count = job.steps.size
+  Placer {
+    job,
+    cooks: Timeline.of_cooks(job.cooks.size),
+    ovens: job.ovens.map(oven => Timeline.of_oven(oven)),
+    earliest_starts: earliest_starts(job.steps),
+    is_booked: List.filled(count, false),
+    end_by: List.filled(count, 0),
+    slots: List.filled(count, Slot { start: 0, place: :counter }),
+  }
+}
+
+// Replaces `slots` with the schedule for this order.
+pub fn Placer.place(edit self, order: Order) {
+  @cooks.clear()
+  for edit oven in @ovens { oven.clear() }
+  @is_booked.fill(false)
+  @end_by.fill(0)
+  for step in order.turns {
+    if not @is_booked[step] { @book_back_to(step, order) }
+  }
+}
+
+// If a step starts before this, its dish has to wait too long somewhere.
+fn earliest_starts(steps: [Step]) -> List<Int> {
+  var starts = List.filled(steps.size, 0)
+  for at in reverse 0..steps.size {
+    next_start = if steps[at].is_last { 0 } else { starts[at + 1] }
+    starts[at] = next_start - steps[at].may_wait - steps[at].minutes
+  }
+
+  starts
+}
+
+// Books a step, after any later steps of its batch that haven't had their turn.
+fn Placer.book_back_to(edit self, goal: Size, order: Order) {
+  steps = @job.steps[..]
+  var at: Int = goal
+  while not steps[at].is_last and not @is_booked[at + 1] { at += 1 }
+
+  while at >= goal {
+    step = steps[at]
+    due = if step.is_last { 0 } else { @slots[at + 1].start }
+    slot = @latest_slot(step, min(due, @end_by[at]), order.ovens[at])
+    @lookups += 1
+
+    // If the dish would wait too long for its next step, that step is booked again, earlier. Each
+    // retreat lowers an `end_by`, and `earliest_starts` limits them, so the loop ends.
+    keeps_until = slot.start + step.minutes + step.may_wait
+    if not step.is_last and @earliest_starts[at + 1] <= keeps_until < due {
+      at += 1
+      @release(at)
+      @end_by[at] = keeps_until + steps[at].minutes
+    } else {
+      @book(at, slot)
+      at -= 1
+    }
+  }
+}
+
+fn Placer.latest_slot(self, step: Step, end: Int, only_oven: Size?) -> Slot {
+  match step.need {
+    :nothing => Slot { start: end - step.minutes, place: :counter }
+    :hands => Slot { start: @cooks.latest_start(demand_of(step), end), place: :cook(0) }
+    :heat(_) => {
+      var best: Slot? = none
+      for number, oven in @ovens {
+        if oven.room < step.trays or (only_oven is some(only) and only != number) { continue }
+        start = oven.latest_start(demand_of(step), end)
+        if best is some(other) and other.start >= start { continue }
+        best = Slot { start, place: :oven(number) }
+      }
+
+      best else panic("every batch fits an oven, and is only tied to one that it fits")
+    }
+  }
+}
+
+fn Placer.book(edit self, at: Size, slot: Slot) {
+  @slots[at] = slot
+  @is_booked[at] = true
+  demand = demand_of(@job.steps[at])
+  if edit @timeline_of(slot.place) is some(timeline) { timeline.book(demand, slot.start) }
+}
+
+fn Placer.release(edit self, at: Size) {
+  slot = @slots[at]
+  @is_booked[at] = false
+  demand = demand_of(@job.steps[at])
+  if edit @timeline_of(slot.place) is some(timeline) { timeline.release(demand, slot.start) }
+}
+
+fn Placer.timeline_of(self, place: Place) -> edit Timeline? {
+  match place {
+    :cook(_) => @cooks
+    :oven(number) => @ovens[number]
+    :counter => none
+  }
+}
+
+fn demand_of(step: Step) -> Demand {
+  if step.need is :heat(celsius) {
+    return Demand { minutes: step.minutes, load: step.trays, celsius }
+  }
+
+  Demand { minutes: step.minutes, load: 1, celsius: room_celsius }
+}

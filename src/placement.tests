@@ -1,0 +1,60 @@
+import random
+import ./check
+import ./crew
+import ./samples { JobSketch, bake, big_oven, first, job_of, rest, work }
+
+fn starts_for(steps: [Step], turns: [Size]) -> List<Int> {
+  job = job_of(steps)
+  var placer = Placer.new(job)
+  placer.place(Order { turns, ovens: List.filled(steps.size, none) })
+  placer.slots.map(slot => Int(slot.start))
+}
+
+test "the step whose turn comes first gets the later time" {
+  salads = [work("Salad", 10, 60), work("Slaw", 20, 60)]
+  expect starts_for(salads, [0, 1]) == [-10, -30]
+  expect starts_for(salads, [1, 0]) == [-30, -20]
+}
+
+test "the steps of two dishes can take turns" {
+  steps = [first(work("A", 10, 60)), work("A", 10, 60), first(work("B", 10, 60)), work("B", 10, 60)]
+  expect starts_for(steps, [1, 3, 2, 0]) == [-40, -10, -30, -20]
+}
+
+test "later steps are moved earlier, so that a dish doesn't wait between steps" {
+  steps = [
+    work("Salad", 40),
+    first(work("Pie", 10)),
+    first(bake("Pie", 20, 180)),
+    rest("Pie", 5, 15),
+  ]
+  expect starts_for(steps, [0, 3, 2, 1]) == [-40, -50, -40, -20]
+}
+
+test "a dish that can never be on time is still placed" {
+  steps = [first(bake("Bread", 10, 220)), bake("Bread", 20, 180)]
+  expect starts_for(steps, [0, 1]) == [-38, -20]
+}
+
+test "a bake can be tied to an oven" {
+  job = Job { ..job_of([bake("Pie", 20, 180)]), ovens: [big_oven(), big_oven()] }
+  var placer = Placer.new(job)
+  placer.place(Order { turns: [0], ovens: [1] })
+  expect placer.slots == [Slot { start: -20, place: :oven(1) }]
+}
+
+test "in any order, the only rule that can break is the one on waiting" (
+  sketch: JobSketch,
+  seed: u64,
+) {
+  job = sketch.job()
+  var rng = random.new(seed), placer = Placer.new(job)
+  var turns: List<Size> = List.filled_by(job.steps.size, at => at)
+  for _ in 0..5 {
+    rng.shuffle(edit turns)
+    placer.place(Order { turns, ovens: List.filled(turns.size, none) })
+    var slots = copy placer.slots
+    crew.assign_cooks(job, edit slots)
+    expect check.faults(job, slots).all(fault => fault is :waits_too_long(_))
+  }
+}
