@@ -1,0 +1,46 @@
+// Finds the steps that make a schedule as bad as it is. Those are the ones worth reordering.
+import ./check { wait_after }
+import ./schedule { Job, Slot, minutes_to_reach }
+
+// Returns the steps after which a dish waits too long or, if there are none, those that open the
+// kitchen. With them come the steps that stop those from being later, and so on to serving time.
+pub fn forcing_steps(job: Job, slots: [Slot]) -> List<Size> {
+  all: List<Size> = List.filled_by(slots.size, at => at)
+  var found = all.filter(at => wait_after(job.steps, slots, at) > job.steps[at].may_wait)
+  if found.is_empty() {
+    start = job.kitchen_start(slots)
+    found = all.filter(at => job.opening_for(job.steps[at], slots[at]) == start)
+  }
+
+  var is_found = List.filled(slots.size, false), followed = 0
+  for at in found { is_found[at] = true }
+  while followed < found.size {
+    held = found[followed]
+    followed += 1
+    for other in all {
+      if not is_found[other] and holds_back(job, slots, other, held) {
+        is_found[other] = true
+        found.push(other)
+      }
+    }
+  }
+
+  found
+}
+
+// Whether `held` can't be a minute later unless `other` moves too.
+fn holds_back(job: Job, slots: [Slot], other: Size, held: Size) -> Bool {
+  steps = job.steps
+  if other == held + 1 and not steps[held].is_last { return wait_after(steps, slots, held) == 0 }
+  if other + 1 == held and not steps[other].is_last {
+    return wait_after(steps, slots, other) >= steps[other].may_wait
+  }
+
+  gap = slots[other].start - (slots[held].start + steps[held].minutes)
+  match (steps[held].need, steps[other].need, slots[held].place) {
+    (:hands, :hands, _) => gap == 0
+    (:heat(current), :heat(wanted), :oven(number)) => slots[other].place == :oven(number)
+      and gap == minutes_to_reach(job.ovens[number], current, wanted)
+    else => false
+  }
+}

@@ -1,0 +1,23 @@
+import ./samples { bake, first, job_of, rest, slots_at, work }
+
+test "the chain runs from the first step to serving time, through recipes, cooks and ovens" {
+  job = job_of([
+    work("Salad", 30, 99),
+    first(work("Pie", 10)),
+    bake("Pie", 20, 180, may_wait: 99),
+    bake("Roast", 30, 200),
+    work("Slaw", 5),
+  ])
+
+  expect forcing_steps(job, slots_at(job, [-92, -62, -52, -30, -5])) == [0, 1, 2, 3]
+}
+
+test "a wait that's too long matters more than an early start" {
+  job = job_of([rest("Jelly", 200), work("Salad", 10), work("Slaw", 10)])
+  expect forcing_steps(job, slots_at(job, [-200, -20, -10])) == [1, 2]
+}
+
+test "a step is held back by an earlier one that can't wait any longer" {
+  job = job_of([first(work("Pie", 10)), rest("Pie", 5), work("Salad", 30)])
+  expect forcing_steps(job, slots_at(job, [-40, -30, -30])) == [1, 0, 2]
+}
