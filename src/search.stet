@@ -1,0 +1,128 @@
+// Looks for a later start than the old schedule's, by simulated annealing on the order of booking.
+// Nothing here is trusted: plan.stet checks what it proposes.
+import random { Rng }
+import ./bottleneck { forcing_steps }
+import ./check { wait_after }
+import ./crew
+import ./placement { Order, Placer }
+import ./schedule { Job, Slot }
+
+// These were chosen by trying them on a dozen crowded menus. None of them is delicate.
+const rounds = 4             // fresh starts, since one run can settle on a poor order
+const forcing_share = 0.6    // how many changes are made to a step that forces the start
+const first_tolerance = 0.2  // the typical setback that's accepted at first, in steps
+const excess_wait_weight = 3.0
+const mean_wait_weight = 0.5
+
+// A schedule that's better has a lower score. The fields are in order of importance.
+data Score { excess_wait: Int, lead: Int, total_wait: Int }
+
+Score is Ordered
+
+data Found { score: Score, slots: List<Slot> }
+
+// Returns the best schedule that was found, in which a dish may still wait too long. `lookups`
+// limits how often a step looks for room. It's used in place of a time limit, so that a menu
+// always gets the same schedule.
+pub fn propose(job: Job, old_slots: [Slot], lookups: Int) -> List<Slot> {
+  var rng = random.new(1)
+  old_order = order_of(job, old_slots)
+  var best = anneal(job, old_order, lookups / rounds, edit rng)
+  for _ in 1..rounds {
+    found = anneal(job, old_order, lookups / rounds, edit rng)
+    if found.score < best.score { best = found }
+  }
+
+  crew.assign_cooks(job, edit best.slots)
+  best.slots
+}
+
+// The steps that end latest go first, and any bake may take any oven.
+fn order_of(job: Job, slots: [Slot]) -> Order {
+  var turns: List<Size> = List.filled_by(slots.size, at => at)
+  turns.sort_by(at => -(slots[at].start + job.steps[at].minutes))
+  Order { turns, ovens: List.filled(slots.size, none) }
+}
+
+fn anneal(job: Job, start: Order, lookups: Int, edit rng: Rng) -> Found {
+  var placer = Placer.new(job), order = copy start
+  placer.place(order)
+  var score = score_of(job, placer.slots), forcing = forcing_steps(job, placer.slots)
+  var best = Found { score, slots: placer.slots }
+  mean_step_minutes = F64(job.steps.sum(step => Int(step.minutes))) / F64(job.steps.size)
+  while placer.lookups < lookups {
+    changed = reordered(job, order, forcing, edit rng)
+    placer.place(changed)
+    changed_score = score_of(job, placer.slots)
+    if changed_score < best.score { best = Found { score: changed_score, slots: placer.slots } }
+
+    // A worse order is often kept at first, and hardly ever by the end.
+    effort_left = 1.0 - F64(placer.lookups) / F64(lookups)
+    tolerance = first_tolerance * mean_step_minutes * effort_left * -(1.0 - rng.float()).ln()
+    if cost(job, changed_score) <= cost(job, score) + tolerance {
+      if changed_score != score { forcing = forcing_steps(job, placer.slots) }
+      order = changed
+      score = changed_score
+    }
+  }
+
+  best
+}
+
+fn score_of(job: Job, slots: [Slot]) -> Score {
+  var excess_wait = 0, total_wait = 0
+  for at, step in job.steps {
+    wait = wait_after(job.steps, slots, at)
+    excess_wait += max(wait - step.may_wait, 0)
+    total_wait += wait
+  }
+
+  Score { excess_wait, lead: -job.kitchen_start(slots), total_wait }
+}
+
+// A score as one number, in minutes. An excess wait is costly but allowed, since the way from one
+// valid schedule to a better one often passes through others.
+fn cost(job: Job, score: Score) -> F64 {
+  mean_wait = F64(score.total_wait) / F64(job.steps.size)
+  F64(score.lead) + excess_wait_weight * F64(score.excess_wait) + mean_wait_weight * mean_wait
+}
+
+// Makes one change, usually to a step that forces the early start.
+fn reordered(job: Job, take order: Order, forcing: [Size], edit rng: Rng) -> Order {
+  step = if rng.chance(forcing_share) {
+    forcing[rng.below(forcing.size)]
+  } else {
+    rng.below(job.steps.size)
+  }
+
+  if job.steps[step].need is :heat(_) and rng.chance(0.3) {
+    oven = rng.below(job.ovens.size)
+    can_tie = order.ovens[step] != oven and job.ovens[oven].trays >= job.steps[step].trays
+    order.ovens[step] = if can_tie { oven } else { none }
+    if rng.chance(0.5) { return order }
+  }
+
+  move_turn(job, edit order.turns, step, rng.below(order.turns.size))
+  order
+}
+
+// Gives a step a new turn. Steps of its batch are carried along where that keeps them in order.
+fn move_turn(job: Job, edit turns: List<Size>, step: Size, to: Size) {
+  var first = step, last = step
+  while first > 0 and not job.steps[first - 1].is_last { first -= 1 }
+  while not job.steps[last].is_last { last += 1 }
+
+  var before = List<Size>(), moved = List<Size>(), after = List<Size>()
+  for turn, other in turns {
+    is_carried = if turn < to { first <= other <= step } else { step <= other <= last }
+    if is_carried {
+      moved.push(other)
+    } else if turn < to {
+      before.push(other)
+    } else {
+      after.push(other)
+    }
+  }
+
+  turns = before + moved + after
+}

@@ -1,0 +1,89 @@
+import ./check
+import ./menu { Oven }
+import ./samples { bake, big_oven, first, job_of, slots_at, work }
+import ./schedule { Need, Place, Step }
+
+// Searches from an old schedule that has everything at once.
+fn search(job: Job) -> List<Slot> {
+  propose(job, slots_at(job, List.filled(job.steps.size, -1)), 20_000)
+}
+
+test "dishes at one temperature share the oven" {
+  job = job_of([bake("A", 30, 180, 2, 99), bake("B", 30, 200, 2, 99), bake("C", 30, 180, 2, 99)])
+
+  // Heating from 180 to 200 is quicker than cooling, and so is heating from cold to 180.
+  expect search(job).map(slot => slot.start) == [-62, -30, -62]
+}
+
+test "the dish that can't wait goes last, wherever it is on the menu" {
+  job = job_of([work("Slaw", 20, 60), work("Salad", 10, 60), work("Omelette", 5)])
+  expect search(job).map(slot => slot.start) == [-35, -15, -5]
+}
+
+test "a long bake's preparation goes ahead of other work" {
+  job = job_of([work("Slaw", 40, 60), first(work("Pie", 20, 60)), bake("Pie", 40, 180)])
+  expect search(job).map(slot => slot.start) == [-40, -60, -40]
+}
+
+test "when no schedule is valid, the one with the least extra waiting is proposed" {
+  job = job_of([work("Omelette", 5), work("Crêpes", 20)])
+  expect search(job).map(slot => slot.start) == [-5, -25]
+}
+
+// A job that's small enough to try every schedule of.
+fn tiny_job(edit rng: Rng) -> Job {
+  needs: List<Need> = [:hands, :hands, :heat(30), :heat(30), :heat(40), :nothing]
+  var steps = List<Step>(), batch = 0, trays = rng.between(1, 3)
+  for at in 0..5 {
+    is_last = at == 4 or rng.chance(0.55)
+    step = work("Dish {batch}", rng.between(1, 4), rng.below(if is_last { 7 } else { 3 }))
+    steps.push(Step { ..step, need: needs[rng.below(needs.size)], trays, is_last })
+    if is_last {
+      batch += 1
+      trays = rng.between(1, 3)
+    }
+  }
+
+  var job = job_of(steps)
+  if rng.chance(0.3) { job.cooks.push("Ben") }
+  if rng.chance(0.5) {
+    job.ovens.push(Oven { ..big_oven(), trays: 2, heats_per_minute: 5 })
+  }
+
+  job
+}
+
+// Tries every wait and every place for the first `count` steps, and returns the latest valid start.
+fn best_start(job: Job, edit slots: [Slot], count: Size) -> Int? {
+  if count == 0 {
+    return if check.faults(job, slots).is_empty() { job.kitchen_start(slots) } else { none }
+  }
+
+  step = job.steps[count - 1]
+  due = if step.is_last { 0 } else { slots[count].start }
+  places: List<Place> = match step.need {
+    :hands => List.filled_by(job.cooks.size, number => Place.cook(number))
+    :heat(_) => List.filled_by(job.ovens.size, number => Place.oven(number))
+    :nothing => [:counter]
+  }
+
+  var starts = List<Int>()
+  for place in places {
+    for wait in 0..=step.may_wait {
+      slots[count - 1] = Slot { start: due - wait - step.minutes, place }
+      if best_start(job, edit slots, count - 1) is some(start) { starts.push(start) }
+    }
+  }
+
+  starts.max()
+}
+
+// The search doesn't promise the best schedule, so these jobs are fixed and not generated.
+test "on 300 tiny jobs, it starts as late as trying every schedule does" {
+  set_time_limit(120s)
+  var rng = random.new(u64(each(0..300)))
+  job = tiny_job(edit rng)
+  var slots = search(job)
+  found: Int? = if check.faults(job, slots).is_empty() { job.kitchen_start(slots) } else { none }
+  expect found == best_start(job, edit slots, job.steps.size)
+}
