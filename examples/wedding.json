@@ -2,8 +2,8 @@
   "serve_at": "18:00",
   "cooks": ["Ana", "Ben", "Cleo"],
   "ovens": [
-    {"name": "Big oven", "trays": 6, "heats_per_minute": 10, "cools_per_minute": 4},
-    {"name": "Small oven", "trays": 4, "heats_per_minute": 15, "cools_per_minute": 5}
+    {"name": "Big oven", "trays": 4, "heats_per_minute": 10, "cools_per_minute": 4},
+    {"name": "Small oven", "trays": 3, "heats_per_minute": 15, "cools_per_minute": 5}
   ],
   "dishes": [
     {"name": "Roast chicken", "portions": 48, "portions_per_tray": 16, "recipe": [

@@ -1,20 +1,26 @@
-// ovens MENU
+// ovens [--effort N] MENU
 //
 // Schedules a menu's dishes backward from serving time, and prints a sheet for each cook and oven.
 import cli
 import io
 import system
-import ./check
 import ./clock { WallClock }
 import ./menu
 import ./old_planner
+import ./plan
 import ./report
+import ./search
 import ./sheets
 
-// Schedules a menu backward from serving time, and prints a sheet for each cook and oven.
-data Options { menu: cli.File }
+const lookups_per_effort = 100_000
 
-Options is cli.Cli { menu as "MENU" }
+// Schedules a menu backward from serving time, and prints a sheet for each cook and oven.
+data Options {
+  menu: cli.File,
+  effort: menu.Amount = 100,  // how long to search, where 100 is a second or two for a dozen dishes
+}
+
+Options is cli.Cli { menu as "MENU", effort as "--effort N" }
 
 fn report_error(exit_code: u8, message: Str) -> u8 {
   io.report(exit_code, "ovens: {system.unquoted_line(message)}")
@@ -25,9 +31,21 @@ fn main() -> u8 {
   source = io.read(options.menu.path()) catch e { return report_error(2, "{e}") }
   dinner = menu.read(source) catch e { return report_error(2, "{options.menu}: {e}") }
   (job, old_slots) = old_planner.expand_and_book(dinner) catch e { return report_error(3, "{e}") }
+  new_slots = search.propose(job, old_slots, options.effort * lookups_per_effort)
+  chosen = plan.choose(job, old_slots, new_slots)
+
   wall = WallClock { serving_minute: dinner.serving_minute() }
   var output = report.verdict("The old schedule", job, old_slots, wall)
-  if check.faults(job, old_slots).is_empty() { output.add(sheets.all(job, old_slots, wall)) }
+  output.add(report.verdict("The new schedule", job, new_slots, wall))
+  if chosen is some(valid) {
+    output.add(report.decision(valid, wall) + sheets.all(valid, wall))
+  }
+
   io.write_stdout(output) catch e { return report_error(3, "the output is incomplete: {e}") }
+
+  if chosen is none {
+    return report_error(1, "no valid schedule was found. Ease the menu, or try a higher --effort")
+  }
+
   0
 }

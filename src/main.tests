@@ -1,16 +1,59 @@
 // These tests run the real main on a simulated machine.
 import server/scenarios { CommandResult, run_command }
 
+const supper: [u8] = embed "../examples/supper.json"
+const supper_sheets: [u8] = embed "../examples/supper.txt"
 const wedding: [u8] = embed "../examples/wedding.json"
 
 fn with_menu(source: [u8], scene: fn()) {
   scenarios.run(main, autostart: false, files: [("menu.json", source)], scene)
 }
 
-test "the example is booked by the old planner" with scenarios {
+test "two roasts share the oven, and supper starts 40 minutes later" with scenarios {
+  with_menu(supper, () => {
+    expect run_command("menu.json --effort 1")
+      == CommandResult { stdout: supper_sheets.utf8_lossy() }
+  })
+}
+
+test "a dozen dishes get a valid schedule where the old planner had none" with scenarios {
   with_menu(wedding, () => {
-    expect run_command("menu.json").stdout
-      .starts_with("The old schedule starts at 14:14, but can't be used:\n  Stuffed peppers waits")
+    run = run_command("menu.json --effort 2")
+    lines = run.stdout.lines()
+    expect run.exit_code == 0 and lines[0] == "The old schedule starts at 14:14, but can't be used:"
+    expect lines[4].starts_with("The new schedule") and lines[4].ends_with("keeps every rule.")
+  })
+}
+
+test "a menu that can't be cooked gets no sheets, and ends with 1" with scenarios {
+  omelettes = """
+    \{"serve_at": "09:00", "cooks": ["Ana"], "ovens": [], "dishes": [
+      \{"name": "Omelette", "portions": 1, "portions_per_tray": 1,
+        "recipe": [\{"task": "Fry", "kind": "work", "minutes": 5}]},
+      \{"name": "Pancakes", "portions": 1, "portions_per_tray": 1,
+        "recipe": [\{"task": "Fry", "kind": "work", "minutes": 20, "may_wait": 4}]}]}
+    """
+
+  with_menu(omelettes, () => {
+    expect run_command("menu.json --effort 1") == CommandResult {
+      exit_code: 1,
+      stdout: """
+        The old schedule starts at 08:35, but can't be used:
+          Pancakes waits 5 min after "Fry", and may only wait 4.
+        The new schedule starts at 08:35, but can't be used:
+          Pancakes waits 5 min after "Fry", and may only wait 4.
+
+        """,
+      stderr: "ovens: no valid schedule was found. Ease the menu, or try a higher --effort\n",
+    }
+  })
+}
+
+test "a failure of the old planner ends with 3" with scenarios {
+  old_planner.OldPlanner.plan.answer_next(:malformed)
+  with_menu(supper, () => {
+    expect run_command("menu.json")
+      == CommandResult { exit_code: 3, stderr: "ovens: the old planner gave no usable answer\n" }
   })
 }
 

@@ -1,6 +1,7 @@
 // Says in words what the check found in a schedule.
 import ./check { Fault }
 import ./clock { WallClock }
+import ./plan { Plan }
 import ./schedule { Job, Slot, Step }
 
 // A line such as "The old schedule starts at 14:14 and keeps every rule.", and one for each fault.
@@ -12,6 +13,16 @@ pub fn verdict(title: Str, job: Job, slots: [Slot], wall: WallClock) -> Text {
   var text = "{opening}, but can't be used:\n"
   for fault in faults { text.add("  {describe(fault, job, slots)}\n") }
   text
+}
+
+// Says which schedule is on the sheets.
+pub fn decision(plan: Plan, wall: WallClock) -> Text {
+  source = match plan.source {
+    :search => "the new schedule"
+    :old_planner => "the old schedule, since no better one was found"
+  }
+
+  "These sheets follow {source}. Serve at {wall.show(0)}.\n"
 }
 
 fn describe(fault: Fault, job: Job, slots: [Slot]) -> Text {

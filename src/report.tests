@@ -25,3 +25,10 @@ test "each fault has a line" {
 
     """
 }
+
+test "the reader is told when the old schedule is kept" {
+  job = job_of([work("Salad", 10, may_wait: 5)])
+  kept = plan.choose(job, slots_at(job, [-10]), slots_at(job, [-15])) else panic("both are valid")
+  expect decision(kept, six)
+    == "These sheets follow the old schedule, since no better one was found. Serve at 18:00.\n"
+}

@@ -3,21 +3,21 @@
 import unicode
 import ./clock { WallClock }
 import ./menu { Celsius, Oven, room_celsius }
-import ./schedule { Job, Place, Slot, Step, minutes_to_reach }
+import ./plan { Plan }
+import ./schedule { Place, Step, minutes_to_reach }
 
-// The schedule has to have passed the check.
-pub fn all(job: Job, slots: [Slot], wall: WallClock) -> Text {
+pub fn all(plan: Plan, wall: WallClock) -> Text {
   var text = ""
-  for number, cook in job.cooks {
-    text.add(sheet("Cook: {cook}", task_rows(bookings_at(:cook(number), job, slots), wall)))
+  for number, cook in plan.job.cooks {
+    text.add(sheet("Cook: {cook}", task_rows(bookings_at(:cook(number), plan), wall)))
   }
 
-  for number, oven in job.ovens {
-    rows = oven_rows(oven, bookings_at(:oven(number), job, slots), wall)
+  for number, oven in plan.job.ovens {
+    rows = oven_rows(oven, bookings_at(:oven(number), plan), wall)
     text.add(sheet("Oven: {oven.name}, room for {trays_text(oven.trays)}", rows))
   }
 
-  resting = bookings_at(:counter, job, slots)
+  resting = bookings_at(:counter, plan)
   if not resting.is_empty() { text.add(sheet("Left to itself", task_rows(resting, wall))) }
   text
 }
@@ -25,11 +25,11 @@ pub fn all(job: Job, slots: [Slot], wall: WallClock) -> Text {
 data Booking { step: Step, start: Int, end: Int }
 
 // What happens in one place, in order of starting.
-fn bookings_at(place: Place, job: Job, slots: [Slot]) -> List<Booking> {
+fn bookings_at(place: Place, plan: Plan) -> List<Booking> {
   var bookings = List<Booking>()
-  for at, slot in slots {
+  for at, slot in plan.slots {
     if slot.place != place { continue }
-    step = job.steps[at]
+    step = plan.job.steps[at]
     bookings.push(Booking { step, start: slot.start, end: slot.start + step.minutes })
   }
 
@@ -103,6 +103,6 @@ fn dial_line(verb: Str, minute: Int, celsius: Celsius, ready: Str) -> OvenLine {
 }
 
 fn celsius_of(bake: Booking) -> Celsius {
-  :heat(celsius) = bake.step.need else panic("a checked schedule only has bakes in its ovens")
+  :heat(celsius) = bake.step.need else panic("a Plan only has bakes in its ovens")
   celsius
 }

@@ -1,11 +1,16 @@
 import ./samples { bake, first, job_of, rest, slots_at, work }
+import ./schedule { Job, Minute }
 
-const six = WallClock { serving_minute: 18 * 60 }
+fn sheets_for(job: Job, starts: [Minute]) -> Text {
+  slots = slots_at(job, starts)
+  checked = plan.choose(job, slots, slots) else panic("the test's schedule is valid")
+  all(checked, WallClock { serving_minute: 18 * 60 })
+}
 
 test "a cook's tasks are in order of time, and an idle cook or oven has a sheet too" {
   steps = [work("Salad", 10), first(work("Crème brûlée", 15)), rest("Crème brûlée", 60)]
   job = Job { ..job_of(steps), cooks: ["Ana", "Ben"] }
-  expect all(job, slots_at(job, [-10, -75, -60]), six) == """
+  expect sheets_for(job, [-10, -75, -60]) == """
 
     == Cook: Ana ==
     16:45 to 17:00  Crème brûlée  Chop  1 tray
@@ -25,7 +30,7 @@ test "a cook's tasks are in order of time, and an idle cook or oven has a sheet 
 
 test "an oven's dial is only turned once it's empty" {
   job = job_of([bake("Pie", 20, 180), bake("Roast", 60, 200, 3, 60), bake("Buns", 10, 200, 1, 90)])
-  expect all(job, slots_at(job, [-20, -90, -80]), six) == """
+  expect sheets_for(job, [-20, -90, -80]) == """
 
     == Cook: Ana ==
     Nothing to do.
@@ -46,6 +51,5 @@ test "an oven's dial is only turned once it's empty" {
 
 test "trays come out before others go in" {
   job = job_of([bake("Pie", 20, 180, 4), bake("Tart", 20, 180, 4, 20)])
-  expect all(job, slots_at(job, [-20, -40]), six)
-    .contains("17:40  Out  Tart    4 trays\n17:40  In ")
+  expect sheets_for(job, [-20, -40]).contains("17:40  Out  Tart    4 trays\n17:40  In ")
 }
