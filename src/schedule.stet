@@ -1,6 +1,7 @@
 // What there is to schedule, and what a schedule is. Times are whole minutes from serving time, so
 // -90 is an hour and a half before it.
 import ./menu { Amount, Celsius, Count, Name, Oven, room_celsius }
+import ./rules
 
 // These ranges are far beyond what any menu can reach.
 pub type Length = Int where 1 <= it <= 1 << 32
@@ -30,12 +31,20 @@ pub data Slot { start: Minute, place: Place }
 
 // How long an empty oven takes to heat up or cool down.
 pub fn minutes_to_reach(oven: Oven, current: Amount, wanted: Amount) -> Amount {
+  claim every minutes: Int {
+    rules.can_reach(oven, current, wanted, minutes) == (minutes >= result)
+  }
+
   if wanted >= current { return (wanted - current).ceil_div(oven.heats_per_minute) }
   (current - wanted).ceil_div(oven.cools_per_minute)
 }
 
 // How early the kitchen has to open for one step. A bake needs time to heat its oven from cold.
 pub fn Job.opening_for(self, step: Step, slot: Slot) -> Int {
+  claim every minute: Int {
+    rules.can_prepare(self, step, slot, minute) == (minute <= result)
+  }
+
   if step.need is :heat(celsius) and slot.place is :oven(number) and number < @ovens.size {
     return slot.start - minutes_to_reach(@ovens[number], room_celsius, celsius)
   }
@@ -46,6 +55,9 @@ pub fn Job.opening_for(self, step: Step, slot: Slot) -> Int {
 // When the kitchen starts, which is when the first step begins or the first oven is switched on.
 pub fn Job.kitchen_start(self, slots: [Slot]) -> Int {
   require slots.size == @steps.size
+
+  // It's early enough for everything, and no later time is.
+  claim every minute: Int { rules.can_open_at(self, slots, minute) == (minute <= result) }
 
   var start = @opening_for(@steps[0], slots[0])
   for at, slot in slots { start = min(start, @opening_for(@steps[at], slot)) }
