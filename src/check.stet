@@ -1,4 +1,6 @@
 // Finds the rules that a schedule breaks. Both the old schedule and the new one come through here.
+import ./oven_load { fullest_at_a_start, has_room }
+import ./rules
 import ./schedule { Job, Slot, Step, minutes_to_reach }
 
 // Each number is a position in the job's steps.
@@ -12,16 +14,32 @@ pub type Fault =
 
 pub fn faults(job: Job, slots: [Slot]) -> List<Fault> {
   require slots.size == job.steps.size
+  claim result.is_empty() == rules.is_valid(job, slots)
 
   var found = List<Fault>()
   for at in 0..slots.size {
+    invariant found.is_empty() == every done in 0..at { is_faultless(job, slots, done, done) }
+
     if own_fault(job, slots, at) is some(fault) { found.push(fault) }
     for other in 0..at {
+      invariant found.is_empty()
+        == (is_faultless(job, slots, at, other)
+          and every done in 0..at { is_faultless(job, slots, done, done) })
+
       if clash(job, slots, other, at) is some(fault) { found.push(fault) }
     }
   }
 
+  proof fullest_at_a_start(job, slots)
   found
+}
+
+// Whether a step has no fault of its own, and no clash with any of the first `others` steps.
+spec fn is_faultless(job: Job, slots: [Slot], at: Int, others: Int) -> Bool {
+  rules.is_in_place(job, slots, at)
+    and rules.is_on_time(job, slots, at)
+    and has_room(job, slots, at)
+    and every other in 0..others { rules.can_coexist(job, slots, other, at) }
 }
 
 // The minutes between the end of a step and the start of the next, or serving time.
@@ -31,6 +49,12 @@ pub fn wait_after(steps: [Step], slots: [Slot], at: Size) -> Int {
 }
 
 fn own_fault(job: Job, slots: [Slot], at: Size) -> Fault? {
+  require at < slots.size and slots.size == job.steps.size
+  claim (result is none)
+    == (rules.is_in_place(job, slots, at)
+      and rules.is_on_time(job, slots, at)
+      and has_room(job, slots, at))
+
   step = job.steps[at]
   slot = slots[at]
   is_placed = match slot.place {
@@ -41,7 +65,6 @@ fn own_fault(job: Job, slots: [Slot], at: Size) -> Fault? {
 
   if not is_placed { return :misplaced(at) }
 
-  // An oven only gets fuller when something goes in, so those are the only times to count.
   if slot.place is :oven(number)
       and trays_in(job.steps, slots, number, slot.start) > job.ovens[number].trays {
     return :overfull(at)
@@ -54,8 +77,13 @@ fn own_fault(job: Job, slots: [Slot], at: Size) -> Fault? {
 }
 
 fn trays_in(steps: [Step], slots: [Slot], oven: Size, minute: Int) -> Int {
+  require slots.size == steps.size
+  claim result == rules.trays_held(steps, slots, oven, minute, slots.size)
+
   var trays = 0
   for at, slot in slots {
+    invariant trays == rules.trays_held(steps, slots, oven, minute, at)
+
     if slot.place == :oven(oven) and slot.start <= minute < slot.start + steps[at].minutes {
       trays += steps[at].trays
     }
@@ -65,6 +93,9 @@ fn trays_in(steps: [Step], slots: [Slot], oven: Size, minute: Int) -> Int {
 }
 
 fn clash(job: Job, slots: [Slot], a: Size, b: Size) -> Fault? {
+  require a < slots.size and b < slots.size and slots.size == job.steps.size
+  claim (result is none) == rules.can_coexist(job, slots, a, b)
+
   if slots[a].place != slots[b].place { return none }
 
   // At most one of these gaps isn't negative, and neither is if the steps overlap.

@@ -6,8 +6,8 @@ import ./schedule { Job, Slot, Step }
 pub spec fn is_valid(job: Job, slots: [Slot]) -> Bool {
   slots.size == job.steps.size
     and every at in 0..slots.size { is_in_place(job, slots, at) and is_on_time(job, slots, at) }
-    and every a in 0..slots.size {
-      every b in 0..a { can_coexist(job, slots, a, b) }
+    and every b in 0..slots.size {
+      every a in 0..b { can_coexist(job, slots, a, b) }
     }
     and is_never_overfull(job, slots)
 }
