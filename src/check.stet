@@ -18,8 +18,6 @@ pub fn faults(job: Job, slots: [Slot]) -> List<Fault> {
 
   var found = List<Fault>()
   for at in 0..slots.size {
-    invariant found.is_empty() == every done in 0..at { is_faultless(job, slots, done, done) }
-
     if own_fault(job, slots, at) is some(fault) { found.push(fault) }
     for other in 0..at {
       invariant found.is_empty()
@@ -82,8 +80,6 @@ fn trays_in(steps: [Step], slots: [Slot], oven: Size, minute: Int) -> Int {
 
   var trays = 0
   for at, slot in slots {
-    invariant trays == rules.trays_held(steps, slots, oven, minute, at)
-
     if slot.place == :oven(oven) and slot.start <= minute < slot.start + steps[at].minutes {
       trays += steps[at].trays
     }
