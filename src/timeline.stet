@@ -57,6 +57,11 @@ pub fn Timeline.book(edit self, demand: Demand, start: Int) {
 
 pub fn Timeline.release(edit self, demand: Demand, start: Int) {
   @add_load(start, start + demand.minutes, -demand.load, demand.celsius)
+
+  // A step can be booked and released thousands of times, and mustn't leave a cut behind each time.
+  @spans.dedup_by(span => (span.load, if span.load == 0 { 0 } else { span.celsius }))
+  for at in 1..@spans.size { @spans[at - 1].from = @spans[at].until }
+  @spans[@spans.size - 1].from = empty_day.from
 }
 
 fn Timeline.change_minutes(self, current: Amount, wanted: Amount) -> Int {

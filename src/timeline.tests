@@ -49,3 +49,11 @@ test "the start that's found is the latest one that fits" (changes: List<Change>
     }
   }
 }
+
+test "a released booking leaves nothing behind" {
+  var oven = Timeline.of_oven(big_oven())
+  demand = Demand { minutes: 30, load: 3, celsius: 180 }
+  oven.book(demand, -45)
+  oven.release(demand, -45)
+  expect oven.spans.map(span => (span.from, span.until, span.load)) == [(empty_day.from, 0, 0)]
+}

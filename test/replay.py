@@ -11,7 +11,7 @@ import random
 import re
 import subprocess
 
-TIME = r"(\d\d):(\d\d)(?: \((\d+) days? before\))?"
+TIME = r"(\d\d):(\d\d)(?: \(([\d,]+) days? before\))?"
 
 
 def random_menu(seed, dishes, cooks, ovens, patience):
@@ -24,8 +24,8 @@ def random_menu(seed, dishes, cooks, ovens, patience):
         return {"task": f"Step {number}", "kind": kind, "minutes": rng.randint(1, 40), "may_wait": may_wait, **extra.get(kind, {})}
 
     def dish(number):
-        count = rng.randint(1, 4)
-        recipe = [step(at, at == count - 1) for at in range(count)]
+        length = rng.randint(1, 4)
+        recipe = [step(at, at == length - 1) for at in range(length)]
         return {"name": f"Dish {number}", "portions": rng.randint(1, 60), "portions_per_tray": 10, "recipe": recipe}
 
     def oven(number):
@@ -40,8 +40,12 @@ def random_menu(seed, dishes, cooks, ovens, patience):
     }
 
 
+def count(text):
+    return int(text.split()[0].replace(",", ""))
+
+
 def times(text):
-    return [int(hour) * 60 + int(minute) - 1440 * int(days or 0) for hour, minute, days in re.findall(TIME, text)]
+    return [int(hour) * 60 + int(minute) - 1440 * count(days or "0") for hour, minute, days in re.findall(TIME, text)]
 
 
 def replay_tasks(rows, kind, done):
@@ -50,7 +54,7 @@ def replay_tasks(rows, kind, done):
         start, end = times(span)
         assert kind == "rest" or start >= free_at, "a cook has two jobs at once"
         free_at = end
-        done[batch].append((start, end, task, kind, None, int(trays.split()[0])))
+        done[batch].append((start, end, task, kind, None, count(trays)))
 
 
 def replay_oven(rows, oven, done):
@@ -61,12 +65,12 @@ def replay_oven(rows, oven, done):
         if verb in ("On", "Set"):
             assert not inside, "the dial was turned on a dish"
             assert ready_at is None or now >= ready_at
-            wanted = int(cells[0].split()[0])
+            wanted = count(cells[0])
             rate = oven["heats_per_minute" if wanted > celsius else "cools_per_minute"]
             celsius, ready_at = wanted, now + abs(wanted - celsius) / rate
         elif verb == "In":
             assert now >= ready_at, "the oven wasn't ready"
-            inside[cells[0]] = (now, times(cells[2])[0], cells[2].split(" until ")[0], "bake", celsius, int(cells[1].split()[0]))
+            inside[cells[0]] = (now, times(cells[2])[0], cells[2].split(" until ")[0], "bake", celsius, count(cells[1]))
             assert sum(bake[-1] for bake in inside.values()) <= oven["trays"], "too many trays"
         elif verb == "Out":
             assert inside[cells[0]][1] == now
@@ -107,7 +111,7 @@ def replay(menu, sheets):
 def cook(menu, effort):
     """Runs the program, checks what it prints, and says how the menu turned out."""
     pathlib.Path("menu.json").write_text(json.dumps(menu))
-    run = subprocess.run([os.environ["PROGRAM"], "menu.json", "--effort", str(effort)], capture_output=True, encoding="utf-8")
+    run = subprocess.run([os.environ["PROGRAM"], "menu.json", "--effort", str(effort)], capture_output=True, encoding="utf-8", timeout=60)
     summary, *sheets = run.stdout.split("\n\n")
     old = summary.split("\n")[0]
     is_old_valid = old.endswith("keeps every rule.")
@@ -134,3 +138,19 @@ assert outcomes["later"] >= 30 and outcomes["rescued"] >= 30, "the menus no long
 wedding = json.loads((pathlib.Path(__file__).resolve().parent.parent / "examples/wedding.json").read_text())
 assert cook(wedding, effort=100) == "rescued"
 assert cook(random_menu(0, dishes=120, cooks=30, ovens=20, patience=360), effort=10) != "stuck"
+
+
+def one_dish(portions, *recipe):
+    oven = {"name": "Oven", "trays": portions, "heats_per_minute": 1, "cools_per_minute": 1}
+    dish = {"name": "Dish", "portions": portions, "portions_per_tray": 1, "recipe": recipe}
+    return {"serve_at": "18:00", "cooks": ["Cook"], "ovens": [oven], "dishes": [dish]}
+
+
+MOST = 65535
+longest = {"task": "Step", "minutes": MOST, "minutes_per_tray": MOST, "may_wait": MOST}
+assert cook(one_dish(MOST, {**longest, "kind": "work"}, {**longest, "kind": "bake", "celsius": MOST}), effort=1) == "same"
+
+# This dish is always a minute in its own way, so it's moved earlier a minute at a time for 90 days.
+bake = {"task": "Bake", "kind": "bake", "minutes": 1}
+rest = {"task": "Rest", "kind": "rest", "minutes": 1, "may_wait": MOST}
+assert cook(one_dish(1, {**bake, "celsius": 181}, {**bake, "celsius": 180, "may_wait": MOST}, rest), effort=1) == "stuck"
