@@ -8,6 +8,9 @@
   has to be there.
 - **Does loading an oven take a cook?** Here it doesn't. Where that takes real time, the recipe
   needs a step for it.
+- **May a dish stay in while the dial is turned?** Here it may not, since that oven would be at
+  neither temperature. A recipe with two bakes in a row needs a second oven, or a `may_wait` that
+  covers the change.
 
 ## Rules that must always hold
 1. An oven never holds more trays than it has room for.
@@ -16,3 +19,17 @@
 4. Every step is done, in the recipe's order, by serving time.
 5. No cook has two jobs at once.
 6. If the old schedule keeps these rules, we get a schedule too, and never start earlier than it does.
+
+## Other rules
+- Times are whole minutes, and heating and cooling are rounded up. Ovens start at 20 °C.
+- An oven is switched on as late as it can be. After that, its dial is turned as soon as it's empty.
+- An oven's trays can come out, and others go in, in the same minute.
+- Any cook can do any work, and a step is never interrupted or shared. A batch stays with its cook
+  if they're free, and otherwise goes to the free cook who has worked least.
+- A batch is never divided between ovens, and the search never changes how a dish was split.
+- If the old and new schedules start at the same time, the new one is printed. Among schedules that
+  start together, the search prefers the one with the least waiting in all.
+- The same menu and effort always give the same sheets.
+- A time before the day of serving is printed as `23:30 (1 day before)`. Clock changes are ignored.
+- A menu is refused if it has an unknown field, no cook or no dish, a bake but no oven, or two cooks,
+  ovens or dishes with one name. No number can be above 65,535, which keeps the arithmetic in range.
