@@ -1,5 +1,7 @@
 // These tests run the real main on a simulated machine.
 import server/scenarios { CommandResult, run_command }
+import ./samples { job_of, slots_at }
+import ./schedule { Step }
 
 const supper: [u8] = embed "../examples/supper.json"
 const supper_sheets: [u8] = embed "../examples/supper.txt"
@@ -55,6 +57,34 @@ test "a failure of the old planner ends with 3" with scenarios {
     expect run_command("menu.json")
       == CommandResult { exit_code: 3, stderr: "ovens: the old planner gave no usable answer\n" }
   })
+}
+
+// Runs supper with an old planner that answers with these steps.
+fn expect_refusal(steps: [Step], complaint: Str) {
+  slots = slots_at(job_of(steps), List.filled(steps.size, -60))
+  old_planner.OldPlanner.plan.answer_next(:ok(old_planner.OldPlan { steps, slots }))
+  with_menu(supper, () => {
+    expect run_command("menu.json") == CommandResult {
+      exit_code: 3,
+      stderr: "ovens: the old planner's steps don't match the menu: {complaint}\n",
+    }
+  })
+}
+
+fn supper_steps() -> List<Step> { old_planner.expand_and_book(menu.read(supper)).0.steps }
+
+test "an expansion that drops a dish gets no verdict and no sheets" with scenarios {
+  expect_refusal(
+    supper_steps().filter(step => step.batch != "Crumble"),
+    "there isn't enough Crumble",
+  )
+}
+
+test "nor does one that lets dishes wait longer" with scenarios {
+  expect_refusal(
+    supper_steps().map(step => Step { ..step, may_wait: step.may_wait + 30 }),
+    "a batch of Chicken doesn't follow its recipe, or fits no oven",
+  )
 }
 
 test "a menu that's missing or wrong ends with 2" with scenarios {
