@@ -8,7 +8,9 @@ import ./clock { WallClock }
 import ./menu
 import ./old_planner
 import ./plan
+import ./recipe_rules { is_job_for }
 import ./report
+import ./rules { can_open_at, is_valid }
 import ./search
 import ./sheets
 
@@ -27,6 +29,28 @@ fn report_error(exit_code: u8, message: Str) -> u8 {
 }
 
 fn main() -> u8 {
+  // Sheets are only made for the menu that was read, and never start before a valid old schedule.
+  claim before sheets.all(chosen, _) {
+    last menu.read returned dinner and is_job_for(dinner, chosen.job)
+  }
+
+  claim before sheets.all(chosen, _) {
+    last old_planner.expand_and_book returned answer and every minute: Int {
+      if is_valid(chosen.job, answer.1) and can_open_at(chosen.job, answer.1, minute) {
+        can_open_at(chosen.job, chosen.slots, minute)
+      }
+    }
+  }
+
+  // A valid old schedule always leads to sheets, and a run that ends with 0 has made them.
+  claim after old_planner.expand_and_book(_) returned answer {
+    if is_valid(answer.0, answer.1) { sheets.all called }
+  }
+
+  claim if result == 0 {
+    after menu.read(_) returned _ { sheets.all called }
+  }
+
   options = cli.read<Options>("ovens") catch e { return cli.report(e) }
   source = io.read(options.menu.path()) catch e { return report_error(2, "{e}") }
   dinner = menu.read(source) catch e { return report_error(2, "{options.menu}: {e}") }

@@ -1,0 +1,119 @@
+// The harm that the menu's rules are there to prevent, as the guests would see it.
+import ./menu { Dish, Menu }
+import ./plan { Plan }
+import ./recipe_rules { is_as_written, is_batch, is_job_for, makes_the_rest }
+import ./schedule { Step }
+
+// Every dish on the menu reaches the table, with a portion for everyone.
+pub proof fn nobody_goes_without(menu: Menu, plan: Plan, number: Size) {
+  require is_job_for(menu, plan.job) and number < menu.dishes.size
+  claim portions_served(menu.dishes[number], plan.job.steps, 0) >= menu.dishes[number].portions
+
+  rest_is_served(menu, plan.job.steps, 0, 0, 0, 0, number)
+}
+
+// Each step on the sheets is in the recipe of the dish that it's named after, and the dish waits no
+// longer after it than the menu file says.
+pub proof fn nothing_spoils(menu: Menu, plan: Plan, at: Size) {
+  require is_job_for(menu, plan.job) and at < plan.slots.size
+  claim any dish in menu.dishes {
+    any written in dish.recipe {
+      step = plan.job.steps[at]
+      due = if step.is_last { 0 } else { plan.slots[at + 1].start }
+      end = plan.slots[at].start + written.minutes + step.trays * written.minutes_per_tray
+      is_of(dish, step) and step.task == written.task and 0 <= due - end <= written.may_wait
+    }
+  }
+
+  rest_is_written(menu, plan.job.steps, 0, 0, 0, 0, at)
+}
+
+spec fn is_of(dish: Dish, step: Step) -> Bool {
+  step.batch == dish.name or (dish.name.bytes + " (".bytes).is_prefix_of(step.batch.bytes)
+}
+
+// The portions of a dish that the steps from `at` on send to the table.
+spec fn portions_served(dish: Dish, steps: [Step], at: Int) -> Int {
+  claim result >= 0
+  decreases steps.size - at
+
+  if at < 0 or at >= steps.size { return 0 }
+  is_served = steps[at].is_last and is_of(dish, steps[at])
+  portions_served(dish, steps, at + 1)
+    + if is_served { steps[at].trays * dish.portions_per_tray } else { 0 }
+}
+
+proof fn served_from_earlier(dish: Dish, steps: [Step], earlier: Int, later: Int) {
+  require 0 <= earlier <= later
+  claim portions_served(dish, steps, earlier) >= portions_served(dish, steps, later)
+  decreases later - earlier
+
+  if earlier < later { served_from_earlier(dish, steps, earlier + 1, later) }
+}
+
+proof fn rest_is_served(
+  menu: Menu,
+  steps: [Step],
+  at: Int,
+  number: Int,
+  batches: Int,
+  portions: Int,
+  wanted: Int,
+) {
+  require 0 <= number <= wanted < menu.dishes.size and at >= 0
+  require makes_the_rest(menu, steps, at, number, batches, portions)
+  claim portions_served(menu.dishes[wanted], steps, at)
+    >= menu.dishes[wanted].portions - if number == wanted { portions } else { 0 }
+  decreases (menu.dishes.size - number, steps.size - at)
+
+  dish = menu.dishes[number]
+  if portions < dish.portions {
+    next = at + dish.recipe.size
+    made = portions + steps[at].trays * dish.portions_per_tray
+    rest_is_served(menu, steps, next, number, batches + 1, made, wanted)
+    served_from_earlier(menu.dishes[wanted], steps, at, next - 1)
+    prove recipe_rules.is_stage(
+      menu,
+      dish,
+      steps[at],
+      steps[at + (dish.recipe.size - 1)],
+      dish.recipe.size - 1,
+    )
+    prove is_of(dish, steps[at])
+  } else if number < wanted {
+    rest_is_served(menu, steps, at, number + 1, 0, 0, wanted)
+  }
+}
+
+proof fn rest_is_written(
+  menu: Menu,
+  steps: [Step],
+  at: Int,
+  number: Int,
+  batches: Int,
+  portions: Int,
+  wanted: Int,
+) {
+  require 0 <= at <= wanted < steps.size and number >= 0
+  require makes_the_rest(menu, steps, at, number, batches, portions)
+  claim any dish in menu.dishes {
+    any written in dish.recipe {
+      is_of(dish, steps[wanted]) and is_as_written(steps[wanted], written)
+    }
+  }
+
+  decreases (menu.dishes.size - number, steps.size - at)
+
+  dish = menu.dishes[number]
+  next = at + dish.recipe.size
+  if portions >= dish.portions {
+    rest_is_written(menu, steps, at, number + 1, 0, 0, wanted)
+  } else if wanted >= next {
+    made = portions + steps[at].trays * dish.portions_per_tray
+    rest_is_written(menu, steps, next, number, batches + 1, made, wanted)
+  } else {
+    prove recipe_rules.is_stage(menu, dish, steps[at], steps[at + (wanted - at)], wanted - at)
+    prove is_of(dish, steps[at])
+    prove is_as_written(steps[wanted], dish.recipe[wanted - at])
+  }
+}
