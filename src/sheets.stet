@@ -1,10 +1,10 @@
 // The sheets that are pinned up in the kitchen: one for each cook and oven, and one for the
 // counter.
 import unicode
+import ./bookings { Booking, bookings_at }
 import ./clock { WallClock }
-import ./menu { Celsius, Oven, room_celsius }
+import ./dial { Setting }
 import ./plan { Plan }
-import ./schedule { Place, Step, minutes_to_reach }
 
 pub fn all(plan: Plan, wall: WallClock) -> Text {
   var text = ""
@@ -13,28 +13,13 @@ pub fn all(plan: Plan, wall: WallClock) -> Text {
   }
 
   for number, oven in plan.job.ovens {
-    rows = oven_rows(oven, bookings_at(:oven(number), plan), wall)
+    rows = oven_rows(dial.settings_for(plan, number), bookings_at(:oven(number), plan), wall)
     text.add(sheet("Oven: {oven.name}, room for {trays_text(oven.trays)}", rows))
   }
 
   resting = bookings_at(:counter, plan)
   if not resting.is_empty() { text.add(sheet("Left to itself", task_rows(resting, wall))) }
   text
-}
-
-data Booking { step: Step, start: Int, end: Int }
-
-// What happens in one place, in order of starting.
-fn bookings_at(place: Place, plan: Plan) -> List<Booking> {
-  var bookings = List<Booking>()
-  for at, slot in plan.slots {
-    if slot.place != place { continue }
-    step = plan.job.steps[at]
-    bookings.push(Booking { step, start: slot.start, end: slot.start + step.minutes })
-  }
-
-  bookings.sort_by(booking => booking.start)
-  bookings
 }
 
 fn sheet(title: Str, rows: [List<Text>]) -> Text {
@@ -61,8 +46,8 @@ type Action = take_out | set_dial | put_in
 
 data OvenLine { minute: Int, action: Action, cells: List<Text> }
 
-fn oven_rows(oven: Oven, bakes: [Booking], wall: WallClock) -> List<List<Text>> {
-  var lines = dial_lines(oven, bakes, wall)
+fn oven_rows(settings: [Setting], bakes: [Booking], wall: WallClock) -> List<List<Text>> {
+  var lines = dial_lines(settings, wall)
   for Booking { step, start, end } in bakes {
     trays = trays_text(step.trays)
     task = "{step.task} until {wall.show(end)}"
@@ -76,33 +61,15 @@ fn oven_rows(oven: Oven, bakes: [Booking], wall: WallClock) -> List<List<Text>> 
   rows
 }
 
-// An oven is switched on as late as it can be. After that, its dial is turned as soon as the last
-// dish at the old temperature is out.
-fn dial_lines(oven: Oven, bakes: [Booking], wall: WallClock) -> List<OvenLine> {
-  first = bakes.first() else return []
-  var current = celsius_of(first), empty_at = first.end
-  switch_on = first.start - minutes_to_reach(oven, room_celsius, current)
-  var lines: List<OvenLine> = [dial_line("On", switch_on, current, wall.show(first.start))]
-  for bake in bakes {
-    wanted = celsius_of(bake)
-    if wanted != current {
-      ready = empty_at + minutes_to_reach(oven, current, wanted)
-      lines.push(dial_line("Set", empty_at, wanted, wall.show(ready)))
-      current = wanted
-    }
-
-    empty_at = max(empty_at, bake.end)
+fn dial_lines(settings: [Setting], wall: WallClock) -> List<OvenLine> {
+  last = settings.last() else return []
+  var lines = List<OvenLine>()
+  for at, Setting { celsius, from, ready, .. } in settings {
+    verb = if at == 0 { "On" } else { "Set" }
+    cells: List<Text> = [verb, "{celsius} °C", "", "Ready at {wall.show(ready)}"]
+    lines.push(OvenLine { minute: from, action: :set_dial, cells })
   }
 
-  lines.push(OvenLine { minute: empty_at, action: :set_dial, cells: ["Off"] })
+  lines.push(OvenLine { minute: last.until, action: :set_dial, cells: ["Off"] })
   lines
-}
-
-fn dial_line(verb: Str, minute: Int, celsius: Celsius, ready: Str) -> OvenLine {
-  OvenLine { minute, action: :set_dial, cells: [verb, "{celsius} °C", "", "Ready at {ready}"] }
-}
-
-fn celsius_of(bake: Booking) -> Celsius {
-  :heat(celsius) = bake.step.need else panic("a Plan only has bakes in its ovens")
-  celsius
 }

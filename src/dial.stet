@@ -1,0 +1,119 @@
+// Works out when an oven is switched on, turned to another temperature and switched off.
+import ./bookings { Booking, bookings_at }
+import ./menu { Celsius, Oven, room_celsius }
+import ./plan { Plan }
+import ./rules { can_open_at, can_reach }
+import ./schedule { Step, minutes_to_reach }
+
+// The dial is turned at `from`. At `until`, it's turned again or the oven is switched off.
+pub data Setting { celsius: Celsius, from: Int, ready: Int, until: Int }
+
+// An oven is switched on as late as it can be. After that, its dial is turned as soon as the last
+// dish at the old temperature is out.
+pub fn settings_for(plan: Plan, number: Size) -> List<Setting> {
+  require number < plan.job.ovens.size
+  claim leave_time(plan.job.ovens[number], result)
+  claim every at, slot in plan.slots {
+    if slot.place == :oven(number) {
+      any setting in result { covers(setting, plan.job.steps[at], slot.start) }
+    }
+  }
+
+  // Nobody has to come in before the kitchen's start to switch it on.
+  claim every minute: Int {
+    if can_open_at(plan.job, plan.slots, minute) and result.size > 0 { minute <= result[0].from }
+  }
+
+  bakes = bookings_at(:oven(number), plan)
+  settings_for_bakes(plan.job.ovens[number], bakes)
+}
+
+fn settings_for_bakes(oven: Oven, bakes: [Booking]) -> List<Setting> {
+  proved require every bake in bakes {
+    bake.step.need is :heat(_) and bake.end == bake.start + bake.step.minutes
+  }
+
+  proved require every b in 0..bakes.size {
+    every a in 0..b { can_follow(oven, bakes[a], bakes[b]) }
+  }
+
+  claim leave_time(oven, result)
+  claim every bake in bakes {
+    any setting in result { covers(setting, bake.step, bake.start) }
+  }
+
+  claim result.is_empty() == bakes.is_empty()
+  claim if bakes.size > 0 and bakes[0].step.need is :heat(celsius) {
+    result[0].from == bakes[0].start - minutes_to_reach(oven, room_celsius, celsius)
+  }
+
+  first = bakes.first() else return []
+  celsius = celsius_of(first)
+  switch_on = first.start - minutes_to_reach(oven, room_celsius, celsius)
+  var settings = List<Setting>()
+  var current = Setting { celsius, from: switch_on, ready: first.start, until: first.end }
+  for at, bake in bakes {
+    invariant leave_time(oven, settings + [current])
+    invariant (settings + [current])[0].from == switch_on
+    invariant every done in 0..at {
+      covers(current, bakes[done].step, bakes[done].start)
+        or any setting in settings { covers(setting, bakes[done].step, bakes[done].start) }
+    }
+
+    invariant every later in at..bakes.size {
+      current.ready <= bakes[later].start
+        and (bakes[later].step.need is :heat(next)
+          and (next == current.celsius
+            or can_reach(oven, current.celsius, next, bakes[later].start - current.until)))
+    }
+
+    wanted = celsius_of(bake)
+    if wanted != current.celsius {
+      settings.push(current)
+      ready = current.until + minutes_to_reach(oven, current.celsius, wanted)
+      current = Setting { celsius: wanted, from: current.until, ready, until: bake.end }
+    }
+
+    current.until = max(current.until, bake.end)
+  }
+
+  settings.push(current)
+  settings
+}
+
+fn celsius_of(bake: Booking) -> Celsius {
+  :heat(celsius) = bake.step.need else panic("a Plan only has bakes in its ovens")
+  celsius
+}
+
+// Each setting takes over from the one before, and lasts until the oven has had time to get ready.
+pub spec fn leave_time(oven: Oven, settings: [Setting]) -> Bool {
+  every at, setting in settings {
+    (at == 0 or setting.from == settings[at - 1].until)
+      and can_reach(
+        oven,
+        celsius_before(settings, at),
+        setting.celsius,
+        setting.ready - setting.from,
+      )
+      and setting.ready <= setting.until
+  }
+}
+
+pub spec fn celsius_before(settings: [Setting], at: Int) -> Int {
+  if at <= 0 { room_celsius } else { settings[at - 1].celsius }
+}
+
+// The oven is ready at a bake's temperature before it goes in, and is left alone until it's out.
+pub spec fn covers(setting: Setting, step: Step, start: Int) -> Bool {
+  step.need == :heat(setting.celsius)
+    and setting.ready <= start
+    and start + step.minutes <= setting.until
+}
+
+// What a valid schedule guarantees of two bakes in one oven.
+spec fn can_follow(oven: Oven, earlier: Booking, later: Booking) -> Bool {
+  (:heat(current), :heat(wanted)) = (earlier.step.need, later.step.need) else return false
+  earlier.start <= later.start
+    and (current == wanted or can_reach(oven, current, wanted, later.start - earlier.end))
+}

@@ -1,0 +1,29 @@
+import ./samples { bake, job_of, slots_at, work }
+import ./schedule { Minute }
+
+fn settings_at(steps: [Step], starts: [Minute]) -> List<Setting> {
+  job = job_of(steps)
+  slots = slots_at(job, starts)
+  settings_for(plan.choose(job, slots, slots) else panic("the test's schedule is valid"), 0)
+}
+
+test "an oven with nothing to bake stays off" {
+  expect settings_at([work("Salad", 10)], [-10]).is_empty()
+}
+
+test "a short bake that goes in last doesn't free the dial" {
+  steps = [bake("Pie", 20, 180), bake("Roast", 60, 200, 3, 60), bake("Buns", 10, 200, 1, 90)]
+  expect settings_at(steps, [-20, -90, -80]) == [
+    Setting { celsius: 200, from: -108, ready: -90, until: -30 },
+    Setting { celsius: 180, from: -30, ready: -26, until: 0 },
+  ]
+}
+
+test "an oven can return to a temperature, and each change is rounded up" {
+  steps = [bake("A", 10, 181, 1, 60), bake("B", 10, 192, 1, 60), bake("C", 10, 181)]
+  expect settings_at(steps, [-35, -23, -10]) == [
+    Setting { celsius: 181, from: -52, ready: -35, until: -25 },
+    Setting { celsius: 192, from: -25, ready: -23, until: -13 },
+    Setting { celsius: 181, from: -13, ready: -10, until: 0 },
+  ]
+}
