@@ -1,0 +1,121 @@
+// The harm that the dial's settings are there to prevent: food in an oven that's too hot or cold.
+// This follows a thermometer in the oven from minute to minute, knowing only when the dial is
+// turned and to what. It uses none of the code's sums for how long a change takes.
+import ./dial { Setting, celsius_before, covers, leave_time, settings_for }
+import ./menu { Oven, room_celsius }
+import ./plan { Plan }
+
+// The thermometer shows a dish's temperature from the moment it goes in until it comes out.
+pub proof fn every_bake_is_at_its_temperature(plan: Plan, at: Size, number: Size, minute: Int) {
+  require at < plan.slots.size
+    and plan.slots[at].place == :oven(number)
+    and number < plan.job.ovens.size
+  require plan.slots[at].start <= minute <= plan.slots[at].start + plan.job.steps[at].minutes
+  claim if settings_for(plan, number) returns settings {
+    plan.job.steps[at].need is :heat(celsius)
+      and thermometer(plan.job.ovens[number], settings, minute) == celsius
+  }
+
+  if settings_for(plan, number) returns settings {
+    prove every which in 0..settings.size {
+      if covers(settings[which], plan.job.steps[at], plan.slots[at].start) {
+        thermometer(plan.job.ovens[number], settings, minute) == settings[which].celsius
+      }
+    } by {
+      holds_once_ready(plan.job.ovens[number], settings, which, minute)
+    }
+  }
+}
+
+// It also shows what the dial says at each "Ready at" time.
+pub proof fn ready_means_ready(plan: Plan, number: Size) {
+  require number < plan.job.ovens.size
+  claim if settings_for(plan, number) returns settings {
+    every setting in settings {
+      thermometer(plan.job.ovens[number], settings, setting.ready) == setting.celsius
+    }
+  }
+
+  if settings_for(plan, number) returns settings {
+    prove every which in 0..settings.size {
+      thermometer(plan.job.ovens[number], settings, settings[which].ready)
+        == settings[which].celsius
+    } by {
+      holds_once_ready(plan.job.ovens[number], settings, which, settings[which].ready)
+    }
+  }
+}
+
+// An oven is cold until it's switched on. Then each minute takes it toward what the dial says.
+spec fn thermometer(oven: Oven, settings: [Setting], minute: Int) -> Int {
+  decreases if settings.is_empty() { 0 } else { minute - settings[0].from }
+
+  if settings.is_empty() or minute <= settings[0].from { return room_celsius }
+  before = thermometer(oven, settings, minute - 1)
+  is_off = minute - 1 >= settings[settings.size - 1].until
+  wanted = if is_off { room_celsius } else { last_turned_to(settings, settings.size, minute - 1) }
+  wanted.clamp(before - oven.cools_per_minute, before + oven.heats_per_minute)
+}
+
+// Where the first `count` settings have left the dial at `minute`.
+spec fn last_turned_to(settings: [Setting], count: Int, minute: Int) -> Int {
+  if count <= 0 or count > settings.size { return room_celsius }
+  if settings[count - 1].from <= minute { return settings[count - 1].celsius }
+  last_turned_to(settings, count - 1, minute)
+}
+
+proof fn holds_once_ready(oven: Oven, settings: [Setting], at: Int, minute: Int) {
+  require leave_time(oven, settings) and 0 <= at < settings.size
+  require settings[at].ready <= minute <= settings[at].until
+  claim thermometer(oven, settings, minute) == settings[at].celsius
+  decreases at
+
+  setting = settings[at]
+  if at > 0 { holds_once_ready(oven, settings, at - 1, setting.from) }
+  approaches(oven, settings, at, minute - setting.from)
+  prove (minute - setting.from) * oven.heats_per_minute
+    >= (setting.ready - setting.from) * oven.heats_per_minute
+  prove (minute - setting.from) * oven.cools_per_minute
+    >= (setting.ready - setting.from) * oven.cools_per_minute
+}
+
+// After a turn of the dial, the oven changes at its full rate until it gets there.
+proof fn approaches(oven: Oven, settings: [Setting], at: Int, minutes: Int) {
+  require leave_time(oven, settings) and 0 <= at < settings.size
+  require 0 <= minutes <= settings[at].until - settings[at].from
+
+  spec start = thermometer(oven, settings, settings[at].from)
+  claim thermometer(oven, settings, settings[at].from + minutes) == min(
+    max(settings[at].celsius, start - minutes * oven.cools_per_minute),
+    start + minutes * oven.heats_per_minute,
+  )
+
+  decreases minutes
+
+  if minutes > 0 {
+    approaches(oven, settings, at, minutes - 1)
+    in_order(oven, settings, 0, at)
+    in_order(oven, settings, at, settings.size - 1)
+    is_left_alone(oven, settings, at, settings.size, settings[at].from + minutes - 1)
+  }
+}
+
+proof fn is_left_alone(oven: Oven, settings: [Setting], at: Int, count: Int, minute: Int) {
+  require leave_time(oven, settings) and 0 <= at < count <= settings.size
+  require settings[at].from <= minute < settings[at].until
+  claim last_turned_to(settings, count, minute) == settings[at].celsius
+  decreases count
+
+  if at < count - 1 {
+    in_order(oven, settings, at, count - 2)
+    is_left_alone(oven, settings, at, count - 1, minute)
+  }
+}
+
+proof fn in_order(oven: Oven, settings: [Setting], a: Int, b: Int) {
+  require leave_time(oven, settings) and 0 <= a <= b < settings.size
+  claim settings[a].from <= settings[b].from and settings[a].until <= settings[b].until
+  decreases b - a
+
+  if a < b { in_order(oven, settings, a, b - 1) }
+}
