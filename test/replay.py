@@ -1,193 +1,11 @@
 #!/usr/bin/env python3
-"""Cooks random menus from the printed sheets alone, and checks the rules against the menu file.
-
-It shares no code with the Stet program, so it also covers the expansion, the glue and the printing.
-The old schedule comes straight from the old planner, and is judged here, so nothing that the
-program says about either schedule is taken on trust.
-"""
+"""Cooks random menus, and the largest ones, from the sheets that the built program prints."""
 import collections
-import itertools
 import json
-import math
-import os
-import pathlib
-import random
-import re
-import subprocess
 import sys
 
-PROJECT = pathlib.Path(__file__).resolve().parent.parent
 sys.dont_write_bytecode = True
-sys.path.insert(0, str(PROJECT / "legacy"))
-import planner
-
-ROOM_CELSIUS = 20
-TIME = r"(\d\d):(\d\d)(?: \(([\d,]+) days? before\))?"
-
-
-def random_menu(seed, dishes, cooks, ovens, patience):
-    rng = random.Random(seed)
-
-    def step(number, is_last):
-        kind = rng.choice(["work", "work", "bake", "rest"])
-        may_wait = rng.randint(patience // 4, patience) if is_last else rng.choice([0, 15, 60, patience])
-        extra = {"bake": {"celsius": rng.choice([150, 180, 200])}, "work": {"minutes_per_tray": rng.randint(0, 4)}}
-        return {"task": f"Step {number}", "kind": kind, "minutes": rng.randint(1, 40), "may_wait": may_wait, **extra.get(kind, {})}
-
-    def dish(number):
-        length = rng.randint(1, 4)
-        recipe = [step(at, at == length - 1) for at in range(length)]
-        return {"name": f"Dish {number}", "portions": rng.randint(1, 60), "portions_per_tray": 10, "recipe": recipe}
-
-    def oven(number):
-        rates = {"heats_per_minute": rng.randint(5, 20), "cools_per_minute": rng.randint(2, 9)}
-        return {"name": f"Oven {number}", "trays": rng.randint(2, 6), **rates}
-
-    return {
-        "serve_at": rng.choice(["18:00", "00:30"]),
-        "cooks": [f"Cook {number}" for number in range(cooks)],
-        "ovens": [oven(number) for number in range(ovens)],
-        "dishes": [dish(number) for number in range(dishes)],
-    }
-
-
-def count(text):
-    return int(text.split()[0].replace(",", ""))
-
-
-def times(text):
-    return [int(hour) * 60 + int(minute) - 1440 * count(days or "0") for hour, minute, days in re.findall(TIME, text)]
-
-
-def replay_tasks(rows, kind, done):
-    free_at = float("-inf")
-    for span, batch, task, trays in rows:
-        start, end = times(span)
-        assert kind == "rest" or start >= free_at, "a cook has two jobs at once"
-        free_at = end
-        done[batch].append((start, end, task, kind, None, count(trays)))
-
-
-def minutes_to_reach(oven, current, wanted):
-    rate = oven["heats_per_minute" if wanted > current else "cools_per_minute"]
-    return math.ceil(abs(wanted - current) / rate)
-
-
-def replay_oven(rows, oven, done):
-    celsius, ready_at, now, inside, last_verb = ROOM_CELSIUS, None, float("-inf"), {}, None
-    for when, verb, *cells in rows:
-        [minute] = times(when)
-        assert minute >= now, "the sheet is out of order"
-        assert (verb == "On") == (last_verb is None) and last_verb != "Off", "the oven is off, or already on"
-        if verb in ("Set", "Off"):
-            assert last_verb == "Out" and minute == now, "the dial isn't turned as soon as the oven is empty"
-        if last_verb == "On":
-            assert minute == ready_at, "the oven is switched on sooner than it needs to be"
-        now, last_verb = minute, verb
-        if verb in ("On", "Set"):
-            assert not inside, "the dial was turned on a dish"
-            assert ready_at is None or now >= ready_at
-            wanted = count(cells[0])
-            celsius, ready_at = wanted, now + minutes_to_reach(oven, celsius, wanted)
-            assert times(cells[1]) == [ready_at], "the oven isn't ready when the sheet says"
-        elif verb == "In":
-            assert now >= ready_at, "the oven wasn't ready"
-            assert cells[0] not in inside
-            inside[cells[0]] = (now, times(cells[2])[0], cells[2].split(" until ")[0], "bake", celsius, count(cells[1]))
-            assert sum(bake[-1] for bake in inside.values()) <= oven["trays"], "too many trays"
-        elif verb == "Out":
-            assert inside[cells[0]][1] == now and inside[cells[0]][-1] == count(cells[1])
-            done[cells[0]].append(inside.pop(cells[0]))
-        else:
-            assert verb == "Off" and not inside
-    assert not inside and last_verb in (None, "Off"), "the oven is left on"
-
-
-def check_dish(dish, batches, serve_at):
-    assert sum(steps[0][-1] for steps in batches) == -(-dish["portions"] // dish["portions_per_tray"]), "trays are missing"
-    for steps in batches:
-        due = [step[0] for step in steps[1:]] + [serve_at]
-        for (start, end, task, kind, celsius, trays), wanted, next_start in zip(steps, dish["recipe"], due, strict=True):
-            assert (task, kind, celsius, trays) == (wanted["task"], wanted["kind"], wanted.get("celsius"), steps[0][-1])
-            assert end - start == wanted["minutes"] + trays * wanted.get("minutes_per_tray", 0)
-            assert 0 <= next_start - end <= wanted.get("may_wait", 0), "a wait isn't allowed"
-
-
-def replay(menu, sheets):
-    """Checks the sheets, and returns the first time that's on any of them."""
-    done = collections.defaultdict(list)
-    for sheet in sheets:
-        title, *lines = sheet.splitlines()
-        rows = [re.split("  +", line) for line in lines if line != "Nothing to do."]
-        if title.startswith("== Oven: "):
-            [oven] = [oven for oven in menu["ovens"] if title.startswith(f"== Oven: {oven['name']},")]
-            replay_oven(rows, oven, done)
-        else:
-            replay_tasks(rows, "work" if title.startswith("== Cook: ") else "rest", done)
-    titles = [f"== Cook: {cook} ==" for cook in menu["cooks"]]
-    titles += [f"== Oven: {oven['name']}, room for {oven['trays']:,} tray{'s' * (oven['trays'] > 1)} ==" for oven in menu["ovens"]]
-    assert [sheet.split("\n")[0] for sheet in sheets] in (titles, titles + ["== Left to itself =="])
-    assert {batch.split(" (")[0] for batch in done} == {dish["name"] for dish in menu["dishes"]}
-    for dish in menu["dishes"]:
-        batches = [sorted(steps) for batch, steps in done.items() if batch.split(" (")[0] == dish["name"]]
-        check_dish(dish, batches, times(menu["serve_at"])[0])
-    return min(times("\n".join(sheets)))
-
-
-def old_schedule(menu):
-    """Returns when the old planner's schedule opens the kitchen, and whether it keeps the rules."""
-    batches = planner.expand(menu)
-    openings, is_valid, diary = [], True, collections.defaultdict(list)
-    for batch, slots in zip(batches, planner.book(menu, batches), strict=True):
-        due = [start for start, _ in slots[1:]] + [0]
-        for step, (start, number), next_start in zip(batch["steps"], slots, due, strict=True):
-            end = start + step["minutes"]
-            is_valid &= 0 <= next_start - end <= step["may_wait"]
-            openings.append(start)
-            if step["kind"] == "bake":
-                openings.append(start - minutes_to_reach(menu["ovens"][number], ROOM_CELSIUS, step["celsius"]))
-                is_valid &= batch["trays"] <= menu["ovens"][number]["trays"]
-            if step["kind"] != "rest":
-                diary[step["kind"], number].append((start, end, step["celsius"]))
-    for (kind, number), entries in diary.items():
-        for (_, end, current), (start, _, wanted) in itertools.pairwise(sorted(entries)):
-            assert end <= start, "the old planner gives a cook or an oven one batch at a time"
-            if kind == "bake":
-                is_valid &= end + minutes_to_reach(menu["ovens"][number], current, wanted) <= start
-    return times(menu["serve_at"])[0] + min(openings), is_valid
-
-
-def verdict(summary, which):
-    """Returns the start that the program states for a schedule, and whether it calls it valid."""
-    [line] = [line for line in summary.splitlines() if line.startswith(f"The {which} schedule starts at ")]
-    assert line.endswith((" and keeps every rule.", ", but can't be used:"))
-    return times(line)[0], line.endswith("every rule.")
-
-
-def cook(menu, effort):
-    """Runs the program, checks what it prints, and says how the menu turned out."""
-    pathlib.Path("menu.json").write_text(json.dumps(menu))
-    run = subprocess.run([os.environ["PROGRAM"], "menu.json", "--effort", str(effort)], capture_output=True, encoding="utf-8", timeout=60)
-    assert run.returncode in (0, 1), run.stderr
-    summary, *sheets = run.stdout.split("\n\n")
-    old_start, is_old_valid = old_schedule(menu)
-    assert verdict(summary, "old") == (old_start, is_old_valid), "the old schedule is misreported"
-    new_start, is_new_valid = verdict(summary, "new")
-    if run.returncode == 1:
-        assert not sheets and not is_old_valid and not is_new_valid, run.stdout
-        return "stuck"
-    start = replay(menu, sheets)
-    is_new_used = is_new_valid and (not is_old_valid or new_start >= old_start)
-    assert is_new_used or is_old_valid
-    assert start == (new_start if is_new_used else old_start), "the sheets don't start at the stated time"
-    decision = summary.splitlines()[-1]
-    assert decision.startswith(f"These sheets follow the {'new' if is_new_used else 'old'} schedule")
-    assert decision.endswith(f"Serve at {menu['serve_at']}.")
-    if not is_old_valid:
-        return "rescued"
-    assert start >= old_start, "the kitchen starts earlier than it used to"
-    return "later" if start > old_start else "same" if is_new_used else "kept"
-
+from kitchen import PROJECT, cook, random_menu
 
 outcomes = collections.Counter()
 for seed in range(120):
