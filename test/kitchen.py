@@ -156,6 +156,36 @@ def old_schedule(menu):
     return times(menu["serve_at"])[0] + min(openings), is_valid
 
 
+def is_in_its_own_way(menu, batch):
+    """Whether two bakes in a row can only use one oven, which can't change temperature in time."""
+    ovens = [oven for oven in menu["ovens"] if oven["trays"] >= batch["trays"]]
+    return len(ovens) == 1 and any(
+        step["kind"] == after["kind"] == "bake"
+        and minutes_to_reach(ovens[0], step["celsius"], after["celsius"]) > step["may_wait"]
+        for step, after in itertools.pairwise(batch["steps"])
+    )
+
+
+def has_too_much_work(menu, batches):
+    """Whether the work that must fall in some last stretch is more than the cooks can do in it."""
+    work = []
+    for batch in batches:
+        lead = 0
+        for step in reversed(batch["steps"]):
+            lead += step["may_wait"] + step["minutes"]
+            if step["kind"] == "work":
+                work.append((lead, step["minutes"]))
+    return any(
+        sum(minutes for lead, minutes in work if lead <= stretch) > stretch * len(menu["cooks"]) for stretch, _ in work
+    )
+
+
+def is_impossible(menu):
+    """Whether a simple argument shows that no schedule is valid. Some impossible menus have none."""
+    batches = planner.expand(menu)
+    return has_too_much_work(menu, batches) or any(is_in_its_own_way(menu, batch) for batch in batches)
+
+
 def verdict(summary, which):
     """Returns the start that the program states for a schedule, and whether it calls it valid."""
     [line] = [line for line in summary.splitlines() if line.startswith(f"The {which} schedule starts at ")]
@@ -174,8 +204,9 @@ def cook(menu, effort):
     new_start, is_new_valid = verdict(summary, "new")
     if run.returncode == 1:
         assert not sheets and not is_old_valid and not is_new_valid, run.stdout
-        return "stuck"
+        return "impossible" if is_impossible(menu) else "missed"
     start = replay(menu, sheets)
+    assert not is_impossible(menu), "the argument in is_impossible is unsound"
     is_new_used = is_new_valid and (not is_old_valid or new_start >= old_start)
     assert is_new_used or is_old_valid
     assert start == (new_start if is_new_used else old_start), "the sheets don't start at the stated time"

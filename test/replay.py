@@ -7,19 +7,23 @@ import sys
 sys.dont_write_bytecode = True
 from kitchen import PROJECT, cook, random_menu
 
-outcomes = collections.Counter()
+outcomes, unsearched = collections.Counter(), collections.Counter()
 for seed in range(120):
     menu = random_menu(seed, dishes=1 + seed % 12, cooks=3 - seed % 5 // 2, ovens=2 - seed % 7 // 5, patience=360)
     print("seed", seed)
-    # With no search at all, the old schedule is sometimes the one that's printed.
-    outcomes[cook(menu, effort=0 if seed % 11 == 0 else 3)] += 1
-print(outcomes)
+    if seed % 11 == 0:
+        # With no search at all, the old schedule is sometimes the one that's printed.
+        unsearched[cook(menu, effort=0)] += 1
+    outcome = cook(menu, effort=3)
+    assert outcome != "missed", "no schedule was found, and nothing shows that there's none"
+    outcomes[outcome] += 1
+print(outcomes, unsearched)
 assert outcomes["later"] >= 30 and outcomes["rescued"] >= 30, "the menus no longer try much"
-assert outcomes["kept"] >= 1, "no menu tries the old schedule's sheets"
+assert unsearched["kept"] >= 1, "no menu tries the old schedule's sheets"
 
 wedding = json.loads((PROJECT / "examples/wedding.json").read_text())
 assert cook(wedding, effort=100) == "rescued"
-assert cook(random_menu(0, dishes=120, cooks=30, ovens=20, patience=360), effort=10) != "stuck"
+assert cook(random_menu(0, dishes=120, cooks=30, ovens=20, patience=360), effort=10) == "rescued"
 
 
 def one_dish(portions, *recipe):
@@ -35,4 +39,4 @@ assert cook(one_dish(MOST, {**longest, "kind": "work"}, {**longest, "kind": "bak
 # This dish is always a minute in its own way, so it's moved earlier a minute at a time for 90 days.
 bake = {"task": "Bake", "kind": "bake", "minutes": 1}
 rest = {"task": "Rest", "kind": "rest", "minutes": 1, "may_wait": MOST}
-assert cook(one_dish(1, {**bake, "celsius": 181}, {**bake, "celsius": 180, "may_wait": MOST}, rest), effort=1) == "stuck"
+assert cook(one_dish(1, {**bake, "celsius": 181}, {**bake, "celsius": 180, "may_wait": MOST}, rest), effort=1) == "impossible"
