@@ -193,10 +193,10 @@ def verdict(summary, which):
     return times(line)[0], line.endswith("every rule.")
 
 
-def cook(menu, effort):
+def cook(menu, effort, timeout=60):
     """Runs the program, checks what it prints, and says how the menu turned out."""
     pathlib.Path("menu.json").write_text(json.dumps(menu))
-    run = subprocess.run([os.environ["PROGRAM"], "menu.json", "--effort", str(effort)], capture_output=True, encoding="utf-8", timeout=60)
+    run = subprocess.run([os.environ["PROGRAM"], "menu.json", "--effort", str(effort)], capture_output=True, encoding="utf-8", timeout=timeout)
     assert run.returncode in (0, 1), run.stderr
     summary, *sheets = run.stdout.split("\n\n")
     old_start, is_old_valid = old_schedule(menu)
