@@ -39,7 +39,12 @@ pub data Menu is Json {
   dishes: List<Dish>,
 }
 
-pub type MenuError = no_cooks | no_dishes | no_oven_for(Text) | repeated_name(Text)
+pub type MenuError =
+  | no_cooks
+  | no_dishes
+  | no_oven_for(Text)
+  | repeated_name(Text)
+  | named_like_a_batch(Text)
 
 MenuError is Shown {
   fn text(self) -> LogLine {
@@ -48,6 +53,7 @@ MenuError is Shown {
       :no_dishes => "there are no dishes"
       :no_oven_for(dish) => "there's no oven to bake {dish} in"
       :repeated_name(name) => "the name {name} is used twice"
+      :named_like_a_batch(name) => "the name {name} could be taken for a batch of another dish"
     }
   }
 }
@@ -62,7 +68,14 @@ pub fn read(source: [u8]) -> Menu {
 
   refuse_repeats(menu.cooks)
   refuse_repeats(menu.ovens.map(oven => oven.name))
-  refuse_repeats(menu.dishes.map(dish => dish.name))
+  dish_names = menu.dishes.map(dish => dish.name)
+  refuse_repeats(dish_names)
+  if dish_names.first_where(
+    name => whole_dish(name) is some(whole) and dish_names.any(other => other == whole)
+  ) is some(name) {
+    fail MenuError.named_like_a_batch(name)
+  }
+
   menu
 }
 
@@ -79,6 +92,14 @@ fn refuse_repeats(names: [Name]) {
     if seen.has(name) { fail MenuError.repeated_name(name) }
     seen.add(name)
   }
+}
+
+// The sheets call a batch of Pie "Pie (1 of 2)". For a name of that form, this returns "Pie".
+fn whole_dish(name: Str) -> Str? {
+  (before, some(numbers)) = (try name.strip_suffix(")")).cut_last('(') else return none
+  (number, some(count)) = numbers.cut_text(" of ") else return none
+  if number.parse_digits(10) is none or count.parse_digits(10) is none { return none }
+  before.strip_suffix(" ")
 }
 
 fn is_printable(text: Str) -> Bool {

@@ -46,6 +46,16 @@ test "two cooks, ovens or dishes can't share a name" {
   expect complaint(twin, "{twin}, {twin}").ends_with("is used twice")
 }
 
+// What's wrong with a menu that has the pie, and another dish with this name.
+fn complaint_beside_pie(name: Str) -> Text { complaint(pie, "{pie}, {pie.replace("Pie", name)}") }
+
+test "a dish can't have a name that the sheets might give to a batch of another" {
+  expect complaint_beside_pie("Pie (1 of 2)")
+    == `the name "Pie (1 of 2)" could be taken for a batch of another dish`
+  expect complaint_beside_pie(each("Tart (1 of 2)", "Pie (vegan)", "Pie (best of all)", "Pie (2)"))
+    == "accepted"
+}
+
 test "a damaged file is read or refused, without a panic" (position: u16, new_byte: u8?) {
   var source = sample().into_bytes()
   at = Int(position) % source.size
