@@ -1,7 +1,7 @@
 // These tests run the real main on a simulated machine.
 import server/scenarios { CommandResult, run_command }
 import ./samples { job_of, slots_at }
-import ./schedule { Step }
+import ./schedule { Place, Slot, Step }
 
 const supper: [u8] = embed "../examples/supper.json"
 const supper_sheets: [u8] = embed "../examples/supper.txt"
@@ -85,6 +85,28 @@ test "nor does one that lets dishes wait longer" with scenarios {
     supper_steps().map(step => Step { ..step, may_wait: step.may_wait + 30 }),
     "a batch of Chicken doesn't follow its recipe, or fits no oven",
   )
+}
+
+test "an old schedule with cooks and ovens that don't exist is reported, and replaced"
+    with scenarios {
+  steps = supper_steps()
+  slots = List.filled(steps.size, Slot { start: -60, place: each(Place.cook(1), Place.oven(1)) })
+  old_planner.OldPlanner.plan.answer_next(:ok(old_planner.OldPlan { steps, slots }))
+  with_menu(supper, () => {
+    run = run_command("menu.json --effort 1")
+    expect run.exit_code == 0 and run.stdout.starts_with("""
+      The old schedule starts at 17:00, but can't be used:
+        "Season" for Chicken is booked in the wrong place.
+      """)
+    expect run.stdout.contains("The new schedule starts at 16:12 and keeps every rule.\n")
+  })
+}
+
+test "a wrong command line ends with 2" with scenarios {
+  with_menu(supper, () => {
+    run = run_command(each("", "menu.json --effort -1", "menu.json --effort 65536"))
+    expect run.exit_code == 2 and run.stdout.is_empty()
+  })
 }
 
 test "a menu that's missing or wrong ends with 2" with scenarios {

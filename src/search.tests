@@ -1,6 +1,6 @@
 import ./check
 import ./menu { Oven }
-import ./samples { bake, big_oven, first, job_of, slots_at, work }
+import ./samples { JobSketch, bake, big_oven, first, job_of, slots_at, work }
 import ./schedule { Need, Place, Step }
 
 // Searches from an old schedule that has everything at once.
@@ -28,6 +28,18 @@ test "a long bake's preparation goes ahead of other work" {
 test "when no schedule is valid, the one with the least extra waiting is proposed" {
   job = job_of([work("Omelette", 5), work("Crêpes", 20)])
   expect search(job).map(slot => slot.start) == [-5, -25]
+}
+
+// A panic here would cost the kitchen its sheets, even if the old schedule was valid.
+test "from any old schedule, the only rule that a proposal can break is the one on waiting" (
+  sketch: JobSketch,
+  old_slots: List<Slot>,
+) {
+  job = sketch.job()
+  var slots = copy old_slots
+  slots.grow_to(job.steps.size, Slot { start: 0, place: :counter })
+  proposed = propose(job, slots[..job.steps.size], 1_000)
+  expect check.faults(job, proposed).all(fault => fault is :waits_too_long(_))
 }
 
 // A job that's small enough to try every schedule of.

@@ -9,3 +9,11 @@ diff "$examples/supper.txt" out
 "$PROGRAM" "$examples/wedding.json" > out
 grep -qxF 'The old schedule starts at 14:14, but can'\''t be used:' out
 grep -qxF 'The new schedule starts at 15:11 and keeps every rule.' out
+
+# Sheets that couldn't be written mustn't look like success.
+if [ -w /dev/full ]; then
+  status=0
+  "$PROGRAM" "$examples/supper.json" --effort 1 > /dev/full 2> err || status=$?
+  [ "$status" -eq 3 ]
+  grep -q 'the output is incomplete' err
+fi
