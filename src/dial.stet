@@ -53,13 +53,13 @@ fn settings_for_bakes(oven: Oven, bakes: [Booking]) -> List<Setting> {
   var settings = List<Setting>()
   var current = Setting { celsius, from: switch_on, ready: first.start, until: first.end }
   for at, bake in bakes {
-    invariant leave_time(oven, settings + [current])
-    invariant (settings + [current])[0].from == switch_on
+    // Each bake so far is covered, by the current setting or an earlier one.
     invariant every done in 0..at {
       covers(current, bakes[done].step, bakes[done].start)
         or any setting in settings { covers(setting, bakes[done].step, bakes[done].start) }
     }
 
+    // Each bake to come can join the current setting, or leaves time to change after it.
     invariant every later in at..bakes.size {
       current.ready <= bakes[later].start
         and (bakes[later].step.need is :heat(next)

@@ -30,8 +30,6 @@ pub fn mismatch(menu: Menu, steps: [Step]) -> Mismatch? {
 
   var at: Size = 0
   for number, dish in menu.dishes {
-    invariant makes_menu(menu, steps) == makes_the_rest(menu, steps, at, number, 0, 0)
-
     var batches = 0, portions = 0
     while portions < dish.portions {
       invariant makes_menu(menu, steps)

@@ -72,14 +72,6 @@ proof fn rest_is_served(
     made = portions + steps[at].trays * dish.portions_per_tray
     rest_is_served(menu, steps, next, number, batches + 1, made, wanted)
     served_from_earlier(menu.dishes[wanted], steps, at, next - 1)
-    prove recipe_rules.is_stage(
-      menu,
-      dish,
-      steps[at],
-      steps[at + (dish.recipe.size - 1)],
-      dish.recipe.size - 1,
-    )
-    prove is_of(dish, steps[at])
   } else if number < wanted {
     rest_is_served(menu, steps, at, number + 1, 0, 0, wanted)
   }
@@ -111,9 +103,5 @@ proof fn rest_is_written(
   } else if wanted >= next {
     made = portions + steps[at].trays * dish.portions_per_tray
     rest_is_written(menu, steps, next, number, batches + 1, made, wanted)
-  } else {
-    prove recipe_rules.is_stage(menu, dish, steps[at], steps[at + (wanted - at)], wanted - at)
-    prove is_of(dish, steps[at])
-    prove is_as_written(steps[wanted], dish.recipe[wanted - at])
   }
 }

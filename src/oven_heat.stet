@@ -73,10 +73,6 @@ proof fn holds_once_ready(oven: Oven, settings: [Setting], at: Int, minute: Int)
   setting = settings[at]
   if at > 0 { holds_once_ready(oven, settings, at - 1, setting.from) }
   approaches(oven, settings, at, minute - setting.from)
-  prove (minute - setting.from) * oven.heats_per_minute
-    >= (setting.ready - setting.from) * oven.heats_per_minute
-  prove (minute - setting.from) * oven.cools_per_minute
-    >= (setting.ready - setting.from) * oven.cools_per_minute
 }
 
 // After a turn of the dial, the oven changes at its full rate until it gets there.
@@ -95,7 +91,6 @@ proof fn approaches(oven: Oven, settings: [Setting], at: Int, minutes: Int) {
   if minutes > 0 {
     approaches(oven, settings, at, minutes - 1)
     in_order(oven, settings, 0, at)
-    in_order(oven, settings, at, settings.size - 1)
     is_left_alone(oven, settings, at, settings.size, settings[at].from + minutes - 1)
   }
 }
@@ -106,10 +101,7 @@ proof fn is_left_alone(oven: Oven, settings: [Setting], at: Int, count: Int, min
   claim last_turned_to(settings, count, minute) == settings[at].celsius
   decreases count
 
-  if at < count - 1 {
-    in_order(oven, settings, at, count - 2)
-    is_left_alone(oven, settings, at, count - 1, minute)
-  }
+  if at < count - 1 { is_left_alone(oven, settings, at, count - 1, minute) }
 }
 
 proof fn in_order(oven: Oven, settings: [Setting], a: Int, b: Int) {
