@@ -15,8 +15,9 @@
 ## Rules that must always hold
 1. An oven never holds more trays than it has room for.
 2. An oven never holds two temperatures at once, and has time to reach each one before food goes in.
+   Run by its sheet, it's at a dish's temperature for the whole of the bake.
 3. No dish waits longer than its recipe permits, between two steps or before it's served.
-4. Every step is done, in the recipe's order, by serving time.
+4. Every portion on the menu is made, with each step as its recipe says and in order, by serving time.
 5. No cook has two jobs at once.
 6. If the old schedule keeps these rules, we get a schedule too, and never start earlier than it does.
 

@@ -47,7 +47,7 @@ examples/wedding.json has two ovens, three cooks and a dozen dishes, and takes a
 | 0 | The sheets were printed. |
 | 1 | No valid schedule was found. It prints what's wrong with the closest one, and no sheets. |
 | 2 | The command line or the menu is wrong. |
-| 3 | The old planner failed, or the output couldn't be written. |
+| 3 | The old planner failed, its steps don't match the menu, or the output couldn't be written. |
 
 ## The menu file
 It's JSON, as in [examples/supper.json](examples/supper.json), with `serve_at`, `cooks`, `ovens` and
@@ -64,20 +64,52 @@ oven is split into even batches. Each step of its `recipe` has these fields.
 | `may_wait` | The minutes that may pass before the next step, or before serving. It's 0 if left out. |
 
 ## What's proved
-Both schedules are checked on every run, and only one that passes can be given sheets. The check is
-proved to pass a schedule exactly when it keeps these rules, which src/rules.stet states:
+The Python and the search aren't proved. What they hand back is **checked on every run**, and it's
+the checks that are proved.
+
+**The steps are the menu's** (src/recipe_rules.stet). The old planner's steps are accepted exactly
+when all of this holds, and otherwise there's no verdict and no sheets:
+- Every dish is there, in order, with enough trays for its portions and none to spare, and nothing
+  else is. A batch has its dish's name, and a number if there's more than one.
+- Each batch has every step of its recipe in order, with the task, kind, length, temperature and
+  allowed wait that the menu gives. A baked batch fits an oven.
+
+**The schedule keeps the rules** (src/rules.stet). A schedule passes exactly when it keeps these,
+and only one that passes can be given sheets:
 - At no minute does an oven hold too many trays or two temperatures, and it has time to heat or cool
   between two.
 - Each step is over before the next one, and by serving time. No wait is longer than its step allows.
 - Each step has the cook or oven that it needs, and no cook has two jobs at once.
 
-It's also proved that if either schedule is valid, a valid one is chosen, and that it starts no
-earlier than a valid old one, counting the time to heat the ovens from cold.
+These are proved from there on, with no further check:
+- **Sheets are only made for the menu that was read,** so every portion is served, and no dish waits
+  longer than the menu says (src/main.stet, src/guests.stet).
+- **If either schedule is valid, a valid one is chosen.** It starts no earlier than a valid old one,
+  counting the time to heat the ovens from cold, and no oven is switched on before that start.
+- **An oven is at a dish's temperature for the whole of its bake,** if it's run by the times that
+  are worked out for its On, Set and Off lines. It's also at temperature by each "Ready at" time
+  (src/dial.stet, src/oven_heat.stet). That takes an oven to start at 20 °C, and to heat and cool at
+  the menu's rates whatever is in it.
+- **The list behind each sheet** has all of that cook's or oven's steps, and no others, in order of
+  starting (src/bookings.stet).
+
+The proofs start from the menu once it's been read, and stop at those lists and times, before they
+become text. They cover runs that finish, and don't rule out a crash or a hang.
 
 ## What's only tested
+- **Reading the menu, and the printing,** which includes the clock times, the order of an oven's
+  lines and the verdicts. test/replay.py cooks 120 random menus from the printed sheets alone, and
+  compares them with the recipes. The stated start has to be the first time on the sheets.
+- **The old schedule is the one that the old planner books.** The proofs take it as the Python hands
+  it over. The replay books it separately, judges it, and compares that with the program's verdict.
+- **How a dish is split.** The check accepts any split that fits, and test/old_planner.py tests that
+  it's even.
 - **The search.** It can miss the latest start, or miss a valid schedule when the old one is invalid.
-  On 300 tiny jobs, it does as well as trying every schedule.
-- **Reading the menu, the Python's expansion, and the printing.** The proofs take each step's length,
-  trays, temperature and allowed wait as the Python gives them. test/replay.py covers the whole
-  path, by cooking random menus from the printed sheets and comparing them with the recipes.
+  - On 300 tiny jobs, it does as well as trying every schedule.
+  - Each random menu that it finds no schedule for is shown to have none.
+  - test/finds_schedules.py builds menus of 4 to 12 dishes around a valid schedule. All 90 that have
+    15 minutes to spare on every wait get sheets. So do 88 of the 90 that have none to spare, and
+    the other two do at `--effort 2000` (slow/hard_menus.py, which is run by hand).
+  - Misses are commoner on the largest of those. Of 300 menus with 10 to 12 dishes and no minute to
+    spare, measured once, 25 got no sheets at the usual effort.
 - **Speed.** 120 dishes take about five seconds, and 2,000 batches in one oven about forty.
