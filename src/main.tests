@@ -51,6 +51,31 @@ test "a menu that can't be cooked gets no sheets, and ends with 1" with scenario
   })
 }
 
+// Ana has to go back and forth between these two, and each has to wait to let the other by.
+test "two dishes that only fit by taking turns get sheets" with scenarios {
+  turns = """
+    \{"serve_at": "18:00", "cooks": ["Ana"],
+     "ovens": [\{"name": "Range", "trays": 4, "heats_per_minute": 10, "cools_per_minute": 5}],
+     "dishes": [
+      \{"name": "Fish", "portions": 1, "portions_per_tray": 1, "recipe": [
+        \{"task": "Stuff", "kind": "work", "minutes": 25, "may_wait": 10},
+        \{"task": "Bake", "kind": "bake", "minutes": 25, "celsius": 180, "may_wait": 5},
+        \{"task": "Skin", "kind": "work", "minutes": 5, "may_wait": 5},
+        \{"task": "Plate", "kind": "work", "minutes": 15, "may_wait": 15}]},
+      \{"name": "Mousse", "portions": 1, "portions_per_tray": 1, "recipe": [
+        \{"task": "Melt", "kind": "work", "minutes": 20, "may_wait": 5},
+        \{"task": "Whisk", "kind": "work", "minutes": 20, "may_wait": 10},
+        \{"task": "Pour", "kind": "work", "minutes": 5},
+        \{"task": "Set", "kind": "rest", "minutes": 25, "may_wait": 20}]}]}
+    """
+
+  with_menu(turns, () => {
+    run = run_command("menu.json --effort 1")
+    expect run.exit_code == 0
+    expect run.stdout.contains("The new schedule starts at 16:20 and keeps every rule.\n")
+  })
+}
+
 test "a failure of the old planner ends with 3" with scenarios {
   old_planner.OldPlanner.plan.answer_next(:malformed)
   with_menu(supper, () => {
