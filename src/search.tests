@@ -99,3 +99,48 @@ test "on 300 tiny jobs, it starts as late as trying every schedule does" {
   found: Int? = if check.faults(job, slots).is_empty() { job.kitchen_start(slots) } else { none }
   expect found == best_start(job, edit slots, job.steps.size)
 }
+
+// Makes a valid schedule for two to four dishes, and the job that allows no other wait than it has.
+// Steps wait for no reason too, so this isn't what booking each as late as it fits would give.
+fn scheduled_job(edit rng: Rng) -> (Job, List<Slot>) {
+  var job = job_of([work("Dish 0", 5)]), slots = slots_at(job, [-5])
+  if rng.chance(0.3) { job.cooks.push("Ben") }
+  if rng.chance(0.3) { job.ovens.push(Oven { ..big_oven(), heats_per_minute: 5 }) }
+
+  for dish in 1..=rng.between(2, 4) {
+    trays = rng.between(1, 3)
+    for stage in 0..rng.between(2, 4) {
+      cook = Place.cook(rng.below(job.cooks.size))
+      oven = Place.oven(rng.below(job.ovens.size))
+      kinds: List<(Need, Place)> = [
+        (:hands, cook),
+        (:hands, cook),
+        (:heat(180), oven),
+        (:heat(200), oven),
+        (:nothing, :counter),
+      ]
+      (need, place) = kinds[rng.below(kinds.size)]
+
+      // Steps are added from the last back, and each is moved earlier until it fits.
+      step = work("Dish {dish}", rng.between(3, 30), rng.below(15))
+      due = if stage == 0 { 0 } else { slots[0].start }
+      job.steps.insert(0, Step { ..step, need, trays, is_last: stage == 0 })
+      slots.insert(0, Slot { start: due - step.may_wait - step.minutes, place })
+      while not check.faults(job, slots).is_empty() {
+        job.steps[0].may_wait += 1
+        slots[0].start -= 1
+      }
+    }
+  }
+
+  (job, slots)
+}
+
+test "on 1,000 small jobs made from a valid schedule, it finds one that starts no earlier" {
+  set_time_limit(120s)
+  var rng = random.new(u64(each(0..1000)))
+  (job, known) = scheduled_job(edit rng)
+  found = search(job)
+  expect check.faults(job, found) == []
+  expect job.kitchen_start(found) >= job.kitchen_start(known)
+}
