@@ -29,7 +29,7 @@
   if they're free, and otherwise goes to the free cook who has worked least.
 - A batch is never divided between ovens, and the search never changes how a dish was split.
 - If the old and new schedules start at the same time, the new one is printed. Among schedules that
-  start together, the search prefers the one with the least waiting in all.
+  start together, the search prefers less waiting in all, but may not find the least.
 - The same menu and effort always give the same sheets.
 - A time before the day of serving is printed as `23:30 (1 day before)`. Clock changes are ignored.
 - A menu is refused if it has an unknown field, no cook or no dish, a bake but no oven, or two cooks,

@@ -104,12 +104,16 @@ become text. They cover runs that finish, and don't rule out a crash or a hang.
   it over. The replay books it separately, judges it, and compares that with the program's verdict.
 - **How a dish is split.** The check accepts any split that fits, and test/old_planner.py tests that
   it's even.
-- **The search.** It can miss the latest start, or miss a valid schedule when the old one is invalid.
+- **The search.** It reorders the steps, and then, if there are at most 64, goes through all the
+  other schedules for as long as `--effort` allows. So it can miss the latest start, or miss a valid
+  schedule when the old one is invalid. Above 64 steps, a higher effort may never find one.
   - On 300 tiny jobs, it does as well as trying every schedule.
+  - 1,000 jobs of two to four dishes are made from a valid schedule, and each gets one that starts
+    no earlier.
   - Each random menu that it finds no schedule for is shown to have none.
   - test/finds_schedules.py builds menus of 4 to 12 dishes around a valid schedule. All 90 that have
-    15 minutes to spare on every wait get sheets. So do 88 of the 90 that have none to spare, and
-    the other two do at `--effort 2000` (slow/hard_menus.py, which is run by hand).
+    15 minutes to spare on every wait get sheets. So do 89 of the 90 that have none to spare, and
+    the other does at `--effort 2000` (slow/hard_menus.py, which is run by hand).
   - Misses are commoner on the largest of those. Of 300 menus with 10 to 12 dishes and no minute to
-    spare, measured once, 25 got no sheets at the usual effort.
+    spare, measured once, 7 got no sheets at the usual effort.
 - **Speed.** 120 dishes take about five seconds, and 2,000 batches in one oven about forty.

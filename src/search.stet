@@ -1,9 +1,11 @@
-// Looks for a later start than the old schedule's, by simulated annealing on the order of booking.
-// Nothing here is trusted: plan.stet checks what it proposes.
+// Looks for a later start than the old schedule's, first by simulated annealing on the order of
+// booking, and then among all schedules. Nothing here is trusted: plan.stet checks what it
+// proposes.
 import random { Rng }
 import ./bottleneck { forcing_steps }
 import ./check { wait_after }
 import ./crew
+import ./exhaustive
 import ./placement { Order, Placer }
 import ./schedule { Job, Slot }
 
@@ -14,6 +16,9 @@ const first_tolerance = 0.2  // the typical setback that's accepted at first, in
 const excess_wait_weight = 3.0
 const mean_wait_weight = 0.5
 
+// A draft's size grows with the square of the steps. A dozen dishes have about 40.
+const max_exhaustive_steps = 64
+
 // A schedule that's better has a lower score. The fields are in order of importance.
 data Score { excess_wait: Int, lead: Int, total_wait: Int }
 
@@ -22,8 +27,8 @@ Score is Ordered
 data Found { score: Score, slots: List<Slot> }
 
 // Returns the best schedule that was found, in which a dish may still wait too long. `lookups`
-// limits how often a step looks for room. It's used in place of a time limit, so that a menu
-// always gets the same schedule.
+// limits how often a step looks for room, in each half of the search. It's used in place of a time
+// limit, so that a menu always gets the same schedule.
 pub fn propose(job: Job, old_slots: [Slot], lookups: Int) -> List<Slot> {
   var rng = random.new(1)
   old_order = order_of(job, old_slots)
@@ -33,8 +38,16 @@ pub fn propose(job: Job, old_slots: [Slot], lookups: Int) -> List<Slot> {
     if found.score < best.score { best = found }
   }
 
-  crew.assign_cooks(job, edit best.slots)
-  best.slots
+  var slots = improved(job, best, lookups) else best.slots
+  crew.assign_cooks(job, edit slots)
+  slots
+}
+
+// Looks among all schedules for a valid one that beats what annealing found.
+fn improved(job: Job, found: Found, lookups: Int) -> List<Slot>? {
+  if job.steps.size > max_exhaustive_steps { return none }
+  to_beat: Int? = if found.score.excess_wait == 0 { -found.score.lead } else { none }
+  exhaustive.latest_schedule(job, to_beat, lookups / job.steps.size)
 }
 
 // The steps that end latest go first, and any bake may take any oven.

@@ -98,6 +98,9 @@ test "on 300 tiny jobs, it starts as late as trying every schedule does" {
   var slots = search(job)
   found: Int? = if check.faults(job, slots).is_empty() { job.kitchen_start(slots) } else { none }
   expect found == best_start(job, edit slots, job.steps.size)
+
+  // Annealing would hide a gap in the second half of the search, so that's tried alone too.
+  expect exhaustive.latest_schedule(job, none, 1_000).map(best => job.kitchen_start(best)) == found
 }
 
 // Makes a valid schedule for two to four dishes, and the job that allows no other wait than it has.

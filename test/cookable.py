@@ -61,5 +61,5 @@ def cookable_menu(seed, slack):
     return menu
 
 
-# With no slack, the search misses these at its usual effort. slow/hard_menus.py gives it more.
-HARD_SEEDS = (8, 42)
+# With no slack, the search misses this one at its usual effort. slow/hard_menus.py gives it more.
+HARD_SEEDS = (8,)

@@ -1,0 +1,156 @@
+// Goes through every way of settling a job's clashes, and so reaches the schedules that no order of
+// booking gives, such as those in which two dishes each wait for the other.
+//
+// A draft puts every step as late as the decisions so far allow. Where steps then clash, one of
+// them either makes way for another or doesn't, and both are tried. Like the rest of the search,
+// this isn't trusted.
+import ./gaps { Gaps }
+import ./schedule { Job, Place, Slot, minutes_to_reach }
+
+// As in placement.stet, cook 0 stands for whoever is free. A bake has no place until it's given
+// one.
+data Draft { gaps: Gaps, places: List<Place?> }
+
+// One way out of a clash: `second` starts at least `minutes` after `first` does. The slack is how
+// many minutes more would still be possible.
+data Way { first: Size, second: Size, minutes: Int, slack: Int }
+
+// Returns the valid schedule that starts latest, if one starts after `to_beat`. If it runs out of
+// drafts before it has tried everything, it returns the best so far.
+pub fn latest_schedule(job: Job, to_beat: Int?, max_drafts: Int) -> List<Slot>? {
+  var drafts: List<Draft> = [first_draft(job)], best: List<Slot>? = none, best_start = to_beat
+  for _ in 0..max_drafts {
+    var draft = drafts.pop() else break
+    if best_start is some(start) and not draft.open_after(job, start) { continue }
+
+    if draft.way_out_of_tightest_clash(job) is some(way) {
+      if way.slack < 0 { continue }
+
+      // Taking that way is tried first, and then every schedule that doesn't take it.
+      var without = copy draft
+      without.gaps.keep_at_least(way.second, way.first, 1 - way.minutes)
+      draft.gaps.keep_at_least(way.first, way.second, way.minutes)
+      drafts.push(without)
+      drafts.push(draft)
+    } else if draft.next_bake(job) is some(at) {
+      for number, oven in reverse job.ovens {
+        if oven.trays < job.steps[at].trays { continue }
+        draft.places[at] = :oven(number)
+        drafts.push(draft)
+      }
+    } else {
+      slots = List.filled_by(job.steps.size, at => draft.slot(at))
+      best_start = job.kitchen_start(slots)
+      best = slots
+    }
+  }
+
+  best
+}
+
+// Only the recipes have had their say. Serving comes after the steps, as one more event.
+fn first_draft(job: Job) -> Draft {
+  serving = job.steps.size
+  var gaps = Gaps.new(serving + 1)
+  for at, step in reverse job.steps {
+    next = if step.is_last { serving } else { at + 1 }
+    gaps.keep_at_least(at, next, step.minutes)
+    gaps.keep_at_least(next, at, -(step.minutes + step.may_wait))
+  }
+
+  places: List<Place?> = job.steps.map(step => match step.need {
+    :hands => some(Place.cook(0))
+    :heat(_) => none
+    :nothing => some(Place.counter)
+  })
+
+  Draft { gaps, places }
+}
+
+fn Draft.serving(self) -> Size { @places.size }
+
+fn Draft.start(self, at: Size) -> Int { @gaps.widest(@serving(), at) }
+
+fn Draft.slot(self, at: Size) -> Slot {
+  Slot { start: @start(at), place: @places[at] else :counter }
+}
+
+// Rules out opening the kitchen at `minute` or before. Returns false if the draft can't open later.
+fn Draft.open_after(edit self, job: Job, minute: Int) -> Bool {
+  for at, step in job.steps {
+    opening = job.opening_for(step, @slot(at))
+    if opening <= minute { return false }
+    heating = @start(at) - opening
+    @gaps.keep_at_least(@serving(), at, minute + 1 + heating)
+  }
+
+  true
+}
+
+// Of the bakes with no oven, returns the one that's tied closest to serving time.
+fn Draft.next_bake(self, job: Job) -> Size? {
+  List
+    .filled_by(@places.size, at => at)
+    .filter(at => @places[at] is none)
+    .min_by(at => @gaps.widest(at, @serving()) - job.steps[at].minutes)
+}
+
+// Finds the clash that's hardest to settle, and returns the easiest way to settle it.
+fn Draft.way_out_of_tightest_clash(self, job: Job) -> Way? {
+  var tightest: Way? = none, crowd = List<Size>()
+  for at, step in job.steps {
+    place = @places[at] else continue
+    room = match place {
+      :cook(_) => job.cooks.size
+      :oven(number) => job.ovens[number].trays
+      :counter => continue
+    }
+
+    // A step that's still holding the place when this one starts is either in its way, or sharing.
+    crowd.clear()
+    var load = 0
+    for other, rival in job.steps {
+      if @places[other] != place { continue }
+      if not (0 <= @start(at) - @start(other) < @lead(job, other, at)) { continue }
+      if rival.need != step.need {
+        tightest = @way_out_if_tighter(job, [at, other], tightest)
+      } else {
+        crowd.push(other)
+        load += if place is :oven(_) { rival.trays } else { 1 }
+      }
+    }
+
+    if load > room { tightest = @way_out_if_tighter(job, crowd, tightest) }
+  }
+
+  tightest
+}
+
+// If some steps can't all be in their place at once, one of them has to make way for another.
+// Returns the easiest such way, or `known` if that has no more slack.
+fn Draft.way_out_if_tighter(self, job: Job, crowd: [Size], known: Way?) -> Way {
+  var easiest: Way? = none
+  for first in crowd {
+    for second in crowd {
+      if first == second { continue }
+      minutes = @lead(job, first, second)
+      slack = @gaps.widest(first, second) - minutes
+      if known is some(tighter) and tighter.slack <= slack { return tighter }
+      if easiest is some(other) and other.slack >= slack { continue }
+      easiest = Way { first, second, minutes, slack }
+    }
+  }
+
+  easiest else panic("a step fits its place when it's alone there")
+}
+
+// How long after one step starts another can take over its place.
+fn Draft.lead(self, job: Job, first: Size, second: Size) -> Int {
+  change = match (@places[first], job.steps[first].need, job.steps[second].need) {
+    (some(:oven(number)), :heat(current), :heat(wanted)) =>
+      minutes_to_reach(job.ovens[number], current, wanted)
+    else => 0
+  }
+
+  job.steps[first].minutes + change
+}

@@ -1,0 +1,37 @@
+import ./check
+import ./crew
+import ./menu { Oven }
+import ./samples { JobSketch, bake, big_oven, job_of, work }
+
+test "the dish that can't wait goes last" {
+  job = job_of([work("Omelette", 5), work("Slaw", 20, 60)])
+  expect latest_schedule(job, none, 100) is some(slots)
+    and slots.map(slot => slot.start) == [-5, -25]
+}
+
+test "a bake gets the oven that lets the kitchen start latest" {
+  quick = Oven { ..big_oven(), heats_per_minute: 20 }
+  job = Job { ..job_of([bake("Pie", 20, 180)]), ovens: [big_oven(), quick] }
+  expect latest_schedule(job, none, 100) == [Slot { start: -20, place: :oven(1) }]
+}
+
+test "there's no answer if nothing is valid, nothing is better, or the drafts run out" {
+  expect latest_schedule(job_of([work("Omelette", 5), work("Crêpes", 20)]), none, 100) is none
+
+  job = job_of([work("Omelette", 5), work("Slaw", 20, 60)])
+  expect latest_schedule(job, -26, 100) is not none and latest_schedule(job, -25, 100) is none
+  expect latest_schedule(job, none, 1) is none
+}
+
+test "whenever it's stopped, its answer keeps every rule and beats the start that it was given" (
+  sketch: JobSketch,
+  lead: u8?,
+  max_drafts: u8,
+) {
+  job = sketch.job()
+  to_beat = lead.map(minutes => -Int(minutes))
+  var slots = latest_schedule(job, to_beat, max_drafts) else return
+  crew.assign_cooks(job, edit slots)
+  expect check.faults(job, slots) == []
+  if to_beat is some(start) { expect job.kitchen_start(slots) > start }
+}
