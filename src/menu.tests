@@ -56,6 +56,12 @@ test "a dish can't have a name that the sheets might give to a batch of another"
     == "accepted"
 }
 
+test "a stray space doesn't make a second pie" {
+  expect complaint_beside_pie("Pie ") == `the name "Pie " is used twice`
+  expect complaint_beside_pie("Pie (1 of 2) ")
+    == `the name "Pie (1 of 2) " could be taken for a batch of another dish`
+}
+
 test "a damaged file is read or refused, without a panic" (position: u16, new_byte: u8?) {
   var source = sample().into_bytes()
   at = Int(position) % source.size
