@@ -62,6 +62,42 @@ test "a stray space doesn't make a second pie" {
     == `the name "Pie (1 of 2) " could be taken for a batch of another dish`
 }
 
+// Ways to type a name that a reader would take for the same one.
+table Spelling | typed: Str {
+  plain        | "Rosé pie"
+  space_after  | "Rosé pie "
+  space_before | " Rosé pie"
+  two_spaces   | "Rosé  pie"
+  no_break     | "Rosé\u{a0}pie"
+  zero_width   | "Rosé pie\u{200b}"
+  soft_hyphen  | "Ro\u{ad}sé pie"
+  loose_accent | "Rose\u{301} pie"
+  capitals     | "ROSÉ PIE"
+}
+
+// What's wrong with the sample, if it has two cooks, ovens or dishes with these names.
+fn complaint_about_pair(a: Str, b: Str) -> Text {
+  (entry, name) = each((`"Ana"`, "Ana"), (oven, "Big"), (pie, "Pie"))
+  complaint(entry, "{entry.replace(name, a)}, {entry.replace(name, b)}")
+}
+
+test "names that read the same are one name, however each is typed" {
+  expect complaint_about_pair(each(Spelling.all).typed, each(Spelling.all).typed)
+    .ends_with("is used twice")
+}
+
+test "names that read differently are accepted" {
+  expect complaint_about_pair(each(Spelling.all).typed, each("Rose pie", "Rosépie", "Rosé pie 2"))
+    == "accepted"
+}
+
+test "a dish can't read like a batch of another, however each is typed" {
+  whole = pie.replace("Pie", each(Spelling.all).typed)
+  numbers = each(" (1 of 2)", "  (1 of 2) ", " (1\u{a0}OF 2)")
+  batch = pie.replace("Pie", "{each(Spelling.all).typed}{numbers}")
+  expect complaint(pie, "{whole}, {batch}").ends_with("could be taken for a batch of another dish")
+}
+
 test "a damaged file is read or refused, without a panic" (position: u16, new_byte: u8?) {
   var source = sample().into_bytes()
   at = Int(position) % source.size
