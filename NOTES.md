@@ -34,5 +34,7 @@
 - A time before the day of serving is printed as `23:30 (1 day before)`. Clock changes are ignored.
 - A menu is refused if it has an unknown field, no cook or no dish, a bake but no oven, or two cooks,
   ovens or dishes with one name. No number can be above 65,535, which keeps the arithmetic in range.
+- Names that differ only in spacing, case, invisible characters or how an accent was typed count as
+  one name. They're printed as they were typed.
 - A dish can't be called "Pie (1 of 2)" if another is called "Pie", whatever the numbers, since the
   sheets name batches that way.

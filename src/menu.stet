@@ -1,5 +1,6 @@
 // The menu file: who's cooking, in which ovens, and the dishes that are due.
 import json { Json }
+import unicode
 
 // Every oven starts the day at this temperature.
 pub const room_celsius = 20
@@ -70,11 +71,7 @@ pub fn read(source: [u8]) -> Menu {
   refuse_repeats(menu.ovens.map(oven => oven.name))
   dish_names = menu.dishes.map(dish => dish.name)
   refuse_repeats(dish_names)
-  if dish_names.first_where(
-    name => whole_dish(name) is some(whole) and dish_names.any(other => other == whole)
-  ) is some(name) {
-    fail MenuError.named_like_a_batch(name)
-  }
+  refuse_batch_names(dish_names)
 
   menu
 }
@@ -89,9 +86,29 @@ fn is_baked(dish: Dish) -> Bool { dish.recipe.any(step => step.kind == :bake) }
 fn refuse_repeats(names: [Name]) {
   var seen = Set<Text>()
   for name in names {
-    if seen.has(name) { fail MenuError.repeated_name(name) }
-    seen.add(name)
+    if not seen.add(as_read(name)) { fail MenuError.repeated_name(name) }
   }
+}
+
+fn refuse_batch_names(dish_names: [Name]) {
+  dishes = Set.of(dish_names.map(name => as_read(name)))
+  for name in dish_names {
+    read_name = as_read(name)
+    if whole_dish(read_name) is some(whole) and dishes.has(whole) {
+      fail MenuError.named_like_a_batch(name)
+    }
+  }
+}
+
+// Names are compared as a cook would read them, so spacing, case and invisible marks don't count.
+fn as_read(name: Str) -> Text {
+  var visible = ""
+  for char in name.chars {
+    if unicode.is_default_ignorable(char) { continue }
+    visible.push_char(if char.is_space() { ' ' } else { char })
+  }
+
+  unicode.name_key(visible.words().list().join(" "))
 }
 
 // The sheets call a batch of Pie "Pie (1 of 2)". For a name of that form, this returns "Pie".
