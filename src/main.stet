@@ -42,9 +42,13 @@ fn main() -> u8 {
     }
   }
 
-  // A valid old schedule always leads to sheets, and a run that ends with 0 has made them.
+  // A valid schedule, old or new, always leads to sheets, and a run that ends with 0 has made them.
   claim after old_planner.expand_and_book(_) returned answer {
     if is_valid(answer.0, answer.1) { sheets.all called }
+  }
+
+  claim after search.propose(searched, _, _) returned proposed {
+    if is_valid(searched, proposed) { sheets.all called }
   }
 
   claim if result == 0 {
