@@ -102,8 +102,8 @@ become text. They cover runs that finish, and don't rule out a crash or a hang.
   compares them with the recipes. The stated start has to be the first time on the sheets.
 - **The old schedule is the one that the old planner books.** The proofs take it as the Python hands
   it over. The replay books it separately, judges it, and compares that with the program's verdict.
-- **How a dish is split.** The check accepts any split that fits, and test/old_planner.py tests that
-  it's even.
+- **How a dish is split.** The check accepts any split that fits, and doesn't read the 2 in
+  "(1 of 2)". test/old_planner.py tests that the split is even, and that number.
 - **The search.** It reorders the steps, and then, if there are at most 64, goes through all the
   other schedules for as long as `--effort` allows. So it can miss the latest start, or miss a valid
   schedule when the old one is invalid. Above 64 steps, a higher effort may never find one.
@@ -116,4 +116,6 @@ become text. They cover runs that finish, and don't rule out a crash or a hang.
     the other does at `--effort 2000` (slow/hard_menus.py, which is run by hand).
   - Misses are commoner on the largest of those. Of 300 menus with 10 to 12 dishes and no minute to
     spare, measured once, 7 got no sheets at the usual effort.
-- **Speed.** 120 dishes take about five seconds, and 2,000 batches in one oven about forty.
+- **Speed.** 120 dishes take about five seconds. The old planner is slow on one dish with very many
+  batches, whatever the effort: if its steps can't wait, 300 batches take about twenty seconds, and
+  600 about three minutes.
