@@ -1,37 +1,45 @@
 # Notes
 
 ## Open questions
+- **Must one oven be quick enough for all of a batch's turns, even if the batch comes out between
+  them?** Here it must, as the ticket words it. So a dish that's turned down, rested, and later
+  turned up is refused if only one oven cools fast enough and only another heats fast enough, though
+  it could be cooked in the two.
 - **Should an empty oven be switched off during a long gap?** Here it stays on from its first bake
   to its last. A cheesecake that chills overnight and a roast the next day leave it empty at 200 °C
   from 22:00 to 17:00. It could get Off and On lines instead, if we knew how long a gap calls for it.
-- **"Reheating time is allowed."** This is read as "time is left for an oven to reach its next
-  temperature", whether that's hotter or cooler, and from cold. Food is never reheated unless its
-  recipe has a step for it.
-- **Does switching an oven on start the kitchen?** Here it does, in both schedules, since somebody
-  has to be there.
-- **Does loading an oven take a cook?** Here it doesn't. Where that takes real time, the recipe
-  needs a step for it.
-- **May a dish stay in while the dial is turned?** Here it may not, since that oven would be at
-  neither temperature. A recipe with two bakes in a row needs a second oven, or a `may_wait` that
-  covers the change.
 - **Should a menu with hundreds of batches be refused?** Here it isn't, and the old planner has no
   time limit, so a slip such as 65,535 trays of one dish runs until it's interrupted. A limit would
   stop that, but could refuse a real job.
-- **Do the kitchen's clocks ever change during a job?** Here that's ignored. On such a night, the
-  times before the change are printed an hour out.
 
 ## Rules that must always hold
 1. An oven never holds more trays than it has room for.
 2. An oven never holds two temperatures at once, and has time to reach each one before food goes in.
-   Run by its sheet, it's at a dish's temperature for the whole of the bake.
+   Run by its sheet, it's at a dish's temperature for the whole of the bake. The one exception is a
+   dish that stays in, from its own turn until "Ready at".
 3. No dish waits longer than its recipe permits, between two steps or before it's served.
 4. Every portion on the menu is made, with each step as its recipe says and in order, by serving time.
 5. No cook has two jobs at once.
 6. If the old schedule keeps these rules, we get a schedule too, and never start earlier than it does.
+7. A dish that stays in never leaves its oven between those bakes, and its trays keep their room.
 
 ## Other rules
 - Times are whole minutes, and heating and cooling are rounded up. Ovens start at 20 °C.
-- An oven is switched on as late as it can be. After that, its dial is turned as soon as it's empty.
+- "Reheating time" is an oven's time to change temperature, up or down. Food is never reheated
+  unless its recipe has a step for it.
+- Switching an oven on starts the kitchen, in both schedules. Loading one takes no cook.
+- An oven is switched on as late as it can be. After that, its dial is turned as soon as it's empty,
+  or for a dish that stays in.
+- A bake with `stays_in` starts in the minute that the bake before it ends, in the same oven.
+  - If their temperatures differ, the dial is turned in that minute. The bake's minutes count from
+    the turn, and the oven has to reach the new temperature by the bake's end.
+  - From the turn until "Ready at", the oven holds only batches that make that same turn in that
+    same minute. With equal temperatures there's no turn, and others share as usual.
+  - The sheet has no Out line between the two. The second has Stay in place of In, and is written
+    and ordered like an In line.
+  - The old planner books it like any other bake, and its schedule is judged by these rules.
+- A menu is refused if `stays_in` is on anything but a bake that follows a bake with no wait, or if a
+  batch has no oven that's both large enough for it and quick enough for its turns.
 - An oven's trays can come out, and others go in, in the same minute.
 - Any cook can do any work, and a step is never interrupted or shared. A batch stays with its cook
   if they're free, and otherwise goes to the free cook who has worked least.

@@ -63,6 +63,10 @@ oven is split into even batches. Each step of its `recipe` has these fields.
 | `celsius` | The temperature, for a bake only. |
 | `may_wait` | The minutes that may pass before the next step, or before serving. It's 0 if left out. |
 
+## Limits
+- Clock changes are ignored. On such a night, the times before the change are printed an hour out.
+- The search may miss a valid schedule, or the latest start. "What's only tested" says how often.
+
 ## What's proved
 The Python and the search aren't proved. What they hand back is **checked on every run**, and it's
 the checks that are proved.
