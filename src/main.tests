@@ -144,3 +144,34 @@ test "a menu that's missing or wrong ends with 2" with scenarios {
     }
   })
 }
+
+// A menu for one cook, and one oven with room for four trays.
+fn menu_of(dishes: [Text], cools_per_minute: Int = 4) -> Text {
+  """
+    \{"serve_at": "18:00", "cooks": ["Ana"], "dishes": [{dishes.join(", ")}], "ovens": [
+      \{"name": "Range", "trays": 4, "heats_per_minute": 10, "cools_per_minute": {cools_per_minute}}]}
+    """
+}
+
+fn dish(name: Str, portions: Int, recipe: [Str]) -> Text {
+  """
+    \{"name": "{name}", "portions": {portions}, "portions_per_tray": 10,
+      "recipe": [{recipe.join(", ")}]}
+    """
+}
+
+fn expect_wrong_menu(source: Str, complaint: Str) {
+  with_menu(source, () => {
+    expect run_command("menu.json --effort 1")
+      == CommandResult { exit_code: 2, stderr: "ovens: menu.json: {complaint}\n" }
+  })
+}
+
+test "a dish in 101 batches is refused, before the old planner is asked" with scenarios {
+  bake = `{"task": "Bake", "kind": "bake", "minutes": 10, "celsius": 200, "may_wait": 2000}`
+  expect_wrong_menu(
+    menu_of([dish("Rolls", 4010, [bake])]),
+    "Rolls needs 101 batches, and the most allowed is 100",
+  )
+  expect old_planner.OldPlanner.plan never called
+}
