@@ -1,4 +1,5 @@
 // These tests call the real Python, in its sandbox.
+import json
 import ./menu { Dish, Oven, RecipeStep }
 
 fn pie_menu() -> Menu {
@@ -45,4 +46,20 @@ test "an exception in Python is a failure" {
 test "an answer that doesn't fit its type is a failure" {
   OldPlanner.plan.answer_next(:malformed)
   expect expand_and_book(pie_menu()) fails :no_answer
+}
+
+test "a menu is refused exactly when the old planner would make over 100 batches of a dish" {
+  var lunch = pie_menu()
+  lunch.ovens.insert(each(0, 1), Oven { ..lunch.ovens[0], name: "Other", trays: each(1, 3) })
+
+  edit pie = lunch.dishes[0]
+  pie.portions = each(1000, 1001, 2000, 2001, 3000, 3001)
+  pie.recipe = [RecipeStep { ..pie.recipe[each(1, 2)], may_wait: 0 }]
+
+  :ok(plan) = OldPlanner.plan(lunch) else panic("the old planner answers")
+  if plan.steps.size > 100 {
+    expect menu.read(json.encode(lunch)) fails menu.MenuError(_)
+  } else {
+    expect menu.read(json.encode(lunch)) == lunch
+  }
 }

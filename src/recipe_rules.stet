@@ -8,6 +8,15 @@ pub spec fn is_job_for(menu: Menu, job: Job) -> Bool {
   job.cooks == menu.cooks and job.ovens == menu.ovens and makes_menu(menu, job.steps)
 }
 
+// No baked dish is more than 100 loads of the largest oven. Other dishes aren't split.
+pub spec fn has_few_batches(menu: Menu) -> Bool {
+  every dish in menu.dishes {
+    if any written in dish.recipe { written.kind == :bake } {
+      any oven in menu.ovens { dish.portions <= 100 * oven.trays * dish.portions_per_tray }
+    }
+  }
+}
+
 // The steps make every portion of each dish in turn, and nothing else. How a dish is split into
 // batches is left to the old planner.
 pub spec fn makes_menu(menu: Menu, steps: [Step]) -> Bool {
