@@ -8,9 +8,6 @@
 - **Should an empty oven be switched off during a long gap?** Here it stays on from its first bake
   to its last. A cheesecake that chills overnight and a roast the next day leave it empty at 200 °C
   from 22:00 to 17:00. It could get Off and On lines instead, if we knew how long a gap calls for it.
-- **Should a menu with hundreds of batches be refused?** Here it isn't, and the old planner has no
-  time limit, so a slip such as 65,535 trays of one dish runs until it's interrupted. A limit would
-  stop that, but could refuse a real job.
 
 ## Rules that must always hold
 1. An oven never holds more trays than it has room for.

@@ -64,6 +64,7 @@ oven is split into even batches. Each step of its `recipe` has these fields.
 | `may_wait` | The minutes that may pass before the next step, or before serving. It's 0 if left out. |
 
 ## Limits
+- A menu is refused with 2 if one dish needs more than 100 batches.
 - Clock changes are ignored. On such a night, the times before the change are printed an hour out.
 - The search may miss a valid schedule, or the latest start. "What's only tested" says how often.
 
@@ -120,6 +121,4 @@ become text. They cover runs that finish, and don't rule out a crash or a hang.
     the other does at `--effort 2000` (slow/hard_menus.py, which is run by hand).
   - Misses are commoner on the largest of those. Of 300 menus with 10 to 12 dishes and no minute to
     spare, measured once, 7 got no sheets at the usual effort.
-- **Speed.** 120 dishes take about five seconds. The old planner is slow on one dish with very many
-  batches, whatever the effort: if its steps can't wait, 300 batches take about twenty seconds, and
-  600 about three minutes.
+- **Speed.** 120 dishes take about five seconds.

@@ -171,7 +171,7 @@ test "a dish in 101 batches is refused, before the old planner is asked" with sc
   bake = `{"task": "Bake", "kind": "bake", "minutes": 10, "celsius": 200, "may_wait": 2000}`
   expect_wrong_menu(
     menu_of([dish("Rolls", 4010, [bake])]),
-    "Rolls needs 101 batches, and the most allowed is 100",
+    `"Rolls" needs 101 batches, and the most allowed is 100`,
   )
   expect old_planner.OldPlanner.plan never called
 }

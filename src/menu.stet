@@ -1,9 +1,13 @@
 // The menu file: who's cooking, in which ovens, and the dishes that are due.
 import json { Json }
 import unicode
+import ./recipe_rules { has_few_batches }
 
 // Every oven starts the day at this temperature.
 pub const room_celsius = 20
+
+// More than this of one dish is taken for a slip in its portions.
+const max_batches = 100
 
 // The upper limit only keeps the arithmetic in range. As minutes, it's 45 days.
 pub type Amount = Int where 0 <= it <= 65_535
@@ -44,6 +48,7 @@ pub type MenuError =
   | no_cooks
   | no_dishes
   | no_oven_for(Text)
+  | too_many_batches(Text, Int)
   | repeated_name(Text)
   | named_like_a_batch(Text)
 
@@ -53,6 +58,8 @@ MenuError is Shown {
       :no_cooks => "there are no cooks"
       :no_dishes => "there are no dishes"
       :no_oven_for(dish) => "there's no oven to bake {dish} in"
+      :too_many_batches(dish, count) =>
+        "{dish} needs {count} batches, and the most allowed is {max_batches}"
       :repeated_name(name) => "the name {name} is used twice"
       :named_like_a_batch(name) => "the name {name} could be taken for a batch of another dish"
     }
@@ -60,11 +67,13 @@ MenuError is Shown {
 }
 
 pub fn read(source: [u8]) -> Menu {
+  claim if succeeds { has_few_batches(result) }
+
   menu = json.decode_strict<Menu>(source)
   if menu.cooks.is_empty() { fail MenuError.no_cooks }
   if menu.dishes.is_empty() { fail MenuError.no_dishes }
-  if menu.ovens.is_empty() and menu.dishes.first_where(is_baked) is some(dish) {
-    fail MenuError.no_oven_for(dish.name)
+  for dish in menu.dishes {
+    if is_baked(dish) { refuse_unbakeable(dish, menu.ovens) }
   }
 
   refuse_repeats(menu.cooks)
@@ -82,6 +91,14 @@ pub fn Menu.serving_minute(self) -> Int {
 }
 
 fn is_baked(dish: Dish) -> Bool { dish.recipe.any(step => step.kind == :bake) }
+
+// The old planner splits a baked dish into as few batches as the largest oven allows.
+fn refuse_unbakeable(dish: Dish, ovens: [Oven]) {
+  largest = ovens.max_by(oven => oven.trays) else fail MenuError.no_oven_for(dish.name)
+  trays = dish.portions.ceil_div(dish.portions_per_tray)
+  batches = trays.ceil_div(largest.trays)
+  if batches > max_batches { fail MenuError.too_many_batches(dish.name, batches) }
+}
 
 fn refuse_repeats(names: [Name]) {
   var seen = Set<Text>()

@@ -40,3 +40,8 @@ assert cook(one_dish(MOST, {**longest, "kind": "work"}, {**longest, "kind": "bak
 bake = {"task": "Bake", "kind": "bake", "minutes": 1}
 rest = {"task": "Rest", "kind": "rest", "minutes": 1, "may_wait": MOST}
 assert cook(one_dish(1, {**bake, "celsius": 181}, {**bake, "celsius": 180, "may_wait": MOST}, rest), effort=1) == "impossible"
+
+# The most batches that a dish can have, none of which can wait between its steps.
+rolls = one_dish(100, {"task": "Shape", "kind": "work", "minutes": 10}, {**bake, "minutes": 10, "celsius": 200, "may_wait": MOST})
+rolls["ovens"][0]["trays"] = 1
+assert cook(rolls, effort=1) == "same"
