@@ -175,3 +175,40 @@ test "a dish in 101 batches is refused, before the old planner is asked" with sc
   )
   expect old_planner.OldPlanner.plan never called
 }
+
+fn expect_output(source: Str, stdout: Str) {
+  with_menu(source, () => {
+    expect run_command("menu.json --effort 1") == CommandResult { stdout }
+  })
+}
+
+test "an oven that's empty overnight is switched off" with scenarios {
+  cheesecake = dish("Cheesecake", 10, [
+    `{"task": "Bake", "kind": "bake", "minutes": 60, "celsius": 160}`,
+    `{"task": "Chill", "kind": "rest", "minutes": 1200}`,
+  ])
+
+  beef = dish("Beef", 20, [`{"task": "Roast", "kind": "bake", "minutes": 60, "celsius": 200}`])
+  expect_output(menu_of([cheesecake, beef]), """
+    The old schedule starts at 20:46 (1 day before) and keeps every rule.
+    The new schedule starts at 20:46 (1 day before) and keeps every rule.
+    These sheets follow the new schedule. Serve at 18:00.
+
+    == Cook: Ana ==
+    Nothing to do.
+
+    == Oven: Range, room for 4 trays ==
+    20:46 (1 day before)  On   160 °C               Ready at 21:00 (1 day before)
+    21:00 (1 day before)  In   Cheesecake  1 tray   Bake until 22:00 (1 day before)
+    22:00 (1 day before)  Out  Cheesecake  1 tray
+    22:00 (1 day before)  Off
+    16:42                 On   200 °C               Ready at 17:00
+    17:00                 In   Beef        2 trays  Roast until 18:00
+    18:00                 Out  Beef        2 trays
+    18:00                 Off
+
+    == Left to itself ==
+    22:00 (1 day before) to 18:00  Cheesecake  Chill  1 tray
+
+    """)
+}
