@@ -24,6 +24,17 @@ pub fn settings_for(plan: Plan, number: Size) -> List<Setting> {
     if can_open_at(plan.job, plan.slots, minute) and result.size > 0 { minute <= result[0].from }
   }
 
+  // It's off for any hour or more that its bakes can spare.
+  claim every off: Int, on: Int {
+    if on - off >= 60 and every at, slot in plan.slots {
+      if slot.place == :oven(number) {
+        can_spare(plan.job.ovens[number], plan.job.steps[at], slot.start, off, on)
+      }
+    } {
+      every setting in result { setting.until <= off or on <= setting.from }
+    }
+  }
+
   bakes = bookings_at(:oven(number), plan)
   settings_for_bakes(plan.job.ovens[number], bakes)
 }
@@ -109,6 +120,15 @@ pub spec fn covers(setting: Setting, step: Step, start: Int) -> Bool {
   step.need == :heat(setting.celsius)
     and setting.ready <= start
     and start + step.minutes <= setting.until
+}
+
+// A bake is out by `off`, with time for its oven to go cold by `on`. Or else it goes in late enough
+// for an oven that's switched on at `on`.
+spec fn can_spare(oven: Oven, step: Step, start: Int, off: Int, on: Int) -> Bool {
+  :heat(celsius) = step.need else return false
+  end = start + step.minutes
+  (end <= off and can_reach(oven, celsius, room_celsius, on - end))
+    or can_reach(oven, room_celsius, celsius, start - on)
 }
 
 // What a valid schedule guarantees of two bakes in one oven.

@@ -72,16 +72,30 @@ def minutes_to_reach(oven, current, wanted):
     return math.ceil(abs(wanted - current) / rate)
 
 
-def replay_oven(rows, oven, done):
-    celsius, ready_at, now, inside, last_verb = ROOM_CELSIUS, None, float("-inf"), {}, None
+def should_be_off(oven, celsius, emptied, rows):
+    """Whether an oven that has just emptied should be switched off, given the rest of its sheet."""
+    wanted = celsius
     for when, verb, *cells in rows:
+        if verb in ("On", "Set"):
+            wanted = count(cells[0])
+        if verb == "In":
+            idle = times(when)[0] - minutes_to_reach(oven, ROOM_CELSIUS, wanted) - emptied
+            return idle >= 60 and idle >= minutes_to_reach(oven, celsius, ROOM_CELSIUS)
+    return True
+
+
+def replay_oven(rows, oven, done):
+    celsius, ready_at, now, inside, last_verb = ROOM_CELSIUS, None, float("-inf"), {}, "Off"
+    for at, (when, verb, *cells) in enumerate(rows):
         [minute] = times(when)
         assert minute >= now, "the sheet is out of order"
-        assert (verb == "On") == (last_verb is None) and last_verb != "Off", "the oven is off, or already on"
+        assert (verb == "On") == (last_verb == "Off"), "the oven is off, or already on"
         if verb in ("Set", "Off"):
             assert last_verb == "Out" and minute == now, "the dial isn't turned as soon as the oven is empty"
         if last_verb == "On":
             assert minute == ready_at, "the oven is switched on sooner than it needs to be"
+        if last_verb == "Out" and not inside:
+            assert (verb == "Off") == should_be_off(oven, celsius, now, rows[at:]), "an empty oven is wrongly on or off"
         now, last_verb = minute, verb
         if verb in ("On", "Set"):
             assert not inside, "the dial was turned on a dish"
@@ -99,7 +113,8 @@ def replay_oven(rows, oven, done):
             done[cells[0]].append(inside.pop(cells[0]))
         else:
             assert verb == "Off" and not inside
-    assert not inside and last_verb in (None, "Off"), "the oven is left on"
+            celsius = ROOM_CELSIUS
+    assert not inside and last_verb == "Off", "the oven is left on"
 
 
 def check_dish(dish, batches, serve_at):
