@@ -5,15 +5,12 @@
   them?** Here it must, as the ticket words it. So a dish that's turned down, rested, and later
   turned up is refused if only one oven cools fast enough and only another heats fast enough, though
   it could be cooked in the two.
-- **Should an empty oven be switched off during a long gap?** Here it stays on from its first bake
-  to its last. A cheesecake that chills overnight and a roast the next day leave it empty at 200 °C
-  from 22:00 to 17:00. It could get Off and On lines instead, if we knew how long a gap calls for it.
 
 ## Rules that must always hold
 1. An oven never holds more trays than it has room for.
 2. An oven never holds two temperatures at once, and has time to reach each one before food goes in.
-   Run by its sheet, it's at a dish's temperature for the whole of the bake. The one exception is a
-   dish that stays in, from its own turn until "Ready at".
+   Run by its sheet, it's at a dish's temperature for the whole of the bake, also after being off.
+   The one exception is a dish that stays in, from its own turn until "Ready at".
 3. No dish waits longer than its recipe permits, between two steps or before it's served.
 4. Every portion on the menu is made, with each step as its recipe says and in order, by serving time.
 5. No cook has two jobs at once.
@@ -27,6 +24,9 @@
 - Switching an oven on starts the kitchen, in both schedules. Loading one takes no cook.
 - An oven is switched on as late as it can be. After that, its dial is turned as soon as it's empty,
   or for a dish that stays in.
+- An oven that empties is switched off until the latest minute at which it could be switched on for
+  its next bake, if that's at least 60 minutes away and it can cool to 20 °C by then. That holds even
+  if both bakes have one temperature. No step moves because of it.
 - A bake with `stays_in` starts in the minute that the bake before it ends, in the same oven.
   - If their temperatures differ, the dial is turned in that minute. The bake's minutes count from
     the turn, and the oven has to reach the new temperature by the bake's end.

@@ -5,11 +5,15 @@ import ./plan { Plan }
 import ./rules { can_open_at, can_reach }
 import ./schedule { Step, minutes_to_reach }
 
-// The dial is turned at `from`. At `until`, it's turned again or the oven is switched off.
+// An empty oven isn't switched off for less time than this.
+const min_minutes_off = 60
+
+// The dial is turned at `from`. At `until` the oven is switched off, unless the next setting takes
+// over then.
 pub data Setting { celsius: Celsius, from: Int, ready: Int, until: Int }
 
-// An oven is switched on as late as it can be. After that, its dial is turned as soon as the last
-// dish at the old temperature is out.
+// An oven is switched on as late as it can be. Its dial is turned as soon as the last dish at the
+// old temperature is out, unless there's time to switch it off and let it go cold.
 pub fn settings_for(plan: Plan, number: Size) -> List<Setting> {
   require number < plan.job.ovens.size
   claim leave_time(plan.job.ovens[number], result)
@@ -58,11 +62,14 @@ fn settings_for_bakes(oven: Oven, bakes: [Booking]) -> List<Setting> {
     result[0].from == bakes[0].start - minutes_to_reach(oven, room_celsius, celsius)
   }
 
+  claim every off: Int, on: Int {
+    if on - off >= 60 and every bake in bakes { can_spare(oven, bake.step, bake.start, off, on) } {
+      every setting in result { setting.until <= off or on <= setting.from }
+    }
+  }
+
   first = bakes.first() else return []
-  celsius = celsius_of(first)
-  switch_on = first.start - minutes_to_reach(oven, room_celsius, celsius)
-  var settings = List<Setting>()
-  var current = Setting { celsius, from: switch_on, ready: first.start, until: first.end }
+  var settings = List<Setting>(), current = from_cold(oven, first)
   for at, bake in bakes {
     // Each bake so far is covered, by the current setting or an earlier one.
     invariant every done in 0..at {
@@ -78,8 +85,24 @@ fn settings_for_bakes(oven: Oven, bakes: [Booking]) -> List<Setting> {
             or can_reach(oven, current.celsius, next, bakes[later].start - current.until)))
     }
 
+    // The oven has been off for each stretch that can be spared, or is free to go off for it.
+    invariant every off: Int, on: Int {
+      if on - off >= 60
+          and every any_bake in bakes { can_spare(oven, any_bake.step, any_bake.start, off, on) } {
+        every setting in settings { setting.until <= off or on <= setting.from }
+          and (on <= current.from
+            or (current.until <= off
+              and can_reach(oven, current.celsius, room_celsius, on - current.until)))
+      }
+    }
+
     wanted = celsius_of(bake)
-    if wanted != current.celsius {
+    restart = from_cold(oven, bake)
+    cooling = minutes_to_reach(oven, current.celsius, room_celsius)
+    if restart.from - current.until >= max(min_minutes_off, cooling) {
+      settings.push(current)
+      current = restart
+    } else if wanted != current.celsius {
       settings.push(current)
       ready = current.until + minutes_to_reach(oven, current.celsius, wanted)
       current = Setting { celsius: wanted, from: current.until, ready, until: bake.end }
@@ -92,15 +115,25 @@ fn settings_for_bakes(oven: Oven, bakes: [Booking]) -> List<Setting> {
   settings
 }
 
+// Switches a cold oven on at the last minute for a bake.
+fn from_cold(oven: Oven, bake: Booking) -> Setting {
+  celsius = celsius_of(bake)
+  from = bake.start - minutes_to_reach(oven, room_celsius, celsius)
+  Setting { celsius, from, ready: bake.start, until: bake.end }
+}
+
 fn celsius_of(bake: Booking) -> Celsius {
   :heat(celsius) = bake.step.need else panic("a Plan only has bakes in its ovens")
   celsius
 }
 
-// Each setting takes over from the one before, and lasts until the oven has had time to get ready.
+// Each setting takes over from the one before, or from an oven that has been off for an hour and
+// has gone cold. It lasts until the oven has had time to get ready.
 pub spec fn leave_time(oven: Oven, settings: [Setting]) -> Bool {
   every at, setting in settings {
-    (at == 0 or setting.from == settings[at - 1].until)
+    (at == 0
+        or setting.from == settings[at - 1].until
+        or goes_cold(oven, settings[at - 1], setting))
       and can_reach(
         oven,
         celsius_before(settings, at),
@@ -111,8 +144,17 @@ pub spec fn leave_time(oven: Oven, settings: [Setting]) -> Bool {
   }
 }
 
+spec fn goes_cold(oven: Oven, before: Setting, after: Setting) -> Bool {
+  minutes_off = after.from - before.until
+  minutes_off >= 60 and can_reach(oven, before.celsius, room_celsius, minutes_off)
+}
+
 pub spec fn celsius_before(settings: [Setting], at: Int) -> Int {
-  if at <= 0 { room_celsius } else { settings[at - 1].celsius }
+  if at <= 0 or settings[at - 1].until < settings[at].from {
+    room_celsius
+  } else {
+    settings[at - 1].celsius
+  }
 }
 
 // The oven is ready at a bake's temperature before it goes in, and is left alone until it's out.

@@ -27,3 +27,19 @@ test "an oven can return to a temperature, and each change is rounded up" {
     Setting { celsius: 181, from: -13, ready: -10, until: 0 },
   ]
 }
+
+// It takes 32 minutes to go cold from 180, and 16 to heat up again.
+test "an oven that would go cold sooner still has to be off for an hour" {
+  steps = [bake("Pie", 10, 180, 1, 99), bake("Tart", 10, 180)]
+  expect settings_at(steps, [-95, -10])
+    == [Setting { celsius: 180, from: -111, ready: -95, until: 0 }]
+  expect settings_at(steps, [-96, -10]) == [
+    Setting { celsius: 180, from: -112, ready: -96, until: -86 },
+    Setting { celsius: 180, from: -26, ready: -10, until: 0 },
+  ]
+}
+
+test "an oven isn't idle while a long bake is still in" {
+  steps = [bake("Stew", 200, 180), bake("Pie", 10, 180, 1, 199), bake("Tart", 10, 180)]
+  expect settings_at(steps, [-200, -190, -10]).size == 1
+}

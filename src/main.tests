@@ -212,3 +212,48 @@ test "an oven that's empty overnight is switched off" with scenarios {
 
     """)
 }
+
+// The first gap is just long enough. The second is a minute under the hour, and in the third the
+// oven is a minute short of going cold.
+test "an oven is only switched off for an hour or more, and if it can go cold" with scenarios {
+  pie = dish("Pie", 10, [
+    `{"task": "Bake the base", "kind": "bake", "minutes": 10, "celsius": 200}`,
+    `{"task": "Cool", "kind": "rest", "minutes": 78}`,
+    `{"task": "Bake the filling", "kind": "bake", "minutes": 10, "celsius": 200}`,
+    `{"task": "Set", "kind": "rest", "minutes": 80}`,
+    `{"task": "Bake the lid", "kind": "bake", "minutes": 10, "celsius": 230}`,
+    `{"task": "Stand", "kind": "rest", "minutes": 87}`,
+    `{"task": "Warm", "kind": "bake", "minutes": 10, "celsius": 200}`,
+  ])
+
+  expect_output(menu_of([pie], cools_per_minute: 3), """
+    The old schedule starts at 12:57 and keeps every rule.
+    The new schedule starts at 12:57 and keeps every rule.
+    These sheets follow the new schedule. Serve at 18:00.
+
+    == Cook: Ana ==
+    Nothing to do.
+
+    == Oven: Range, room for 4 trays ==
+    12:57  On   200 °C          Ready at 13:15
+    13:15  In   Pie     1 tray  Bake the base until 13:25
+    13:25  Out  Pie     1 tray
+    13:25  Off
+    14:25  On   200 °C          Ready at 14:43
+    14:43  In   Pie     1 tray  Bake the filling until 14:53
+    14:53  Out  Pie     1 tray
+    14:53  Set  230 °C          Ready at 14:56
+    16:13  In   Pie     1 tray  Bake the lid until 16:23
+    16:23  Out  Pie     1 tray
+    16:23  Set  200 °C          Ready at 16:33
+    17:50  In   Pie     1 tray  Warm until 18:00
+    18:00  Out  Pie     1 tray
+    18:00  Off
+
+    == Left to itself ==
+    13:25 to 14:43  Pie  Cool   1 tray
+    14:53 to 16:13  Pie  Set    1 tray
+    16:23 to 17:50  Pie  Stand  1 tray
+
+    """)
+}

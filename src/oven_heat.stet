@@ -52,16 +52,16 @@ spec fn thermometer(oven: Oven, settings: [Setting], minute: Int) -> Int {
 
   if settings.is_empty() or minute <= settings[0].from { return room_celsius }
   before = thermometer(oven, settings, minute - 1)
-  is_off = minute - 1 >= settings[settings.size - 1].until
-  wanted = if is_off { room_celsius } else { last_turned_to(settings, settings.size, minute - 1) }
+  wanted = dial_at(settings, settings.size, minute - 1)
   wanted.clamp(before - oven.cools_per_minute, before + oven.heats_per_minute)
 }
 
-// Where the first `count` settings have left the dial at `minute`.
-spec fn last_turned_to(settings: [Setting], count: Int, minute: Int) -> Int {
+// Where the first `count` settings have left the dial at `minute`. Off is room temperature.
+spec fn dial_at(settings: [Setting], count: Int, minute: Int) -> Int {
   if count <= 0 or count > settings.size { return room_celsius }
-  if settings[count - 1].from <= minute { return settings[count - 1].celsius }
-  last_turned_to(settings, count - 1, minute)
+  last = settings[count - 1]
+  if minute < last.from { return dial_at(settings, count - 1, minute) }
+  if minute < last.until { last.celsius } else { room_celsius }
 }
 
 proof fn holds_once_ready(oven: Oven, settings: [Setting], at: Int, minute: Int) {
@@ -71,37 +71,58 @@ proof fn holds_once_ready(oven: Oven, settings: [Setting], at: Int, minute: Int)
   decreases at
 
   setting = settings[at]
-  if at > 0 { holds_once_ready(oven, settings, at - 1, setting.from) }
-  approaches(oven, settings, at, minute - setting.from)
+  if at > 0 {
+    emptied = settings[at - 1].until
+    holds_once_ready(oven, settings, at - 1, emptied)
+    approaches(oven, settings, at - 1, room_celsius, emptied, setting.from - emptied)
+  }
+
+  approaches(oven, settings, at, setting.celsius, setting.from, minute - setting.from)
 }
 
-// After a turn of the dial, the oven changes at its full rate until it gets there.
-proof fn approaches(oven: Oven, settings: [Setting], at: Int, minutes: Int) {
+// After the dial is turned to a setting, or off at its end, the oven changes at its full rate until
+// it gets there.
+proof fn approaches(
+  oven: Oven,
+  settings: [Setting],
+  at: Int,
+  wanted: Int,
+  since: Int,
+  minutes: Int,
+) {
   require leave_time(oven, settings) and 0 <= at < settings.size
-  require 0 <= minutes <= settings[at].until - settings[at].from
+  require minutes >= 0 and since >= settings[at].from
+  require if wanted != room_celsius {
+    wanted == settings[at].celsius and since + minutes <= settings[at].until
+  } else {
+    at + 1 < settings.size and settings[at].until <= since <= settings[at + 1].from - minutes
+  }
 
-  spec start = thermometer(oven, settings, settings[at].from)
-  claim thermometer(oven, settings, settings[at].from + minutes) == min(
-    max(settings[at].celsius, start - minutes * oven.cools_per_minute),
+  spec start = thermometer(oven, settings, since)
+  claim thermometer(oven, settings, since + minutes) == min(
+    max(wanted, start - minutes * oven.cools_per_minute),
     start + minutes * oven.heats_per_minute,
   )
 
   decreases minutes
 
   if minutes > 0 {
-    approaches(oven, settings, at, minutes - 1)
+    approaches(oven, settings, at, wanted, since, minutes - 1)
     in_order(oven, settings, 0, at)
-    is_left_alone(oven, settings, at, settings.size, settings[at].from + minutes - 1)
+    is_left_alone(oven, settings, at, settings.size, since + minutes - 1)
   }
 }
 
 proof fn is_left_alone(oven: Oven, settings: [Setting], at: Int, count: Int, minute: Int) {
   require leave_time(oven, settings) and 0 <= at < count <= settings.size
-  require settings[at].from <= minute < settings[at].until
-  claim last_turned_to(settings, count, minute) == settings[at].celsius
+  require at + 1 == settings.size or minute < settings[at + 1].from
+  claim dial_at(settings, count, minute) == dial_at(settings, at + 1, minute)
   decreases count
 
-  if at < count - 1 { is_left_alone(oven, settings, at, count - 1, minute) }
+  if at < count - 1 {
+    in_order(oven, settings, at + 1, count - 1)
+    is_left_alone(oven, settings, at, count - 1, minute)
+  }
 }
 
 proof fn in_order(oven: Oven, settings: [Setting], a: Int, b: Int) {

@@ -62,14 +62,15 @@ fn oven_rows(settings: [Setting], bakes: [Booking], wall: WallClock) -> List<Lis
 }
 
 fn dial_lines(settings: [Setting], wall: WallClock) -> List<OvenLine> {
-  last = settings.last() else return []
   var lines = List<OvenLine>()
-  for at, Setting { celsius, from, ready, .. } in settings {
-    verb = if at == 0 { "On" } else { "Set" }
+  for at, Setting { celsius, from, ready, until } in settings {
+    verb = if settings.get(at - 1)?.until == from { "Set" } else { "On" }
     cells: List<Text> = [verb, "{celsius} °C", "", "Ready at {wall.show(ready)}"]
     lines.push(OvenLine { minute: from, action: :set_dial, cells })
+    if settings.get(at + 1)?.from != until {
+      lines.push(OvenLine { minute: until, action: :set_dial, cells: ["Off"] })
+    }
   }
 
-  lines.push(OvenLine { minute: last.until, action: :set_dial, cells: ["Off"] })
   lines
 }
