@@ -1,4 +1,5 @@
 // Finds the rules that a schedule breaks. Both the old schedule and the new one come through here.
+import ./menu { Oven }
 import ./oven_load { fullest_at_a_start, has_room }
 import ./rules
 import ./schedule { Job, Slot, Step, minutes_to_reach }
@@ -9,6 +10,8 @@ pub type Fault =
   | unfinished(Size)      // it isn't over when the next step or serving is due
   | waits_too_long(Size)  // its dish waits for too long after it
   | overfull(Size)        // its oven has too many trays once it has gone in
+  | not_left_in(Size)     // it should stay in, and doesn't follow on in the same oven
+  | slow_turn(Size)       // it stays in, and is over before its oven has reached its temperature
   | cook_clash(Size, Size)
   | heat_clash(Size, Size)  // one oven has both temperatures, or no time to change between them
 
@@ -19,6 +22,7 @@ pub fn faults(job: Job, slots: [Slot]) -> List<Fault> {
   var found = List<Fault>()
   for at in 0..slots.size {
     if own_fault(job, slots, at) is some(fault) { found.push(fault) }
+    if stay_fault(job, slots, at) is some(fault) { found.push(fault) }
     for other in 0..at {
       invariant found.is_empty()
         == (is_faultless(job, slots, at, other)
@@ -37,6 +41,8 @@ spec fn is_faultless(job: Job, slots: [Slot], at: Int, others: Int) -> Bool {
   rules.is_in_place(job, slots, at)
     and rules.is_on_time(job, slots, at)
     and has_room(job, slots, at)
+    and rules.is_left_in(job, slots, at)
+    and rules.can_turn(job, slots, at)
     and every other in 0..others { rules.can_coexist(job, slots, other, at) }
 }
 
@@ -74,6 +80,25 @@ fn own_fault(job: Job, slots: [Slot], at: Size) -> Fault? {
   none
 }
 
+fn stay_fault(job: Job, slots: [Slot], at: Size) -> Fault? {
+  require at < slots.size and slots.size == job.steps.size
+  claim (result is none) == (rules.is_left_in(job, slots, at) and rules.can_turn(job, slots, at))
+
+  step = job.steps[at]
+  before = step.stays_in_from else return none
+  follows_on = at > 0
+    and not job.steps[at - 1].is_last
+    and job.steps[at - 1].need == :heat(before)
+    and slots[at - 1].place == slots[at].place
+    and wait_after(job.steps, slots, at - 1) == 0
+  if not follows_on { return :not_left_in(at) }
+
+  // `own_fault` reports a step that doesn't belong here.
+  (some(heat), :oven(number)) = (step.heat(), slots[at].place) else return none
+  oven = job.ovens.get(number) else return none
+  if heat.turn_minutes(oven) > step.minutes { :slow_turn(at) } else { none }
+}
+
 fn trays_in(steps: [Step], slots: [Slot], oven: Size, minute: Int) -> Int {
   require slots.size == steps.size
   claim result == rules.trays_held(steps, slots, oven, minute, slots.size)
@@ -94,23 +119,30 @@ fn clash(job: Job, slots: [Slot], a: Size, b: Size) -> Fault? {
 
   if slots[a].place != slots[b].place { return none }
 
-  // At most one of these gaps isn't negative, and neither is if the steps overlap.
-  a_then_b = slots[b].start - (slots[a].start + job.steps[a].minutes)
-  b_then_a = slots[a].start - (slots[b].start + job.steps[b].minutes)
+  (earlier, later) = if slots[a].start <= slots[b].start { (a, b) } else { (b, a) }
+  delay = slots[later].start - slots[earlier].start
   match slots[a].place {
-    :cook(_) => if a_then_b < 0 and b_then_a < 0 { return :cook_clash(a, b) }
-    :oven(number) => {
-      // `own_fault` reports a step that doesn't belong here.
-      (:heat(a_celsius), :heat(b_celsius)) = (job.steps[a].need, job.steps[b].need) else return none
-      oven = job.ovens.get(number) else return none
-      if a_celsius != b_celsius
-          and a_then_b < minutes_to_reach(oven, a_celsius, b_celsius)
-          and b_then_a < minutes_to_reach(oven, b_celsius, a_celsius) {
-        return :heat_clash(a, b)
-      }
+    :cook(_) => if delay < job.steps[earlier].minutes { return :cook_clash(a, b) }
+    :oven(number) => if job.ovens.get(number) is some(oven)
+        and not can_follow(oven, job.steps[earlier], job.steps[later], delay) {
+      return :heat_clash(a, b)
     }
     :counter => {}
   }
 
   none
+}
+
+fn can_follow(oven: Oven, earlier: Step, later: Step, delay: Int) -> Bool {
+  claim result == rules.can_bake_after(oven, earlier, later, delay)
+
+  // `own_fault` reports a step that doesn't belong in an oven.
+  (some(first), some(second)) = (earlier.heat(), later.heat()) else return true
+  if second.is_turn() {
+    if first == second and delay == 0 { return true }
+  } else if first.celsius == second.celsius and delay >= first.turn_minutes(oven) {
+    return true
+  }
+
+  delay >= earlier.minutes + minutes_to_reach(oven, first.celsius, second.before)
 }

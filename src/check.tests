@@ -1,4 +1,4 @@
-import ./samples { bake, first, job_of, rest, slots_at, work }
+import ./samples { bake, big_oven, first, job_of, pork, rest, slots_at, staying_in, work }
 import ./schedule { Minute, Place }
 
 fn faults_at(steps: [Step], starts: [Minute]) -> List<Fault> {
@@ -49,4 +49,46 @@ test "a step needs a real cook or oven, of the right kind" {
   expect faults(job_of([step]), [Slot { start: -10, place }]) == [:misplaced(0)]
   expect faults(job_of([bake("Pie", 10, 180)]), [Slot { start: -10, place: :cook(0) }])
     == [:misplaced(0)]
+}
+
+test "a dish that stays in goes straight on, in the same oven" {
+  job = Job { ..job_of(pork()), ovens: [big_oven(), big_oven()] }
+  var slots = slots_at(job, [-80, -60])
+  expect faults(job, slots).is_empty()
+  expect faults(job, slots_at(job, [-81, -60])) == [:waits_too_long(0), :not_left_in(1)]
+
+  slots[1].place = :oven(1)
+  expect faults(job, slots) == [:not_left_in(1)]
+}
+
+test "a turn is over by the end of its bake" {
+  expect faults_at(staying_in("Pork", [(20, 220), (8, 180)]), [-28, -8]).is_empty()
+  expect faults_at(staying_in("Pork", [(20, 220), (7, 180)]), [-27, -7]) == [:slow_turn(1)]
+  expect faults_at(staying_in("Ham", [(20, 180), (4, 220)]), [-24, -4]).is_empty()
+  expect faults_at(staying_in("Ham", [(20, 180), (3, 220)]), [-23, -3]) == [:slow_turn(1)]
+}
+
+test "other dishes come out by a turn, or go in once the oven is ready" {
+  hot = pork() + [bake("Buns", 10, 220, may_wait: 99)]
+  expect faults_at(hot, [-80, -60, -70]).is_empty()
+  expect faults_at(hot, [-80, -60, -69]) == [:heat_clash(1, 2)]
+
+  cool = pork() + [bake("Pie", 10, 180, may_wait: 99)]
+  expect faults_at(cool, [-80, -60, -52]).is_empty()
+  expect faults_at(cool, [-80, -60, each(-53, -60)]) == [:heat_clash(0, 2), :heat_clash(1, 2)]
+}
+
+test "dishes only share a turn if it's the same one, in the same minute" {
+  lamb = staying_in("Lamb", [(10, 220), (30, 180)], may_wait: 99)
+  expect faults_at(pork() + lamb, [-80, -60, -70, -60]).is_empty()
+  expect faults_at(pork() + lamb, [-80, -60, -71, -61]).has(:heat_clash(1, 3))
+
+  duck = staying_in("Duck", [(10, 220), (30, 181)], may_wait: 99)
+  expect faults_at(pork() + duck, [-80, -60, -70, -60]) == [:heat_clash(1, 3)]
+}
+
+test "with no turn, others share as usual, and the trays keep their room" {
+  gratin = staying_in("Gratin", [(30, 180), (30, 180)], trays: 2)
+  expect faults_at(gratin + [bake("Pie", 20, 180, 2, 99)], [-60, -30, -40]).is_empty()
+  expect faults_at(gratin + [bake("Pie", 20, 180, 3, 99)], [-60, -30, -30]).has(:overfull(2))
 }

@@ -39,6 +39,6 @@ def plan(menu):
         for step, (start, number) in zip(batch["steps"], bookings, strict=True):
             need, place = need_and_place(step, number)
             is_last = step is batch["steps"][-1]
-            steps.append(Step(batch["name"], step["task"], batch["trays"], step["minutes"], need, step["may_wait"], is_last))
+            steps.append(Step(batch["name"], step["task"], batch["trays"], step["minutes"], need, step["may_wait"], is_last, None))
             slots.append(Slot(start, place))
     return OldPlan(steps, slots)

@@ -36,6 +36,8 @@ fn describe(fault: Fault, job: Job, slots: [Slot]) -> Text {
       "{step.batch} waits {wait} min after \"{step.task}\", and may only wait {step.may_wait}."
     }
     :overfull(at) => "{label(steps[at])} goes into an oven that has no room for it."
+    :not_left_in(at) => "{label(steps[at])} doesn't stay in from the bake before it."
+    :slow_turn(at) => "{label(steps[at])} is over before its oven has changed temperature."
     :cook_clash(a, b) => "{label(steps[a])} and {label(steps[b])} need the same cook at once."
     :heat_clash(a, b) =>
       "{label(steps[a])} and {label(steps[b])} leave their oven no time to change temperature."

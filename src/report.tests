@@ -1,4 +1,4 @@
-import ./samples { bake, job_of, slots_at, work }
+import ./samples { bake, job_of, slots_at, staying_in, work }
 
 const six = WallClock { serving_minute: 18 * 60 }
 
@@ -24,6 +24,24 @@ test "each fault has a line" {
       "Bake" for Pie and "Bake" for Tart leave their oven no time to change temperature.
 
     """
+}
+
+test "so does each fault of a dish that stays in" {
+  job = job_of(staying_in("Pork", [(20, 220), (7, 180), (10, 180)]))
+  expect verdict("It", job, slots_at(job, [-38, -18, -10]), six) == """
+    It starts at 17:02, but can't be used:
+      Pork waits 1 min after "Bake", and may only wait 0.
+      "Bake" for Pork is over before its oven has changed temperature.
+      "Bake" for Pork doesn't stay in from the bake before it.
+
+    """
+}
+
+// From cold, the oven takes 10 minutes to reach the first temperature, and 20 to reach the second.
+test "an oven that's turned up with a dish in is only heated beforehand for the first bake" {
+  job = job_of(staying_in("Loaf", [(1, 120), (30, 220)]))
+  expect verdict("It", job, slots_at(job, [-31, -30]), six)
+    == "It starts at 17:19 and keeps every rule.\n"
 }
 
 test "the reader is told when the old schedule is kept" {

@@ -6,6 +6,7 @@ import ./schedule { Job, Slot, Step }
 pub spec fn is_valid(job: Job, slots: [Slot]) -> Bool {
   slots.size == job.steps.size
     and every at in 0..slots.size { is_in_place(job, slots, at) and is_on_time(job, slots, at) }
+    and every at in 0..slots.size { is_left_in(job, slots, at) and can_turn(job, slots, at) }
     and every b in 0..slots.size {
       every a in 0..b { can_coexist(job, slots, a, b) }
     }
@@ -30,7 +31,30 @@ pub spec fn is_on_time(job: Job, slots: [Slot], at: Int) -> Bool {
   end <= due <= end + step.may_wait
 }
 
-// Two steps in one place have to follow each other, unless they're resting or at one temperature.
+// A bake that stays in starts in the minute that its batch's last bake ends, and in the same oven.
+pub spec fn is_left_in(job: Job, slots: [Slot], at: Int) -> Bool {
+  before = job.steps[at].stays_in_from else return true
+  at > 0
+    and not job.steps[at - 1].is_last
+    and job.steps[at - 1].need == :heat(before)
+    and slots[at - 1].place == slots[at].place
+    and slots[at - 1].start + job.steps[at - 1].minutes == slots[at].start
+}
+
+// An oven that's turned with a dish in reaches the new temperature by the end of the bake.
+pub spec fn can_turn(job: Job, slots: [Slot], at: Int) -> Bool {
+  :oven(number) = slots[at].place else return true
+  number >= job.ovens.size
+    or is_ready_after(job.ovens[number], job.steps[at], job.steps[at].minutes)
+}
+
+// Whether an oven has had time for a bake's turn, some minutes into it. Most bakes have no turn.
+pub spec fn is_ready_after(oven: Oven, step: Step, minutes: Int) -> Bool {
+  :heat(celsius) = step.need else return true
+  can_reach(oven, step.stays_in_from else celsius, celsius, minutes)
+}
+
+// Two steps in one place have to follow each other, unless they're resting or can share an oven.
 pub spec fn can_coexist(job: Job, slots: [Slot], a: Int, b: Int) -> Bool {
   slots[a].place != slots[b].place
     or if slots[a].start <= slots[b].start {
@@ -41,13 +65,25 @@ pub spec fn can_coexist(job: Job, slots: [Slot], a: Int, b: Int) -> Bool {
 }
 
 pub spec fn leaves_time(job: Job, slots: [Slot], earlier: Int, later: Int) -> Bool {
-  gap = slots[later].start - (slots[earlier].start + job.steps[earlier].minutes)
-  match (slots[earlier].place, job.steps[earlier].need, job.steps[later].need) {
-    (:cook(_), _, _) => gap >= 0
-    (:oven(number), :heat(current), :heat(wanted)) if number < job.ovens.size =>
-      current == wanted or can_reach(job.ovens[number], current, wanted, gap)
+  delay = slots[later].start - slots[earlier].start
+  match slots[earlier].place {
+    :cook(_) => delay >= job.steps[earlier].minutes
+    :oven(number) if number < job.ovens.size =>
+      can_bake_after(job.ovens[number], job.steps[earlier], job.steps[later], delay)
     else => true
   }
+}
+
+// Whether one bake can start `delay` minutes after another does. The earlier has to be over, with
+// time to change temperature, unless they bake at the same one. Then the later can join it once the
+// oven is ready, or make the same turn in the same minute.
+pub spec fn can_bake_after(oven: Oven, earlier: Step, later: Step, delay: Int) -> Bool {
+  (:heat(current), :heat(wanted)) = (earlier.need, later.need) else return true
+  before = later.stays_in_from else wanted
+  if can_reach(oven, current, before, delay - earlier.minutes) { return true }
+  if current != wanted { return false }
+  if before == wanted { return is_ready_after(oven, earlier, delay) }
+  earlier.stays_in_from == later.stays_in_from and delay == 0
 }
 
 pub spec fn can_reach(oven: Oven, current: Int, wanted: Int, minutes: Int) -> Bool {
@@ -88,7 +124,8 @@ pub spec fn can_open_at(job: Job, slots: [Slot], minute: Int) -> Bool {
 
 pub spec fn can_prepare(job: Job, step: Step, slot: Slot, minute: Int) -> Bool {
   if step.need is :heat(celsius) and slot.place is :oven(number) and number < job.ovens.size {
-    return can_reach(job.ovens[number], room_celsius, celsius, slot.start - minute)
+    before = step.stays_in_from else celsius
+    return can_reach(job.ovens[number], room_celsius, before, slot.start - minute)
   }
 
   minute <= slot.start

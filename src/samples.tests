@@ -32,6 +32,30 @@ pub fn bake(
 
 pub fn first(step: Step) -> Step { Step { ..step, is_last: false } }
 
+// A whole dish that stays in from each of these bakes to the next.
+pub fn staying_in(
+  batch: Str,
+  bakes: [(Length, Celsius)],
+  trays: Count = 1,
+  may_wait: Amount = 0,
+) -> List<Step> {
+  var steps = List<Step>()
+  for at, (minutes, celsius) in bakes {
+    step = bake(batch, minutes, celsius, trays)
+    steps.push(Step { ..first(step), stays_in_from: bakes.get(at - 1).map(before => before.1) })
+  }
+
+  edit last = steps[steps.size - 1]
+  last.is_last = true
+  last.may_wait = may_wait
+  steps
+}
+
+// The big oven takes 8 minutes to make this dish's turn.
+pub fn pork(may_wait: Amount = 0) -> List<Step> {
+  staying_in("Pork", [(20, 220), (60, 180)], 2, may_wait)
+}
+
 // Books each step at the given time, with the first cook or oven if it needs one.
 pub fn slots_at(job: Job, starts: [Minute]) -> List<Slot> {
   List.filled_by(starts.size, at => Slot {

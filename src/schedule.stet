@@ -18,7 +18,22 @@ pub data Step {
   need: Need,
   may_wait: Amount,
   is_last: Bool,  // whether serving comes next, and not the following step in the list
+  stays_in_from: Celsius? = none,  // for a bake that stays in, the temperature of the one before
 }
+
+// The temperature that an oven has to be at when a bake starts, and the one that it bakes at.
+pub data Heat { before: Amount, celsius: Amount }
+
+pub fn Step.heat(self) -> Heat? {
+  :heat(celsius) = @need else return none
+  Heat { before: @stays_in_from else celsius, celsius }
+}
+
+// Whether the dial is turned with the dish in.
+pub fn Heat.is_turn(self) -> Bool { @before != @celsius }
+
+// The minutes from the bake's start until its oven is ready, which is 0 if there's no turn.
+pub fn Heat.turn_minutes(self, oven: Oven) -> Amount { minutes_to_reach(oven, @before, @celsius) }
 
 // Each batch's steps are side by side, in the recipe's order.
 pub data Job { cooks: List<Name>, ovens: List<Oven>, steps: List<Step> }
@@ -29,7 +44,7 @@ pub type Place = cook(Size) | oven(Size) | counter
 // A schedule is a list with one of these for each of a job's steps, in the same order.
 pub data Slot { start: Minute, place: Place }
 
-// How long an empty oven takes to heat up or cool down.
+// How long an oven takes to heat up or cool down.
 pub fn minutes_to_reach(oven: Oven, current: Amount, wanted: Amount) -> Amount {
   claim every minutes: Int {
     rules.can_reach(oven, current, wanted, minutes) == (minutes >= result)
@@ -45,8 +60,8 @@ pub fn Job.opening_for(self, step: Step, slot: Slot) -> Int {
     rules.can_prepare(self, step, slot, minute) == (minute <= result)
   }
 
-  if step.need is :heat(celsius) and slot.place is :oven(number) and number < @ovens.size {
-    return slot.start - minutes_to_reach(@ovens[number], room_celsius, celsius)
+  if step.heat() is some(heat) and slot.place is :oven(number) and number < @ovens.size {
+    return slot.start - minutes_to_reach(@ovens[number], room_celsius, heat.before)
   }
 
   slot.start
