@@ -2,7 +2,8 @@
 import ./plan { Plan }
 import ./schedule { Place, Step }
 
-pub data Booking { step: Step, start: Int, end: Int }
+// A bake is left in if its batch's next step stays in.
+pub data Booking { step: Step, start: Int, end: Int, is_left_in: Bool }
 
 // What happens in one place, in order of starting.
 pub fn bookings_at(place: Place, plan: Plan) -> List<Booking> {
@@ -25,7 +26,8 @@ pub fn bookings_at(place: Place, plan: Plan) -> List<Booking> {
   for at, slot in plan.slots {
     if slot.place != place { continue }
     step = plan.job.steps[at]
-    bookings.push(Booking { step, start: slot.start, end: slot.start + step.minutes })
+    is_left_in = not step.is_last and plan.job.steps[at + 1].stays_in()
+    bookings.push(Booking { step, start: slot.start, end: slot.start + step.minutes, is_left_in })
   }
 
   bookings.sort_by(booking => booking.start)
@@ -36,4 +38,6 @@ pub spec fn is_booking_of(plan: Plan, at: Int, booking: Booking) -> Bool {
   booking.step == plan.job.steps[at]
     and booking.start == plan.slots[at].start
     and booking.end == booking.start + booking.step.minutes
+    and booking.is_left_in
+      == (at + 1 < plan.slots.size and plan.job.steps[at + 1].stays_in_from is not none)
 }

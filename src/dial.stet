@@ -12,8 +12,8 @@ const min_minutes_off = 60
 // over then.
 pub data Setting { celsius: Celsius, from: Int, ready: Int, until: Int }
 
-// An oven is switched on as late as it can be. Its dial is turned as soon as the last dish at the
-// old temperature is out, unless there's time to switch it off and let it go cold.
+// An oven is switched on as late as it can be. Its dial is turned as soon as the last bake at the
+// old temperature is over, unless there's time to switch it off and let it go cold.
 pub fn settings_for(plan: Plan, number: Size) -> List<Setting> {
   require number < plan.job.ovens.size
   claim leave_time(plan.job.ovens[number], result)

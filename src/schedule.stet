@@ -21,6 +21,8 @@ pub data Step {
   stays_in_from: Celsius? = none,  // for a bake that stays in, the temperature of the one before
 }
 
+pub fn Step.stays_in(self) -> Bool { @stays_in_from is not none }
+
 // The temperature that an oven has to be at when a bake starts, and the one that it bakes at.
 pub data Heat { before: Amount, celsius: Amount }
 

@@ -33,7 +33,7 @@ fn trays_text(trays: Int) -> Text { trays.with_noun("tray", "trays") }
 
 fn task_rows(bookings: [Booking], wall: WallClock) -> List<List<Text>> {
   var rows = List<List<Text>>()
-  for Booking { step, start, end } in bookings {
+  for Booking { step, start, end, .. } in bookings {
     span = "{wall.show(start)} to {wall.show(end)}"
     rows.push([span, step.batch, step.task, trays_text(step.trays)])
   }
@@ -48,11 +48,14 @@ data OvenLine { minute: Int, action: Action, cells: List<Text> }
 
 fn oven_rows(settings: [Setting], bakes: [Booking], wall: WallClock) -> List<List<Text>> {
   var lines = dial_lines(settings, wall)
-  for Booking { step, start, end } in bakes {
+  for Booking { step, start, end, is_left_in } in bakes {
+    verb = if step.stays_in() { "Stay" } else { "In" }
     trays = trays_text(step.trays)
     task = "{step.task} until {wall.show(end)}"
-    lines.push(OvenLine { minute: start, action: :put_in, cells: ["In", step.batch, trays, task] })
-    lines.push(OvenLine { minute: end, action: :take_out, cells: ["Out", step.batch, trays] })
+    lines.push(OvenLine { minute: start, action: :put_in, cells: [verb, step.batch, trays, task] })
+    if not is_left_in {
+      lines.push(OvenLine { minute: end, action: :take_out, cells: ["Out", step.batch, trays] })
+    }
   }
 
   lines.sort_by(line => (line.minute, Int(line.action)))

@@ -1,4 +1,4 @@
-import ./samples { bake, first, job_of, rest, slots_at, work }
+import ./samples { bake, first, job_of, pork, rest, slots_at, staying_in, work }
 import ./schedule { Job, Minute }
 
 fn sheets_for(job: Job, starts: [Minute]) -> Text {
@@ -28,7 +28,7 @@ test "a cook's tasks are in order of time, and an idle cook or oven has a sheet 
     """
 }
 
-test "an oven's dial is only turned once it's empty" {
+test "an oven's dial is only turned once it's empty, if nothing stays in" {
   job = job_of([bake("Pie", 20, 180), bake("Roast", 60, 200, 3, 60), bake("Buns", 10, 200, 1, 90)])
   expect sheets_for(job, [-20, -90, -80]) == """
 
@@ -52,4 +52,32 @@ test "an oven's dial is only turned once it's empty" {
 test "trays come out before others go in" {
   job = job_of([bake("Pie", 20, 180, 4), bake("Tart", 20, 180, 4, 20)])
   expect sheets_for(job, [-20, -40]).contains("17:40  Out  Tart    4 trays\n17:40  In ")
+}
+
+test "a dish that stays in has a Stay line after the turn, and no Out line before it" {
+  job = job_of(pork() + [bake("Buns", 10, 220, 1, 99), bake("Pie", 10, 180, 1, 99)])
+  expect sheets_for(job, [-80, -60, -70, -52]).ends_with("""
+    16:20  On    220 °C           Ready at 16:40
+    16:40  In    Pork    2 trays  Bake until 17:00
+    16:50  In    Buns    1 tray   Bake until 17:00
+    17:00  Out   Buns    1 tray
+    17:00  Set   180 °C           Ready at 17:08
+    17:00  Stay  Pork    2 trays  Bake until 18:00
+    17:08  In    Pie     1 tray   Bake until 17:18
+    17:18  Out   Pie     1 tray
+    18:00  Out   Pork    2 trays
+    18:00  Off
+
+    """)
+}
+
+test "with no turn there's no Set line, and Stay and In lines are in the menu's order" {
+  gratin = staying_in("Gratin", [(30, 180), (30, 180)])
+  job = job_of([bake("Pie", 30, 180)] + gratin + [bake("Tart", 30, 180)])
+  expect sheets_for(job, [-30, -60, -30, -30]).contains("""
+    17:00  In    Gratin  1 tray  Bake until 17:30
+    17:30  In    Pie     1 tray  Bake until 18:00
+    17:30  Stay  Gratin  1 tray  Bake until 18:00
+    17:30  In    Tart    1 tray  Bake until 18:00
+    """)
 }
