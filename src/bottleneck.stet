@@ -1,6 +1,6 @@
 // Finds the steps that make a schedule as bad as it is. Those are the ones worth reordering.
 import ./check { wait_after }
-import ./schedule { Job, Slot, minutes_to_reach }
+import ./schedule { Heat, Job, Slot, minutes_to_reach }
 
 // Returns the steps after which a dish waits too long or, if there are none, those that open the
 // kitchen. With them come the steps that stop those from being later, and so on to serving time.
@@ -37,10 +37,20 @@ fn holds_back(job: Job, slots: [Slot], other: Size, held: Size) -> Bool {
   }
 
   gap = slots[other].start - (slots[held].start + steps[held].minutes)
-  match (steps[held].need, steps[other].need, slots[held].place) {
-    (:hands, :hands, _) => gap == 0
-    (:heat(current), :heat(wanted), :oven(number)) => slots[other].place == :oven(number)
-      and gap == minutes_to_reach(job.ovens[number], current, wanted)
-    else => false
-  }
+  if steps[held].need is :hands { return steps[other].need is :hands and gap == 0 }
+
+  :oven(number) = slots[held].place else return false
+  if slots[other].place != :oven(number) { return false }
+  (some(current), some(next)) = (steps[held].heat(), steps[other].heat()) else return false
+  oven = job.ovens[number]
+  if gap == minutes_to_reach(oven, current.celsius, next.before) { return true }
+
+  // A turn is also held back by a batch that makes it too, or that goes in as soon as it's over.
+  delay = slots[other].start - slots[held].start
+  current.is_turn()
+    and if next == current {
+      delay == 0
+    } else {
+      next == Heat.steady(current.celsius) and delay == current.turn_minutes(oven)
+    }
 }

@@ -1,4 +1,4 @@
-import ./samples { bake, first, job_of, rest, slots_at, work }
+import ./samples { bake, first, job_of, pork, rest, slots_at, staying_in, work }
 
 test "the chain runs from the first step to serving time, through recipes, cooks and ovens" {
   job = job_of([
@@ -20,4 +20,10 @@ test "a wait that's too long matters more than an early start" {
 test "a step is held back by an earlier one that can't wait any longer" {
   job = job_of([first(work("Pie", 10)), rest("Pie", 5), work("Salad", 30)])
   expect forcing_steps(job, slots_at(job, [-40, -30, -30])) == [1, 0, 2]
+}
+
+test "a turn is held back by a dish that shares it, and by one that goes in when it's over" {
+  lamb = staying_in("Lamb", [(10, 220), (20, 180)], may_wait: 99)
+  job = job_of(pork(may_wait: 99) + lamb + [bake("Pie", 62, 180)])
+  expect forcing_steps(job, slots_at(job, [-90, -70, -80, -70, -62])).sorted() == [0, 1, 2, 3, 4]
 }

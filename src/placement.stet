@@ -1,14 +1,15 @@
-// Turns an order of steps into a schedule, by booking each in its turn as late as it fits.
+// Turns an order of steps into a schedule, by booking each in its turn as late as it fits. The
+// steps of a stint are booked together.
 //
 // The result keeps every rule but one: a dish may wait too long. Every job for a cook is given to
 // cook 0, which stands for whoever is free. crew.stet picks the names.
 import ./menu { room_celsius }
-import ./schedule { Job, Place, Slot, Step }
+import ./schedule { Heat, Job, Place, Slot, Step, suits }
 import ./timeline { Demand, Timeline }
 
 pub data Order {
   turns: List<Size>,   // each step's position in the job, starting with the one that picks first
-  ovens: List<Size?>,  // for each step, the oven that it must use, if it can't take any
+  ovens: List<Size?>,  // at a stint's first step, the oven that it must use, if it can't take any
 }
 
 // Holds the timelines between orders, so that trying another allocates next to nothing.
@@ -16,6 +17,7 @@ pub type Placer {
   job: read Job,
   cooks: Timeline,
   ovens: List<Timeline>,
+  demands: List<Demand>,
   earliest_starts: List<Int>,
   is_booked: List<Bool>,
   end_by: List<Int>,
@@ -23,13 +25,14 @@ pub type Placer {
   pub readonly lookups: Int = 0,  // how often a step has looked for room, as a measure of effort
 }
 
-// The job needs a cook, and an oven that's large enough for each bake.
+// The job needs a cook, and an oven that suits each stint of bakes.
 pub fn Placer.new(job: Job) -> Placer {
   count = job.steps.size
   Placer {
     job,
     cooks: Timeline.of_cooks(job.cooks.size),
     ovens: job.ovens.map(oven => Timeline.of_oven(oven)),
+    demands: job.steps.map(demand_of),
     earliest_starts: earliest_starts(job.steps),
     is_booked: List.filled(count, false),
     end_by: List.filled(count, 0),
@@ -65,55 +68,71 @@ fn Placer.book_back_to(edit self, goal: Size, order: Order) {
   var at: Int = goal
   while not steps[at].is_last and not @is_booked[at + 1] { at += 1 }
 
+  // `at` is always the last step of a stint.
   while at >= goal {
     step = steps[at]
+    first = @job.first_of_stint(at)
     due = if step.is_last { 0 } else { @slots[at + 1].start }
-    slot = @latest_slot(step, min(due, @end_by[at]), order.ovens[at])
-    @lookups += 1
+    slot = @latest_slot(first, at, min(due, @end_by[at]), order.ovens[first])
+    @lookups += at + 1 - first
 
     // If the dish would wait too long for its next step, that step is booked again, earlier. Each
     // retreat lowers an `end_by`, and `earliest_starts` limits them, so the loop ends.
-    keeps_until = slot.start + step.minutes + step.may_wait
+    keeps_until = slot.start + @minutes_of(first, at) + step.may_wait
     if not step.is_last and @earliest_starts[at + 1] <= keeps_until < due {
-      at += 1
-      @release(at)
-      @end_by[at] = keeps_until + steps[at].minutes
+      next = at + 1
+      at = @job.last_of_stint(next)
+      for booked in next..=at { @release(booked) }
+      @end_by[at] = keeps_until + @minutes_of(next, at)
     } else {
-      @book(at, slot)
-      at -= 1
+      @book(first, at, slot)
+      at = first - 1
     }
   }
 }
 
-fn Placer.latest_slot(self, step: Step, end: Int, only_oven: Size?) -> Slot {
-  match step.need {
-    :nothing => Slot { start: end - step.minutes, place: :counter }
-    :hands => Slot { start: @cooks.latest_start(demand_of(step), end), place: :cook(0) }
+fn Placer.minutes_of(self, first: Size, last: Size) -> Int {
+  @demands[first..=last].sum(demand => demand.minutes)
+}
+
+// Where and when a stint can start, to be over by `end`.
+fn Placer.latest_slot(self, first: Size, last: Size, end: Int, only_oven: Size?) -> Slot {
+  stint = @job.steps[first..=last]
+  demands = @demands[first..=last]
+  match stint[0].need {
+    :nothing => Slot { start: end - @minutes_of(first, last), place: :counter }
+    :hands => Slot { start: @cooks.latest_start_in_a_row(demands, end), place: :cook(0) }
     :heat(_) => {
       var best: Slot? = none
       for number, oven in @ovens {
-        if oven.room < step.trays or (only_oven is some(only) and only != number) { continue }
-        start = oven.latest_start(demand_of(step), end)
+        if only_oven is some(only) and only != number { continue }
+        if not suits(@job.ovens[number], stint) { continue }
+        start = oven.latest_start_in_a_row(demands, end)
         if best is some(other) and other.start >= start { continue }
         best = Slot { start, place: :oven(number) }
       }
 
-      best else panic("every batch fits an oven, and is only tied to one that it fits")
+      best else panic("every stint suits an oven, and is only tied to one that it suits")
     }
   }
 }
 
-fn Placer.book(edit self, at: Size, slot: Slot) {
-  @slots[at] = slot
-  @is_booked[at] = true
-  demand = demand_of(@job.steps[at])
-  if edit @timeline_of(slot.place) is some(timeline) { timeline.book(demand, slot.start) }
+// Books a stint, given the slot for its first step.
+fn Placer.book(edit self, first: Size, last: Size, slot: Slot) {
+  var start = slot.start
+  for at in first..=last {
+    @slots[at] = Slot { start, place: slot.place }
+    @is_booked[at] = true
+    demand = @demands[at]
+    if edit @timeline_of(slot.place) is some(timeline) { timeline.book(demand, start) }
+    start += demand.minutes
+  }
 }
 
 fn Placer.release(edit self, at: Size) {
   slot = @slots[at]
   @is_booked[at] = false
-  demand = demand_of(@job.steps[at])
+  demand = @demands[at]
   if edit @timeline_of(slot.place) is some(timeline) { timeline.release(demand, slot.start) }
 }
 
@@ -126,9 +145,9 @@ fn Placer.timeline_of(self, place: Place) -> edit Timeline? {
 }
 
 fn demand_of(step: Step) -> Demand {
-  if step.need is :heat(celsius) {
-    return Demand { minutes: step.minutes, load: step.trays, celsius }
+  if step.heat() is some(heat) {
+    return Demand { minutes: step.minutes, load: step.trays, heat }
   }
 
-  Demand { minutes: step.minutes, load: 1, celsius: room_celsius }
+  Demand { minutes: step.minutes, load: 1, heat: Heat.steady(room_celsius) }
 }

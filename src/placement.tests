@@ -1,7 +1,8 @@
 import random
 import ./check
 import ./crew
-import ./samples { JobSketch, bake, big_oven, first, job_of, rest, work }
+import ./menu { Oven }
+import ./samples { JobSketch, bake, big_oven, first, job_of, pork, rest, staying_in, work }
 
 fn starts_for(steps: [Step], turns: [Size]) -> List<Int> {
   job = job_of(steps)
@@ -41,6 +42,30 @@ test "a bake can be tied to an oven" {
   var placer = Placer.new(job)
   placer.place(Order { turns: [0], ovens: [1] })
   expect placer.slots == [Slot { start: -20, place: :oven(1) }]
+}
+
+test "a dish that stays in is booked as a whole, whichever of its bakes has its turn" {
+  steps = [bake("Tart", 10, 180, 4)] + pork(may_wait: 99)
+  expect starts_for(steps, [0, 1, 2]) == [-10, -90, -70]
+  expect starts_for(steps, [2, 0, 1]) == [-94, -80, -60]
+}
+
+test "it moves earlier to make its turn with another dish" {
+  steps = pork() + staying_in("Lamb", [(10, 220), (30, 180)], may_wait: 99)
+  expect starts_for(steps, [1, 0, 3, 2]) == [-80, -60, -70, -60]
+}
+
+test "it moves earlier as a whole, so that it doesn't wait for the oven" {
+  steps = [work("Salad", 100), first(work("Pork", 10))] + pork(may_wait: 99)
+  expect starts_for(steps, [0, 3, 2, 1]) == [-100, -110, -100, -80]
+}
+
+test "it only goes in an oven that's quick enough for its turn" {
+  slow = Oven { ..big_oven(), cools_per_minute: 1 }
+  job = Job { ..job_of(staying_in("Ham", [(20, 220), (8, 180)])), ovens: [slow, big_oven()] }
+  var placer = Placer.new(job)
+  placer.place(Order { turns: [0, 1], ovens: [none, none] })
+  expect placer.slots.map(slot => slot.place) == [:oven(1), :oven(1)]
 }
 
 test "in any order, the only rule that can break is the one on waiting" (

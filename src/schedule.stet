@@ -31,6 +31,8 @@ pub fn Step.heat(self) -> Heat? {
   Heat { before: @stays_in_from else celsius, celsius }
 }
 
+pub fn Heat.steady(celsius: Amount) -> Heat { Heat { before: celsius, celsius } }
+
 // Whether the dial is turned with the dish in.
 pub fn Heat.is_turn(self) -> Bool { @before != @celsius }
 
@@ -40,6 +42,28 @@ pub fn Heat.turn_minutes(self, oven: Oven) -> Amount { minutes_to_reach(oven, @b
 // Each batch's steps are side by side, in the recipe's order.
 pub data Job { cooks: List<Name>, ovens: List<Oven>, steps: List<Step> }
   where steps.size > 0 and steps[steps.size - 1].is_last
+
+// A stint is a step, and any bakes that stay in after it. They share one place, with no break.
+pub fn Job.first_of_stint(self, at: Size) -> Size {
+  var first = at
+  while @steps[first].stays_in() { first -= 1 }
+  first
+}
+
+pub fn Job.last_of_stint(self, at: Size) -> Size {
+  var last = at
+  while not @steps[last].is_last and @steps[last + 1].stays_in() { last += 1 }
+  last
+}
+
+// Whether an oven is large enough for a stint of bakes, and quick enough for its turns.
+pub fn suits(oven: Oven, stint: [Step]) -> Bool {
+  stint.all(
+    step => step.trays <= oven.trays
+      and step.heat() is some(heat)
+      and heat.turn_minutes(oven) <= step.minutes
+  )
+}
 
 pub type Place = cook(Size) | oven(Size) | counter
 
