@@ -5,7 +5,7 @@
 // them either makes way for another or doesn't, and both are tried. Like the rest of the search,
 // this isn't trusted.
 import ./gaps { Gaps }
-import ./schedule { Job, Place, Slot, minutes_to_reach }
+import ./schedule { Job, Place, Slot, minutes_to_reach, suits }
 
 // As in placement.stet, cook 0 stands for whoever is free. A bake has no place until it's given
 // one.
@@ -33,9 +33,11 @@ pub fn latest_schedule(job: Job, to_beat: Int?, max_drafts: Int) -> List<Slot>? 
       drafts.push(without)
       drafts.push(draft)
     } else if draft.next_bake(job) is some(at) {
+      first = job.first_of_stint(at)
+      last = job.last_of_stint(at)
       for number, oven in reverse job.ovens {
-        if oven.trays < job.steps[at].trays { continue }
-        draft.places[at] = :oven(number)
+        if not suits(oven, job.steps[first..=last]) { continue }
+        for bake in first..=last { draft.places[bake] = :oven(number) }
         drafts.push(draft)
       }
     } else {
@@ -98,7 +100,7 @@ fn Draft.next_bake(self, job: Job) -> Size? {
 // Finds the clash that's hardest to settle, and returns the easiest way to settle it.
 fn Draft.way_out_of_tightest_clash(self, job: Job) -> Way? {
   var tightest: Way? = none, crowd = List<Size>()
-  for at, step in job.steps {
+  for at in 0..job.steps.size {
     place = @places[at] else continue
     room = match place {
       :cook(_) => job.cooks.size
@@ -111,29 +113,32 @@ fn Draft.way_out_of_tightest_clash(self, job: Job) -> Way? {
     var load = 0
     for other, rival in job.steps {
       if @places[other] != place { continue }
-      if not (0 <= @start(at) - @start(other) < @lead(job, other, at)) { continue }
-      if rival.need != step.need {
-        tightest = @way_out_if_tighter(job, [at, other], tightest)
+      delay = @start(at) - @start(other)
+      if not (0 <= delay < @lead(job, other, at)) { continue }
+      if delay < @lead_if_sharing(job, other, at) {
+        tightest = @way_out_if_tighter([at, other], tightest, (a, b) => @lead_if_sharing(job, a, b))
       } else {
         crowd.push(other)
         load += if place is :oven(_) { rival.trays } else { 1 }
       }
     }
 
-    if load > room { tightest = @way_out_if_tighter(job, crowd, tightest) }
+    if load > room {
+      tightest = @way_out_if_tighter(crowd, tightest, (a, b) => @lead(job, a, b))
+    }
   }
 
   tightest
 }
 
-// If some steps can't all be in their place at once, one of them has to make way for another.
-// Returns the easiest such way, or `known` if that has no more slack.
-fn Draft.way_out_if_tighter(self, job: Job, crowd: [Size], known: Way?) -> Way {
+// If some steps can't all be in their place at once, one of them has to make way for another, by
+// the `lead` for that pair. Returns the easiest such way, or `known` if that has no more slack.
+fn Draft.way_out_if_tighter(self, crowd: [Size], known: Way?, lead: fn(Size, Size) -> Int) -> Way {
   var easiest: Way? = none
   for first in crowd {
     for second in crowd {
       if first == second { continue }
-      minutes = @lead(job, first, second)
+      minutes = lead(first, second)
       slack = @gaps.widest(first, second) - minutes
       if known is some(tighter) and tighter.slack <= slack { return tighter }
       if easiest is some(other) and other.slack >= slack { continue }
@@ -146,11 +151,25 @@ fn Draft.way_out_if_tighter(self, job: Job, crowd: [Size], known: Way?) -> Way {
 
 // How long after one step starts another can take over its place.
 fn Draft.lead(self, job: Job, first: Size, second: Size) -> Int {
-  change = match (@places[first], job.steps[first].need, job.steps[second].need) {
-    (some(:oven(number)), :heat(current), :heat(wanted)) =>
-      minutes_to_reach(job.ovens[number], current, wanted)
+  change = match (@places[first], job.steps[first].heat(), job.steps[second].heat()) {
+    (some(:oven(number)), some(current), some(next)) =>
+      minutes_to_reach(job.ovens[number], current.celsius, next.before)
     else => 0
   }
 
   job.steps[first].minutes + change
+}
+
+// How long after one step starts another can start in its place, if there's room for both.
+fn Draft.lead_if_sharing(self, job: Job, first: Size, second: Size) -> Int {
+  (some(current), some(next)) = (job.steps[first].heat(), job.steps[second].heat()) else return 0
+  if not next.is_turn()
+      and next.celsius == current.celsius
+      and @places[first] is some(:oven(number)) {
+    return current.turn_minutes(job.ovens[number])
+  }
+
+  // Two batches can only share a turn in one minute, so `second` may catch up but not fall behind.
+  if next == current and @start(second) <= @start(first) { return 0 }
+  @lead(job, first, second)
 }

@@ -1,7 +1,7 @@
 import ./check
 import ./crew
 import ./menu { Oven }
-import ./samples { JobSketch, bake, big_oven, job_of, work }
+import ./samples { JobSketch, bake, big_oven, job_of, pork, staying_in, work }
 
 test "the dish that can't wait goes last" {
   job = job_of([work("Omelette", 5), work("Slaw", 20, 60)])
@@ -13,6 +13,14 @@ test "a bake gets the oven that lets the kitchen start latest" {
   quick = Oven { ..big_oven(), heats_per_minute: 20 }
   job = Job { ..job_of([bake("Pie", 20, 180)]), ovens: [big_oven(), quick] }
   expect latest_schedule(job, none, 100) == [Slot { start: -20, place: :oven(1) }]
+}
+
+test "a dish moves earlier to share a turn, or so that another can go in after it" {
+  shared = job_of(pork() + staying_in("Lamb", [(10, 220), (30, 180)], may_wait: 30))
+  expect latest_schedule(shared, none, 100)?.map(slot => slot.start) == [-80, -60, -70, -60]
+
+  joined = job_of(pork(may_wait: 10) + [bake("Pie", 55, 180)])
+  expect latest_schedule(joined, none, 100)?.map(slot => slot.start) == [-83, -63, -55]
 }
 
 test "there's no answer if nothing is valid, nothing is better, or the drafts run out" {

@@ -68,10 +68,20 @@ pub fn slots_at(job: Job, starts: [Minute]) -> List<Slot> {
   })
 }
 
-// Generated jobs use few values, so that steps often compete for a cook or an oven.
+// Has a step stay in, if it and the step before it are bakes of one batch.
+pub fn keep_in_if_baked(edit steps: [Step], at: Size) {
+  if at == 0 or steps[at - 1].is_last { return }
+  (:heat(before), :heat(_)) = (steps[at - 1].need, steps[at].need) else return
+  steps[at - 1].may_wait = 0
+  steps[at].stays_in_from = before
+}
+
+// Generated jobs use few values, so that steps often compete for a cook or an oven. The big oven
+// is quick enough for any of their turns, and the small one isn't.
 pub type Few = Int where 1 <= it <= 3
 pub type Patience = Int where 0 <= it <= 6
-pub data StepSketch { kind: Few, length: Few, heat: Few, patience: Patience }
+pub type Kind = Int where 1 <= it <= 4
+pub data StepSketch { kind: Kind, length: Few, heat: Few, patience: Patience, stays_in: Bool }
 pub data BatchSketch { trays: Few, steps: List<StepSketch> } where 1 <= steps.size <= 4
 
 pub data JobSketch { cooks: Few, has_small_oven: Bool, batches: List<BatchSketch> }
@@ -81,13 +91,16 @@ pub fn JobSketch.job(self) -> Job {
   var steps = List<Step>(), ovens: List<Oven> = [big_oven()]
   for number, batch in @batches {
     for at, sketch in batch.steps {
-      needs: List<Need> = [:hands, :heat(160 + 17 * sketch.heat), :nothing]
+      heat = Need.heat(160 + 17 * sketch.heat)
+      needs: List<Need> = [:hands, heat, :nothing, heat]
       steps.push(Step {
         ..work("Dish {number}", 7 * sketch.length, 3 * sketch.patience * sketch.patience),
         trays: batch.trays,
         need: needs[sketch.kind - 1],
         is_last: at == batch.steps.size - 1,
       })
+
+      if sketch.stays_in { keep_in_if_baked(edit steps, steps.size - 1) }
     }
   }
 

@@ -1,6 +1,9 @@
 import ./check
 import ./menu { Oven }
-import ./samples { JobSketch, bake, big_oven, first, job_of, slots_at, work }
+import ./samples {
+  JobSketch, bake, big_oven, first, job_of, keep_in_if_baked, pork, rest, slots_at, staying_in,
+  work,
+}
 import ./schedule { Need, Place, Step }
 
 // Searches from an old schedule that has everything at once.
@@ -43,8 +46,7 @@ test "from any old schedule, the only rule that a proposal can break is the one 
 }
 
 // A job that's small enough to try every schedule of.
-fn tiny_job(edit rng: Rng) -> Job {
-  needs: List<Need> = [:hands, :hands, :heat(30), :heat(30), :heat(40), :nothing]
+fn tiny_job(edit rng: Rng, needs: [Need]) -> Job {
   var steps = List<Step>(), batch = 0, trays = rng.between(1, 3)
   for at in 0..5 {
     is_last = at == 4 or rng.chance(0.55)
@@ -94,7 +96,23 @@ fn best_start(job: Job, edit slots: [Slot], count: Size) -> Int? {
 test "on 300 tiny jobs, it starts as late as trying every schedule does" {
   set_time_limit(120s)
   var rng = random.new(u64(each(0..300)))
-  job = tiny_job(edit rng)
+  expect_best_start(tiny_job(edit rng, [:hands, :hands, :heat(30), :heat(30), :heat(40), :nothing]))
+}
+
+test "and on 600 whose bakes stay in wherever the big oven is quick enough" {
+  set_time_limit(120s)
+  var rng = random.new(u64(each(0..600)))
+  var job = tiny_job(edit rng, [:hands, :heat(30), :heat(30), :heat(45), :heat(45), :heat(50)])
+  for at in 1..job.steps.size {
+    var steps = copy job.steps
+    keep_in_if_baked(edit steps, at)
+    if suits(big_oven(), steps[at..=at]) { job.steps = steps }
+  }
+
+  expect_best_start(job)
+}
+
+fn expect_best_start(job: Job) {
   var slots = search(job)
   found: Int? = if check.faults(job, slots).is_empty() { job.kitchen_start(slots) } else { none }
   expect found == best_start(job, edit slots, job.steps.size)
@@ -146,4 +164,12 @@ test "on 1,000 small jobs made from a valid schedule, it finds one that starts n
   found = search(job)
   expect check.faults(job, found) == []
   expect job.kitchen_start(found) >= job.kitchen_start(known)
+}
+
+// Neither can wait for long, so each has to be in the oven for the other's turn.
+test "two dishes share a turn, even in a job that's too large to go through" {
+  lamb = staying_in("Lamb", [(10, 220), (50, 180)], may_wait: 10)
+  jellies = List.filled_by(each(0, max_exhaustive_steps), number => rest("Jelly {number}", 5))
+  job = job_of(lamb + pork() + jellies)
+  expect search(job)[..4].map(slot => slot.start) == [-70, -60, -80, -60]
 }
