@@ -62,6 +62,7 @@ oven is split into even batches. Each step of its `recipe` has these fields.
 | `minutes`, `minutes_per_tray` | It lasts the first, plus the second (if given) for each tray. |
 | `celsius` | The temperature, for a bake only. |
 | `may_wait` | The minutes that may pass before the next step, or before serving. It's 0 if left out. |
+| `stays_in` | If true, this bake follows straight on from the one before, in the same oven. Any turn of the dial is made with the dish in, and counts toward its minutes. The sheet says Stay in place of Out and In. |
 
 ## Limits
 - A menu is refused with 2 if one dish needs more than 100 batches.

@@ -62,7 +62,10 @@ fn follows_recipe(menu: Menu, dish: Dish, steps: [Step], at: Size) -> Bool {
       return false
     }
 
-    if written.kind == :bake and menu.ovens.all(oven => oven.trays < step.trays) { return false }
+    if step.stays_in_from != dish.stays_in_from(stage) { return false }
+    if written.kind == :bake and not menu.ovens.any(oven => dish.can_bake_in(oven, step.trays)) {
+      return false
+    }
   }
 
   true

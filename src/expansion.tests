@@ -1,5 +1,5 @@
 import ./menu { Oven }
-import ./samples { bake, big_oven, first, rest, work }
+import ./samples { bake, big_oven, first, rest, staying_in, work }
 import ./schedule { Need }
 
 // The pie takes three trays, which don't fit in the oven together.
@@ -59,7 +59,7 @@ test "no step may be left out, or change places" {
 test "a change to any field of any step is found" {
   var steps = lunch_steps()
   edit step = steps[each(0..5)]
-  match each(0..8) {
+  match each(0..9) {
     0 => step.batch = "Tart"
     1 => step.task = "Stir"
     2 => step.trays += 1
@@ -67,6 +67,7 @@ test "a change to any field of any step is found" {
     4 => step.may_wait += 1
     5 => step.is_last = not step.is_last
     6 => step.need = :heat(181)
+    7 => step.stays_in_from = 180
     else => step.need = if step.need is :hands { Need.nothing } else { :hands }
   }
 
@@ -78,4 +79,32 @@ test "two batches of a dish can be told apart" {
   name = each("Pie", "Pie (1 of 2)", "Jelly (2 of 2)")
   for at in 2..4 { steps[at].batch = name }
   expect mismatch(lunch(), steps) == :misnamed("Pie")
+}
+
+test "a bake stays in as its recipe says, and its batch has time for the turn" {
+  recipe: List<RecipeStep> = [
+    RecipeStep { task: "Bake", kind: :bake, minutes: 20, celsius: 220 },
+    RecipeStep {
+      task: "Bake",
+      kind: :bake,
+      minutes: 0,
+      minutes_per_tray: 4,
+      celsius: 180,
+      stays_in: true,
+    },
+  ]
+
+  roast = Menu {
+    ..lunch(),
+    dishes: [Dish { name: "Pork", portions: 2, portions_per_tray: 1, recipe }],
+  }
+
+  var steps = staying_in("Pork", [(20, 220), (8, 180)], trays: 2)
+  expect mismatch(roast, steps) is none
+
+  steps[1].stays_in_from = if each(true, false) { 180 } else { none }
+  expect mismatch(roast, steps) == :off_recipe("Pork")
+
+  halves = [1, 2].flat_map(number => staying_in("Pork ({number} of 2)", [(20, 220), (4, 180)]))
+  expect mismatch(roast, halves) == :off_recipe("Pork")
 }

@@ -257,3 +257,116 @@ test "an oven is only switched off for an hour or more, and if it can go cold" w
 
     """)
 }
+
+const sear = `{"task": "Sear", "kind": "bake", "minutes": 20, "celsius": 220}`
+const roast = `{"task": "Roast", "kind": "bake", "minutes": 60, "celsius": 180, "stays_in": true}`
+const potatoes = `{"task": "Roast", "kind": "bake", "minutes": 50, "celsius": 180, "may_wait": 120}`
+
+test "pork stays in while the oven is turned down, and shares it before and after" with scenarios {
+  puddings = `{"task": "Bake", "kind": "bake", "minutes": 20, "celsius": 220, "may_wait": 180}`
+  dishes = [
+    dish("Pork", 20, [sear, roast]),
+    dish("Potatoes", 20, [potatoes]),
+    dish("Puddings", 10, [puddings]),
+  ]
+  expect_output(menu_of(dishes), """
+    The old schedule starts at 14:56 and keeps every rule.
+    The new schedule starts at 16:20 and keeps every rule.
+    These sheets follow the new schedule. Serve at 18:00.
+
+    == Cook: Ana ==
+    Nothing to do.
+
+    == Oven: Range, room for 4 trays ==
+    16:20  On    220 °C             Ready at 16:40
+    16:40  In    Pork      2 trays  Sear until 17:00
+    16:40  In    Puddings  1 tray   Bake until 17:00
+    17:00  Out   Puddings  1 tray
+    17:00  Set   180 °C             Ready at 17:10
+    17:00  Stay  Pork      2 trays  Roast until 18:00
+    17:10  In    Potatoes  2 trays  Roast until 18:00
+    18:00  Out   Pork      2 trays
+    18:00  Out   Potatoes  2 trays
+    18:00  Off
+
+    """)
+}
+
+test "potatoes that take a minute longer can't go in before the oven is ready" with scenarios {
+  dishes = [dish("Pork", 20, [sear, roast]), dish("Potatoes", 20, [potatoes.replace("50", "51")])]
+  expect_output(menu_of(dishes), """
+    The old schedule starts at 15:29 and keeps every rule.
+    The new schedule starts at 15:29 and keeps every rule.
+    These sheets follow the new schedule. Serve at 18:00.
+
+    == Cook: Ana ==
+    Nothing to do.
+
+    == Oven: Range, room for 4 trays ==
+    15:29  On    180 °C             Ready at 15:45
+    15:45  In    Potatoes  2 trays  Roast until 16:36
+    16:36  Out   Potatoes  2 trays
+    16:36  Set   220 °C             Ready at 16:40
+    16:40  In    Pork      2 trays  Sear until 17:00
+    17:00  Set   180 °C             Ready at 17:10
+    17:00  Stay  Pork      2 trays  Roast until 18:00
+    18:00  Out   Pork      2 trays
+    18:00  Off
+
+    """)
+}
+
+test "two dishes make one turn together" with scenarios {
+  gratin = dish("Gratin", 20, [
+    `{"task": "Bake covered", "kind": "bake", "minutes": 30, "celsius": 180}`,
+    `{"task": "Bake uncovered", "kind": "bake", "minutes": 26, "celsius": 180, "stays_in": true}`,
+    `{"task": "Brown", "kind": "bake", "minutes": 4, "celsius": 220, "stays_in": true}`,
+  ])
+
+  ham = dish("Ham", 10, [
+    `{"task": "Bake", "kind": "bake", "minutes": 40, "celsius": 180}`,
+    `{"task": "Crisp", "kind": "bake", "minutes": 4, "celsius": 220, "stays_in": true, "may_wait": 90}`,
+  ])
+
+  expect_output(menu_of([gratin, ham]), """
+    The old schedule starts at 15:50 and keeps every rule.
+    The new schedule starts at 16:44 and keeps every rule.
+    These sheets follow the new schedule. Serve at 18:00.
+
+    == Cook: Ana ==
+    Nothing to do.
+
+    == Oven: Range, room for 4 trays ==
+    16:44  On    180 °C           Ready at 17:00
+    17:00  In    Gratin  2 trays  Bake covered until 17:30
+    17:16  In    Ham     1 tray   Bake until 17:56
+    17:30  Stay  Gratin  2 trays  Bake uncovered until 17:56
+    17:56  Set   220 °C           Ready at 18:00
+    17:56  Stay  Gratin  2 trays  Brown until 18:00
+    17:56  Stay  Ham     1 tray   Crisp until 18:00
+    18:00  Out   Gratin  2 trays
+    18:00  Out   Ham     1 tray
+    18:00  Off
+
+    """)
+}
+
+test "pork that doesn't stay in still can't be cooked in one oven" with scenarios {
+  with_menu(menu_of([dish("Pork", 20, [sear, roast.replace("true", "false")])]), () => {
+    expect run_command("menu.json --effort 1").exit_code == 1
+  })
+}
+
+test "a dish can't stay in after a bake that allows a wait" with scenarios {
+  expect_wrong_menu(
+    menu_of([dish("Pork", 20, [sear.replace("220", `220, "may_wait": 5`), roast])]),
+    `"dishes[0].recipe": can only have stays_in on a bake that follows a bake with no wait`,
+  )
+}
+
+test "or for a bake that's shorter than its turn" with scenarios {
+  expect_wrong_menu(
+    menu_of([dish("Pork", 20, [sear, roast.replace("60", "9")])]),
+    "a batch of Pork has no oven that's both large enough and quick enough for its turns",
+  )
+}

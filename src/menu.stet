@@ -2,6 +2,7 @@
 import json { Json }
 import unicode
 import ./recipe_rules { has_few_batches }
+import ./schedule { minutes_to_reach }
 
 // Every oven starts the day at this temperature.
 pub const room_celsius = 20
@@ -26,12 +27,16 @@ pub data RecipeStep is Json {
   minutes: Amount,
   minutes_per_tray: Amount = 0,
   celsius: Celsius? = none,
-  may_wait: Amount = 0,  // the minutes allowed before the next step, or before serving
+  may_wait: Amount = 0,    // the minutes allowed before the next step, or before serving
+  stays_in: Bool = false,  // whether it's left in its oven from the bake before
 }
   where minutes + minutes_per_tray > 0, "must take at least a minute",
     (kind == :bake) == (celsius is not none), "must have celsius if it's a bake, and only then"
 
-pub type Recipe = List<RecipeStep> where not it.is_empty(), "must have a step"
+pub type Recipe = List<RecipeStep>
+  where not it.is_empty(), "must have a step",
+    every at in 0..it.size { not it[at].stays_in or can_stay_in(it, at) },
+    "can only have stays_in on a bake that follows a bake with no wait"
 
 pub data Dish is Json { name: Name, portions: Count, portions_per_tray: Count, recipe: Recipe }
 
@@ -49,6 +54,7 @@ pub type MenuError =
   | no_dishes
   | no_oven_for(Text)
   | too_many_batches(Text, Int)
+  | turns_too_fast(Text)
   | repeated_name(Text)
   | named_like_a_batch(Text)
 
@@ -60,6 +66,8 @@ MenuError is Shown {
       :no_oven_for(dish) => "there's no oven to bake {dish} in"
       :too_many_batches(dish, count) =>
         "{dish} needs {count} batches, and the most allowed is {max_batches}"
+      :turns_too_fast(dish) =>
+        "a batch of {dish} has no oven that's both large enough and quick enough for its turns"
       :repeated_name(name) => "the name {name} is used twice"
       :named_like_a_batch(name) => "the name {name} could be taken for a batch of another dish"
     }
@@ -90,14 +98,44 @@ pub fn Menu.serving_minute(self) -> Int {
   parse_clock(@serve_at) else panic("a ClockTime always parses")
 }
 
+// For a step that stays in, the temperature of the bake before it.
+pub fn Dish.stays_in_from(self, stage: Size) -> Celsius? {
+  if @recipe[stage].stays_in { @recipe[stage - 1].celsius } else { none }
+}
+
+// Whether an oven is large enough for a batch of this many trays, and quick enough for its turns.
+pub fn Dish.can_bake_in(self, oven: Oven, trays: Count) -> Bool {
+  claim result == recipe_rules.can_bake(oven, self, trays)
+
+  for stage, step in @recipe {
+    (some(before), some(celsius)) = (@stays_in_from(stage), step.celsius) else continue
+    minutes = step.minutes + trays * step.minutes_per_tray
+    if minutes_to_reach(oven, before, celsius) > minutes { return false }
+  }
+
+  trays <= oven.trays
+}
+
+fn can_stay_in(steps: [RecipeStep], at: Size) -> Bool {
+  before = steps.get(at - 1) else return false
+  steps[at].kind == :bake and before.kind == :bake and before.may_wait == 0
+}
+
 fn is_baked(dish: Dish) -> Bool { dish.recipe.any(step => step.kind == :bake) }
 
-// The old planner splits a baked dish into as few batches as the largest oven allows.
+// The old planner splits a baked dish evenly, into as few batches as the largest oven allows.
 fn refuse_unbakeable(dish: Dish, ovens: [Oven]) {
   largest = ovens.max_by(oven => oven.trays) else fail MenuError.no_oven_for(dish.name)
   trays = dish.portions.ceil_div(dish.portions_per_tray)
   batches = trays.ceil_div(largest.trays)
   if batches > max_batches { fail MenuError.too_many_batches(dish.name, batches) }
+
+  // Both sizes count, since a batch with a tray less can have less time for its turns.
+  for size in [trays / batches, trays.ceil_div(batches)] {
+    if not ovens.any(oven => dish.can_bake_in(oven, size)) {
+      fail MenuError.turns_too_fast(dish.name)
+    }
+  }
 }
 
 fn refuse_repeats(names: [Name]) {

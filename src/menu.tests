@@ -41,6 +41,58 @@ test "a menu needs a cook, a dish, and an oven if anything is baked" {
   expect complaint(oven, "") == "there's no oven to bake Pie in"
 }
 
+const brown = `{"task": "Brown", "kind": "bake", "minutes": 4, "celsius": 220, "stays_in": true}`
+const cool = `{"task": "Cool", "kind": "rest", "minutes": 5}`
+
+test "only a bake can stay in, straight after a bake that allows no wait" {
+  expect complaint(bake, "{bake}, {brown}, {brown}") == "accepted"
+  expect complaint(bake, cool.replace("5", `5, "stays_in": false`)) == "accepted"
+
+  recipe = each(
+    "{brown}",
+    "{cool}, {brown}",
+    "{bake}, {cool}, {brown}",
+    "{bake}, {cool.replace("5", `5, "stays_in": true`)}",
+    "{bake.replace("180", `180, "may_wait": 1`)}, {brown}",
+  )
+
+  expect complaint(bake, recipe)
+    == `"dishes[0].recipe": can only have stays_in on a bake that follows a bake with no wait`
+}
+
+// What's wrong with a pie of this many trays that ends with this step, if there's a second oven.
+fn complaint_about_turn(trays: Int, step: Str, other_trays: Int, other_heats: Int) -> Text {
+  other = """
+    \{"name": "Other", "trays": {other_trays}, "heats_per_minute": {other_heats}, "cools_per_minute": 5}
+    """
+
+  browned =
+    pie.replace(bake, "{bake}, {step}").replace(`"portions": 8`, "\"portions\": {trays * 4}")
+  complaint("{oven}], \"dishes\": [{pie}", "{oven}, {other}], \"dishes\": [{browned}")
+}
+
+const no_oven = "a batch of Pie has no oven that's both large enough and quick enough for its turns"
+
+// The big oven takes four minutes over the turn.
+test "one oven has to be both large enough for a batch and quick enough for its turns" {
+  hurried = brown.replace(`"minutes": 4`, `"minutes": 3`)
+  expect complaint_about_turn(2, brown, other_trays: 1, other_heats: 1) == "accepted"
+  expect complaint_about_turn(2, hurried, other_trays: 2, other_heats: 14) == "accepted"
+  expect complaint_about_turn(2, hurried, other_trays: 2, other_heats: 13) == no_oven
+  expect complaint_about_turn(2, hurried, other_trays: 1, other_heats: 14) == no_oven
+}
+
+test "that goes for both sizes of batch" {
+  by_the_tray = brown.replace(`"minutes": 4`, `"minutes": 0, "minutes_per_tray": 1`)
+  expect complaint_about_turn(8, by_the_tray, other_trays: 2, other_heats: 14) == "accepted"
+  expect complaint_about_turn(7, by_the_tray, other_trays: 2, other_heats: 14) == no_oven
+  expect complaint_about_turn(7, by_the_tray, other_trays: 3, other_heats: 14) == "accepted"
+
+  hurried = brown.replace(`"minutes": 4`, `"minutes": 3`)
+  expect complaint_about_turn(6, hurried, other_trays: 3, other_heats: 14) == "accepted"
+  expect complaint_about_turn(7, hurried, other_trays: 3, other_heats: 14) == no_oven
+}
+
 test "two cooks, ovens or dishes can't share a name" {
   twin = each(`"Ana"`, oven, pie)
   expect complaint(twin, "{twin}, {twin}").ends_with("is used twice")

@@ -8,7 +8,7 @@ def fields(record, *names):
 
 
 def old_step(step):
-    return {**fields(step, "task", "minutes", "minutes_per_tray", "celsius", "may_wait"), "kind": step.kind.name}
+    return {**fields(step, "task", "minutes", "minutes_per_tray", "celsius", "may_wait", "stays_in"), "kind": step.kind.name}
 
 
 def old_dish(dish):
@@ -36,9 +36,12 @@ def plan(menu):
     batches = planner.expand(menu)
     steps, slots = [], []
     for batch, bookings in zip(batches, planner.book(menu, batches), strict=True):
+        last_celsius = None
         for step, (start, number) in zip(batch["steps"], bookings, strict=True):
             need, place = need_and_place(step, number)
             is_last = step is batch["steps"][-1]
-            steps.append(Step(batch["name"], step["task"], batch["trays"], step["minutes"], need, step["may_wait"], is_last, None))
+            stays_in_from = last_celsius if step["stays_in"] else None
+            last_celsius = step["celsius"]
+            steps.append(Step(batch["name"], step["task"], batch["trays"], step["minutes"], need, step["may_wait"], is_last, stays_in_from))
             slots.append(Slot(start, place))
     return OldPlan(steps, slots)

@@ -1,7 +1,8 @@
 // What it means for a job to be a menu's. As in rules.stet, none of this runs, and it calls none of
 // the code that it judges. expansion.stet is proved to accept exactly the steps that `makes_menu`
 // does.
-import ./menu { Dish, Menu, RecipeStep }
+import ./menu { Dish, Menu, Oven, RecipeStep }
+import ./rules { can_reach }
 import ./schedule { Job, Step }
 
 pub spec fn is_job_for(menu: Menu, job: Job) -> Bool {
@@ -59,7 +60,21 @@ pub spec fn is_stage(menu: Menu, dish: Dish, first: Step, step: Step, stage: Int
     and step.trays == first.trays
     and step.is_last == (stage == dish.recipe.size - 1)
     and is_as_written(step, dish.recipe[stage])
-    and (step.need is not :heat(_) or any oven in menu.ovens { step.trays <= oven.trays })
+    and step.stays_in_from
+      == if dish.recipe[stage].stays_in { dish.recipe[stage - 1].celsius } else { none }
+    and (step.need is not :heat(_) or any oven in menu.ovens { can_bake(oven, dish, step.trays) })
+}
+
+// An oven has room for a batch, and can make each of its turns by the end of that bake.
+pub spec fn can_bake(oven: Oven, dish: Dish, trays: Int) -> Bool {
+  trays <= oven.trays and every stage in 1..dish.recipe.size {
+    written = dish.recipe[stage]
+    if written.stays_in
+        and dish.recipe[stage - 1].celsius is some(before)
+        and written.celsius is some(celsius) {
+      can_reach(oven, before, celsius, written.minutes + trays * written.minutes_per_tray)
+    }
+  }
 }
 
 pub spec fn is_as_written(step: Step, written: RecipeStep) -> Bool {

@@ -62,5 +62,12 @@ class Booking(unittest.TestCase):
         souffle = dish(step("bake", 30, celsius=180))
         self.assertEqual(book(souffle, souffle), [[(-30, 0)], [(-60, 0)]])
 
+    def test_a_bake_that_stays_in_is_booked_like_any_other(self):
+        def book_pork(stays_in):
+            pork = dish(step("bake", 20, celsius=220), step("bake", 60, celsius=180, stays_in=stays_in))
+            return book(dish(step("bake", 30, celsius=200)), pork)
+
+        self.assertEqual(book_pork(True), book_pork(False))
+
 
 unittest.main()
