@@ -3,9 +3,10 @@ import collections
 import itertools
 import random
 
-from kitchen import minutes_to_reach, planner, random_menu
+from kitchen import add_stays, batch_without_oven, minutes_to_reach, planner, random_menu, suits
 
-Booking = collections.namedtuple("Booking", "start end celsius trays")
+# A turn has a booking of its own, and is the only one in which `before` differs from `celsius`.
+Booking = collections.namedtuple("Booking", "start end before celsius trays")
 
 
 def fits_cook(booked, new):
@@ -14,38 +15,56 @@ def fits_cook(booked, new):
 
 def fits_oven(oven, booked, new):
     def leaves_time(earlier, later):
-        return earlier.end + minutes_to_reach(oven, earlier.celsius, later.celsius) <= later.start
+        return earlier.end + minutes_to_reach(oven, earlier.celsius, later.before) <= later.start
+
+    def can_share(other):
+        is_same_heat = (other.before, other.celsius) == (new.before, new.celsius)
+        return is_same_heat and (new.before == new.celsius or other.start == new.start)
 
     def trays_at(minute):
         return new.trays + sum(other.trays for other in booked if other.start <= minute < other.end)
 
     return all(
-        other.celsius == new.celsius or leaves_time(new, other) or leaves_time(other, new) for other in booked
+        can_share(other) or leaves_time(new, other) or leaves_time(other, new) for other in booked
     ) and all(trays_at(minute) <= oven["trays"] for minute in range(new.start, new.end))
 
 
-def book(menu, diary, step, trays, due, rng):
-    """Books a step as late as any cook or oven can take it, and returns its booking."""
+def bookings_for(stint, trays, start, oven):
+    bookings, before = [], stint[0]["celsius"]
+    for step in stint:
+        celsius, end = step["celsius"], start + step["minutes"]
+        ready = start + (minutes_to_reach(oven, before, celsius) if oven else 0)
+        bookings += [Booking(start, ready, before, celsius, trays), Booking(ready, end, celsius, celsius, trays)]
+        start, before = end, celsius
+    return [booking for booking in bookings if booking.start < booking.end]
+
+
+def book(menu, diary, stint, trays, due, rng):
+    """Books a step and any that stay in after it, as late as any cook or oven can take them, and returns the start and end."""
+    kind, minutes = stint[0]["kind"], sum(step["minutes"] for step in stint)
     places = {
         "work": range(len(menu["cooks"])),
-        "bake": [number for number, oven in enumerate(menu["ovens"]) if oven["trays"] >= trays],
+        "bake": [number for number, oven in enumerate(menu["ovens"]) if suits(oven, trays, stint)],
         "rest": [0],
-    }[step["kind"]]
+    }[kind]
     for end in itertools.count(due, -1):
-        new = Booking(end - step["minutes"], end, step["celsius"], trays)
         for number in rng.sample(places, len(places)):
-            booked = diary[step["kind"], number]
-            if step["kind"] == "work" and not fits_cook(booked, new):
+            booked, oven = diary[kind, number], menu["ovens"][number] if kind == "bake" else None
+            bookings = bookings_for(stint, trays, end - minutes, oven)
+            if kind == "work" and not all(fits_cook(booked, new) for new in bookings):
                 continue
-            if step["kind"] == "bake" and not fits_oven(menu["ovens"][number], booked, new):
+            if kind == "bake" and not all(fits_oven(oven, booked, new) for new in bookings):
                 continue
-            booked.append(new)
-            return new
+            booked += bookings
+            return end - minutes, end
 
 
-def cookable_menu(seed, slack):
+def cookable_menu(seed, slack, has_stays=False):
     """Books 4 to 12 random dishes in a random order, and allows each wait that came of it plus `slack`."""
     menu = random_menu(seed, dishes=4 + seed % 9, cooks=3 - seed % 5 // 2, ovens=2 - seed % 7 // 5, patience=360)
+    if has_stays and batch_without_oven(add_stays(menu, seed)):
+        # Any turn fits in the shortest bake at these rates.
+        menu["ovens"] = [{**oven, "heats_per_minute": 10, "cools_per_minute": 7} for oven in menu["ovens"]]
     recipes = {dish["name"]: dish["recipe"] for dish in menu["dishes"]}
     for written in itertools.chain(*recipes.values()):
         written["may_wait"] = 0
@@ -54,10 +73,15 @@ def cookable_menu(seed, slack):
     while unfinished := [batch for batch in batches if batch["steps"]]:
         batch = rng.choice(unfinished)
         for _ in range(rng.randint(1, len(batch["steps"]))):
-            booking = book(menu, diary, batch["steps"].pop(), batch["trays"], batch["due"], rng)
+            if not batch["steps"]:
+                break
+            stint = [batch["steps"].pop()]
             written = recipes[batch["name"].split(" (")[0]][len(batch["steps"])]
-            written["may_wait"] = max(written["may_wait"], batch["due"] - booking.end + slack)
-            batch["due"] = booking.start
+            while stint[0]["stays_in"]:
+                stint.insert(0, batch["steps"].pop())
+            start, end = book(menu, diary, stint, batch["trays"], batch["due"], rng)
+            written["may_wait"] = max(written["may_wait"], batch["due"] - end + slack)
+            batch["due"] = start
     return menu
 
 

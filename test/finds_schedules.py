@@ -18,11 +18,17 @@ def cook_within(menu, efforts):
     return outcome
 
 
-for slack, efforts, may_miss in [(15, (3, 20), ()), (0, (3, 20, 100), HARD_SEEDS)]:
+for slack, has_stays, efforts, may_miss in [
+    (15, False, (3, 20), ()),
+    (0, False, (3, 20, 100), HARD_SEEDS),
+    (15, True, (3, 20), ()),
+    (0, True, (3, 20, 100), ()),
+]:
     outcomes = collections.Counter()
     for seed in range(90):
-        print("slack", slack, "seed", seed)
-        outcome = cook_within(cookable_menu(seed, slack), efforts)
+        print("slack", slack, "stays", has_stays, "seed", seed)
+        outcome = cook_within(cookable_menu(seed, slack, has_stays), efforts)
+        assert outcome != "refused", "every batch has an oven that suits it"
         assert outcome != "missed" or seed in may_miss, "this menu has a valid schedule, and none was found"
         outcomes[outcome] += 1
     print(outcomes)

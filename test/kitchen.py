@@ -50,6 +50,21 @@ def random_menu(seed, dishes, cooks, ovens, patience):
     }
 
 
+def add_stays(menu, seed):
+    """Follows most bakes with one or two that stay in. Some of those are too short for their turn."""
+    rng = random.Random(seed)
+    for dish in menu["dishes"]:
+        recipe = []
+        for step in dish["recipe"]:
+            recipe.append(step)
+            for _ in range(rng.choice([0, 1, 1, 2]) if step["kind"] == "bake" else 0):
+                length = {"minutes": rng.randint(8, 40), "minutes_per_tray": rng.randint(0, 2)}
+                recipe.append({**recipe[-1], **length, "celsius": rng.choice([150, 180, 200]), "stays_in": True})
+                recipe[-2]["may_wait"] = 0
+        dish["recipe"] = recipe
+    return menu
+
+
 def count(text):
     return int(text.split()[0].replace(",", ""))
 
@@ -64,7 +79,7 @@ def replay_tasks(rows, kind, done):
         start, end = times(span)
         assert kind == "rest" or start >= free_at, "a cook has two jobs at once"
         free_at = end
-        done[batch].append((start, end, task, kind, None, count(trays)))
+        done[batch].append((start, end, task, kind, None, False, count(trays)))
 
 
 def minutes_to_reach(oven, current, wanted):
@@ -90,7 +105,7 @@ def replay_oven(rows, oven, done):
         [minute] = times(when)
         assert minute >= now, "the sheet is out of order"
         assert (verb == "On") == (last_verb == "Off"), "the oven is off, or already on"
-        if verb in ("Set", "Off"):
+        if verb in ("Set", "Off") and not inside:
             assert last_verb == "Out" and minute == now, "the dial isn't turned as soon as the oven is empty"
         if last_verb == "On":
             assert minute == ready_at, "the oven is switched on sooner than it needs to be"
@@ -98,15 +113,22 @@ def replay_oven(rows, oven, done):
             assert (verb == "Off") == should_be_off(oven, celsius, now, rows[at:]), "an empty oven is wrongly on or off"
         now, last_verb = minute, verb
         if verb in ("On", "Set"):
-            assert not inside, "the dial was turned on a dish"
+            staying = {row[2] for row in rows[at:] if row[:2] == [when, "Stay"]}
+            assert staying == set(inside), "the dial was turned on a dish that isn't making that turn"
             assert ready_at is None or now >= ready_at
             wanted = count(cells[0])
-            celsius, ready_at = wanted, now + minutes_to_reach(oven, celsius, wanted)
+            assert wanted != celsius, "the dial is set to what it says already"
+            celsius, turned_at, ready_at = wanted, now, now + minutes_to_reach(oven, celsius, wanted)
             assert times(cells[1]) == [ready_at], "the oven isn't ready when the sheet says"
-        elif verb == "In":
-            assert now >= ready_at, "the oven wasn't ready"
-            assert cells[0] not in inside
-            inside[cells[0]] = (now, times(cells[2])[0], cells[2].split(" until ")[0], "bake", celsius, count(cells[1]))
+        elif verb in ("In", "Stay"):
+            batch, trays, (task, until) = cells[0], count(cells[1]), cells[2].split(" until ")
+            assert (batch in inside) == (verb == "Stay")
+            if verb == "Stay":
+                assert inside[batch][1] == now, "a dish stays in before its last bake is over"
+                done[batch].append(inside[batch])
+            assert now >= ready_at or (verb == "Stay" and now == turned_at), "the oven wasn't ready"
+            assert times(until)[0] >= ready_at, "a bake is over before its turn is"
+            inside[batch] = (now, times(until)[0], task, "bake", celsius, verb == "Stay", trays)
             assert sum(bake[-1] for bake in inside.values()) <= oven["trays"], "too many trays"
         elif verb == "Out":
             assert inside[cells[0]][1] == now and inside[cells[0]][-1] == count(cells[1])
@@ -121,8 +143,9 @@ def check_dish(dish, batches, serve_at):
     assert sum(steps[0][-1] for steps in batches) == -(-dish["portions"] // dish["portions_per_tray"]), "trays are missing"
     for steps in batches:
         due = [step[0] for step in steps[1:]] + [serve_at]
-        for (start, end, task, kind, celsius, trays), wanted, next_start in zip(steps, dish["recipe"], due, strict=True):
+        for (start, end, task, kind, celsius, stays_in, trays), wanted, next_start in zip(steps, dish["recipe"], due, strict=True):
             assert (task, kind, celsius, trays) == (wanted["task"], wanted["kind"], wanted.get("celsius"), steps[0][-1])
+            assert stays_in == wanted.get("stays_in", False), "a dish stays in, or comes out, against its recipe"
             assert end - start == wanted["minutes"] + trays * wanted.get("minutes_per_tray", 0)
             assert 0 <= next_start - end <= wanted.get("may_wait", 0), "a wait isn't allowed"
 
@@ -154,21 +177,44 @@ def old_schedule(menu):
     openings, is_valid, diary = [], True, collections.defaultdict(list)
     for batch, slots in zip(batches, planner.book(menu, batches), strict=True):
         due = [start for start, _ in slots[1:]] + [0]
+        last_celsius, last_number = None, None
         for step, (start, number), next_start in zip(batch["steps"], slots, due, strict=True):
             end = start + step["minutes"]
+            before = last_celsius if step["stays_in"] else step["celsius"]
             is_valid &= 0 <= next_start - end <= step["may_wait"]
             openings.append(start)
             if step["kind"] == "bake":
-                openings.append(start - minutes_to_reach(menu["ovens"][number], ROOM_CELSIUS, step["celsius"]))
-                is_valid &= batch["trays"] <= menu["ovens"][number]["trays"]
+                oven = menu["ovens"][number]
+                openings.append(start - minutes_to_reach(oven, ROOM_CELSIUS, before))
+                is_valid &= batch["trays"] <= oven["trays"]
+                is_valid &= not step["stays_in"] or number == last_number
+                is_valid &= minutes_to_reach(oven, before, step["celsius"]) <= step["minutes"]
             if step["kind"] != "rest":
-                diary[step["kind"], number].append((start, end, step["celsius"]))
+                diary[step["kind"], number].append((start, end, before, step["celsius"]))
+            last_celsius, last_number = step["celsius"], number
     for (kind, number), entries in diary.items():
-        for (_, end, current), (start, _, wanted) in itertools.pairwise(sorted(entries)):
+        for (_, end, _, current), (start, _, wanted, _) in itertools.pairwise(sorted(entries)):
             assert end <= start, "the old planner gives a cook or an oven one batch at a time"
             if kind == "bake":
                 is_valid &= end + minutes_to_reach(menu["ovens"][number], current, wanted) <= start
     return times(menu["serve_at"])[0] + min(openings), is_valid
+
+
+def suits(oven, trays, steps):
+    """Whether an oven is large enough for a batch, and quick enough for the turns in these steps."""
+    return trays <= oven["trays"] and all(
+        minutes_to_reach(oven, step["celsius"], after["celsius"]) <= after["minutes"]
+        for step, after in itertools.pairwise(steps)
+        if after["stays_in"]
+    )
+
+
+def batch_without_oven(menu):
+    for batch in planner.expand(menu):
+        is_baked = any(step["kind"] == "bake" for step in batch["steps"])
+        if is_baked and not any(suits(oven, batch["trays"], batch["steps"]) for oven in menu["ovens"]):
+            return batch
+    return None
 
 
 def is_in_its_own_way(menu, batch):
@@ -176,29 +222,32 @@ def is_in_its_own_way(menu, batch):
     ovens = [oven for oven in menu["ovens"] if oven["trays"] >= batch["trays"]]
     return len(ovens) == 1 and any(
         step["kind"] == after["kind"] == "bake"
+        and not after["stays_in"]
         and minutes_to_reach(ovens[0], step["celsius"], after["celsius"]) > step["may_wait"]
         for step, after in itertools.pairwise(batch["steps"])
     )
 
 
-def has_too_much_work(menu, batches):
-    """Whether the work that must fall in some last stretch is more than the cooks can do in it."""
-    work = []
+def has_too_much(kind, room, batches):
+    """Whether the work or baking that must fall in some last stretch is more than the cooks or ovens have room for."""
+    loads = []
     for batch in batches:
         lead = 0
         for step in reversed(batch["steps"]):
             lead += step["may_wait"] + step["minutes"]
-            if step["kind"] == "work":
-                work.append((lead, step["minutes"]))
-    return any(
-        sum(minutes for lead, minutes in work if lead <= stretch) > stretch * len(menu["cooks"]) for stretch, _ in work
-    )
+            if step["kind"] == kind:
+                loads.append((lead, step["minutes"] * (batch["trays"] if kind == "bake" else 1)))
+    return any(sum(load for lead, load in loads if lead <= stretch) > stretch * room for stretch, _ in loads)
 
 
 def is_impossible(menu):
     """Whether a simple argument shows that no schedule is valid. Some impossible menus have none."""
     batches = planner.expand(menu)
-    return has_too_much_work(menu, batches) or any(is_in_its_own_way(menu, batch) for batch in batches)
+    return (
+        has_too_much("work", len(menu["cooks"]), batches)
+        or has_too_much("bake", sum(oven["trays"] for oven in menu["ovens"]), batches)
+        or any(is_in_its_own_way(menu, batch) for batch in batches)
+    )
 
 
 def verdict(summary, which):
@@ -212,6 +261,9 @@ def cook(menu, effort, timeout=60):
     """Runs the program, checks what it prints, and says how the menu turned out."""
     pathlib.Path("menu.json").write_text(json.dumps(menu))
     run = subprocess.run([os.environ["PROGRAM"], "menu.json", "--effort", str(effort)], capture_output=True, encoding="utf-8", timeout=timeout)
+    if batch := batch_without_oven(menu):
+        assert (run.returncode, run.stdout) == (2, "") and f'"{batch["name"].split(" (")[0]}"' in run.stderr, run.stderr
+        return "refused"
     assert run.returncode in (0, 1), run.stderr
     summary, *sheets = run.stdout.split("\n\n")
     old_start, is_old_valid = old_schedule(menu)

@@ -5,7 +5,7 @@ import json
 import sys
 
 sys.dont_write_bytecode = True
-from kitchen import PROJECT, cook, random_menu
+from kitchen import PROJECT, add_stays, cook, random_menu
 
 outcomes, unsearched = collections.Counter(), collections.Counter()
 for seed in range(120):
@@ -21,9 +21,21 @@ print(outcomes, unsearched)
 assert outcomes["later"] >= 30 and outcomes["rescued"] >= 30, "the menus no longer try much"
 assert unsearched["kept"] >= 1, "no menu tries the old schedule's sheets"
 
+# These bake for about twice as long, so they may wait twice as long too.
+with_stays = collections.Counter()
+for seed in range(120):
+    menu = random_menu(seed, dishes=1 + seed % 12, cooks=3 - seed % 5 // 2, ovens=2 - seed % 7 // 5, patience=720)
+    print("seed", seed, "with stays")
+    outcome = cook(add_stays(menu, seed), effort=3)
+    assert outcome != "missed", "no schedule was found, and nothing shows that there's none"
+    with_stays[outcome] += 1
+print(with_stays)
+assert with_stays["later"] >= 30 and with_stays["rescued"] >= 30 and with_stays["refused"] >= 1, "the menus no longer try much"
+
 wedding = json.loads((PROJECT / "examples/wedding.json").read_text())
 assert cook(wedding, effort=100) == "rescued"
 assert cook(random_menu(0, dishes=120, cooks=30, ovens=20, patience=360), effort=10) == "rescued"
+assert cook(add_stays(random_menu(0, dishes=120, cooks=30, ovens=20, patience=720), 0), effort=10) == "rescued"
 
 
 def one_dish(portions, *recipe):
@@ -45,3 +57,8 @@ assert cook(one_dish(1, {**bake, "celsius": 181}, {**bake, "celsius": 180, "may_
 rolls = one_dish(100, {"task": "Shape", "kind": "work", "minutes": 10}, {**bake, "minutes": 10, "celsius": 200, "may_wait": MOST})
 rolls["ovens"][0]["trays"] = 1
 assert cook(rolls, effort=1) == "same"
+
+# The longest turn that can be asked for, and a dish that stays in for 200 turns.
+assert cook(one_dish(1, {**bake, "celsius": 21}, {**bake, "minutes": MOST, "celsius": MOST, "stays_in": True}), effort=1) == "same"
+turns = [{**bake, "celsius": 180 + at % 2, "stays_in": at > 0} for at in range(201)]
+assert cook(one_dish(1, *turns), effort=1) == "same"
