@@ -36,11 +36,12 @@ fn holds_back(job: Job, slots: [Slot], other: Size, held: Size) -> Bool {
     return wait_after(steps, slots, other) >= steps[other].may_wait
   }
 
+  // Cook 0 stands for every cook here, as in placement.stet.
+  if slots[other].place != slots[held].place { return false }
   gap = slots[other].start - (slots[held].start + steps[held].minutes)
-  if steps[held].need is :hands { return steps[other].need is :hands and gap == 0 }
+  if steps[held].need is :hands { return gap == 0 }
 
   :oven(number) = slots[held].place else return false
-  if slots[other].place != :oven(number) { return false }
   (some(current), some(next)) = (steps[held].heat(), steps[other].heat()) else return false
   oven = job.ovens[number]
   if gap == minutes_to_reach(oven, current.celsius, next.before) { return true }

@@ -5,7 +5,7 @@
 // them either makes way for another or doesn't, and both are tried. Like the rest of the search,
 // this isn't trusted.
 import ./gaps { Gaps }
-import ./schedule { Job, Place, Slot, minutes_to_reach, suits }
+import ./schedule { Job, Place, Slot, minutes_to_reach }
 
 // As in placement.stet, cook 0 stands for whoever is free. A bake has no place until it's given
 // one.
@@ -33,11 +33,11 @@ pub fn latest_schedule(job: Job, to_beat: Int?, max_drafts: Int) -> List<Slot>? 
       drafts.push(without)
       drafts.push(draft)
     } else if draft.next_bake(job) is some(at) {
-      first = job.first_of_stint(at)
-      last = job.last_of_stint(at)
-      for number, oven in reverse job.ovens {
-        if not suits(oven, job.steps[first..=last]) { continue }
-        for bake in first..=last { draft.places[bake] = :oven(number) }
+      for number in reverse job.ovens_for(at) {
+        for bake in job.first_of_stint(at)..=job.last_of_stint(at) {
+          draft.places[bake] = :oven(number)
+        }
+
         drafts.push(draft)
       }
     } else {
@@ -99,27 +99,32 @@ fn Draft.next_bake(self, job: Job) -> Size? {
 
 // Finds the clash that's hardest to settle, and returns the easiest way to settle it.
 fn Draft.way_out_of_tightest_clash(self, job: Job) -> Way? {
+  var with_cooks = List<Size>(), in_ovens = List.filled(job.ovens.size, List<Size>())
+  for at, place in @places {
+    if place is some(:cook(_)) { with_cooks.push(at) }
+    if place is some(:oven(number)) { in_ovens[number].push(at) }
+  }
+
   var tightest: Way? = none, crowd = List<Size>()
   for at in 0..job.steps.size {
     place = @places[at] else continue
-    room = match place {
-      :cook(_) => job.cooks.size
-      :oven(number) => job.ovens[number].trays
+    (room, rivals) = match place {
+      :cook(_) => (job.cooks.size, with_cooks[..])
+      :oven(number) => (job.ovens[number].trays, in_ovens[number][..])
       :counter => continue
     }
 
     // A step that's still holding the place when this one starts is either in its way, or sharing.
     crowd.clear()
     var load = 0
-    for other, rival in job.steps {
-      if @places[other] != place { continue }
+    for other in rivals {
       delay = @start(at) - @start(other)
       if not (0 <= delay < @lead(job, other, at)) { continue }
       if delay < @lead_if_sharing(job, other, at) {
         tightest = @way_out_if_tighter([at, other], tightest, (a, b) => @lead_if_sharing(job, a, b))
       } else {
         crowd.push(other)
-        load += if place is :oven(_) { rival.trays } else { 1 }
+        load += if place is :oven(_) { job.steps[other].trays } else { 1 }
       }
     }
 

@@ -4,7 +4,7 @@
 // The result keeps every rule but one: a dish may wait too long. Every job for a cook is given to
 // cook 0, which stands for whoever is free. crew.stet picks the names.
 import ./menu { room_celsius }
-import ./schedule { Heat, Job, Place, Slot, Step, suits }
+import ./schedule { Heat, Job, Place, Slot, Step }
 import ./timeline { Demand, Timeline }
 
 pub data Order {
@@ -18,6 +18,7 @@ pub type Placer {
   cooks: Timeline,
   ovens: List<Timeline>,
   demands: List<Demand>,
+  suitable_ovens: List<List<Size>>,  // for each step
   earliest_starts: List<Int>,
   is_booked: List<Bool>,
   end_by: List<Int>,
@@ -33,6 +34,7 @@ pub fn Placer.new(job: Job) -> Placer {
     cooks: Timeline.of_cooks(job.cooks.size),
     ovens: job.ovens.map(oven => Timeline.of_oven(oven)),
     demands: job.steps.map(demand_of),
+    suitable_ovens: List.filled_by(count, at => job.ovens_for(at)),
     earliest_starts: earliest_starts(job.steps),
     is_booked: List.filled(count, false),
     end_by: List.filled(count, 0),
@@ -97,17 +99,15 @@ fn Placer.minutes_of(self, first: Size, last: Size) -> Int {
 
 // Where and when a stint can start, to be over by `end`.
 fn Placer.latest_slot(self, first: Size, last: Size, end: Int, only_oven: Size?) -> Slot {
-  stint = @job.steps[first..=last]
   demands = @demands[first..=last]
-  match stint[0].need {
+  match @job.steps[first].need {
     :nothing => Slot { start: end - @minutes_of(first, last), place: :counter }
     :hands => Slot { start: @cooks.latest_start_in_a_row(demands, end), place: :cook(0) }
     :heat(_) => {
       var best: Slot? = none
-      for number, oven in @ovens {
+      for number in @suitable_ovens[first] {
         if only_oven is some(only) and only != number { continue }
-        if not suits(@job.ovens[number], stint) { continue }
-        start = oven.latest_start_in_a_row(demands, end)
+        start = @ovens[number].latest_start_in_a_row(demands, end)
         if best is some(other) and other.start >= start { continue }
         best = Slot { start, place: :oven(number) }
       }

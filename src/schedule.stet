@@ -56,13 +56,20 @@ pub fn Job.last_of_stint(self, at: Size) -> Size {
   last
 }
 
-// Whether an oven is large enough for a stint of bakes, and quick enough for its turns.
-pub fn suits(oven: Oven, stint: [Step]) -> Bool {
-  stint.all(
-    step => step.trays <= oven.trays
-      and step.heat() is some(heat)
-      and heat.turn_minutes(oven) <= step.minutes
-  )
+// The ovens that are large enough for a bake's stint, and quick enough for its turns.
+pub fn Job.ovens_for(self, at: Size) -> List<Size> {
+  stint = @steps[@first_of_stint(at)..=@last_of_stint(at)]
+  var numbers = List<Size>()
+  for number, oven in @ovens {
+    if stint.all(step => suits(oven, step)) { numbers.push(number) }
+  }
+
+  numbers
+}
+
+fn suits(oven: Oven, step: Step) -> Bool {
+  heat = step.heat() else return false
+  step.trays <= oven.trays and heat.turn_minutes(oven) <= step.minutes
 }
 
 pub type Place = cook(Size) | oven(Size) | counter

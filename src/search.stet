@@ -7,7 +7,7 @@ import ./check { wait_after }
 import ./crew
 import ./exhaustive
 import ./placement { Order, Placer }
-import ./schedule { Job, Slot, suits }
+import ./schedule { Job, Slot }
 
 // These were chosen by trying them on a dozen crowded menus. None of them is delicate.
 const rounds = 4             // fresh starts, since one run can settle on a poor order
@@ -111,8 +111,7 @@ fn reordered(job: Job, take order: Order, forcing: [Size], edit rng: Rng) -> Ord
   if job.steps[step].need is :heat(_) and rng.chance(0.3) {
     oven = rng.below(job.ovens.size)
     first = job.first_of_stint(step)
-    stint = job.steps[first..=job.last_of_stint(step)]
-    can_tie = order.ovens[first] != oven and suits(job.ovens[oven], stint)
+    can_tie = order.ovens[first] != oven and job.ovens_for(step).has(oven)
     order.ovens[first] = if can_tie { oven } else { none }
     if rng.chance(0.5) { return order }
   }

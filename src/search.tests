@@ -104,9 +104,9 @@ test "and on 600 whose bakes stay in wherever the big oven is quick enough" {
   var rng = random.new(u64(each(0..600)))
   var job = tiny_job(edit rng, [:hands, :heat(30), :heat(30), :heat(45), :heat(45), :heat(50)])
   for at in 1..job.steps.size {
-    var steps = copy job.steps
-    keep_in_if_baked(edit steps, at)
-    if suits(big_oven(), steps[at..=at]) { job.steps = steps }
+    var changed = copy job
+    keep_in_if_baked(edit changed.steps, at)
+    if changed.ovens_for(at).has(0) { job = changed }
   }
 
   expect_best_start(job)

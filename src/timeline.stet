@@ -30,6 +30,8 @@ pub fn Timeline.clear(edit self) {
 
 // The latest start at which some demands fit back to back, and are over by `end`.
 pub fn Timeline.latest_start_in_a_row(self, demands: [Demand], end: Int) -> Int {
+  if demands is [only] { return @latest_start(only, end) }
+
   var start = end - demands.sum(demand => demand.minutes), fitted = 0, offset = 0
   while fitted < demands.size {
     demand = demands[fitted]
