@@ -2,7 +2,7 @@
 import ./bookings { Booking, bookings_at }
 import ./menu { Celsius, Oven, room_celsius }
 import ./plan { Plan }
-import ./rules { can_open_at, can_reach }
+import ./rules { can_bake_after, can_open_at, can_reach, is_ready_after }
 import ./schedule { Step, minutes_to_reach }
 
 // An empty oven isn't switched off for less time than this.
@@ -19,7 +19,9 @@ pub fn settings_for(plan: Plan, number: Size) -> List<Setting> {
   claim leave_time(plan.job.ovens[number], result)
   claim every at, slot in plan.slots {
     if slot.place == :oven(number) {
-      any setting in result { covers(setting, plan.job.steps[at], slot.start) }
+      any setting in result {
+        covers(plan.job.ovens[number], setting, plan.job.steps[at], slot.start)
+      }
     }
   }
 
@@ -45,7 +47,17 @@ pub fn settings_for(plan: Plan, number: Size) -> List<Setting> {
 
 fn settings_for_bakes(oven: Oven, bakes: [Booking]) -> List<Setting> {
   proved require every bake in bakes {
-    bake.step.need is :heat(_) and bake.end == bake.start + bake.step.minutes
+    bake.step.need is :heat(_)
+      and bake.end == bake.start + bake.step.minutes
+      and is_ready_after(oven, bake.step, bake.step.minutes)
+  }
+
+  proved require every b in 0..bakes.size {
+    if bakes[b].step.stays_in_from is some(before) {
+      any a in 0..b {
+        bakes[a].end == bakes[b].start and bakes[a].step.need == :heat(before)
+      }
+    }
   }
 
   proved require every b in 0..bakes.size {
@@ -54,7 +66,7 @@ fn settings_for_bakes(oven: Oven, bakes: [Booking]) -> List<Setting> {
 
   claim leave_time(oven, result)
   claim every bake in bakes {
-    any setting in result { covers(setting, bake.step, bake.start) }
+    any setting in result { covers(oven, setting, bake.step, bake.start) }
   }
 
   claim result.is_empty() == bakes.is_empty()
@@ -73,16 +85,21 @@ fn settings_for_bakes(oven: Oven, bakes: [Booking]) -> List<Setting> {
   for at, bake in bakes {
     // Each bake so far is covered, by the current setting or an earlier one.
     invariant every done in 0..at {
-      covers(current, bakes[done].step, bakes[done].start)
-        or any setting in settings { covers(setting, bakes[done].step, bakes[done].start) }
+      covers(oven, current, bakes[done].step, bakes[done].start)
+        or any setting in settings { covers(oven, setting, bakes[done].step, bakes[done].start) }
+    }
+
+    // The current setting lasts until the last of them is over.
+    invariant every done in 0..at {
+      bakes[done].end < current.until
+        or (bakes[done].end == current.until and bakes[done].step.need == :heat(current.celsius))
     }
 
     // Each bake to come can join the current setting, or leaves time to change after it.
     invariant every later in at..bakes.size {
-      current.ready <= bakes[later].start
-        and (bakes[later].step.need is :heat(next)
-          and (next == current.celsius
-            or can_reach(oven, current.celsius, next, bakes[later].start - current.until)))
+      can_join(oven, current, bakes[later].step, bakes[later].start)
+        or (bakes[later].step.heat() is some(heat)
+          and can_reach(oven, current.celsius, heat.before, bakes[later].start - current.until))
     }
 
     // The oven has been off for each stretch that can be spared, or is free to go off for it.
@@ -157,11 +174,18 @@ pub spec fn celsius_before(settings: [Setting], at: Int) -> Int {
   }
 }
 
-// The oven is ready at a bake's temperature before it goes in, and is left alone until it's out.
-pub spec fn covers(setting: Setting, step: Step, start: Int) -> Bool {
-  step.need == :heat(setting.celsius)
-    and setting.ready <= start
-    and start + step.minutes <= setting.until
+// The oven is ready for a bake, and is left alone until that's over.
+pub spec fn covers(oven: Oven, setting: Setting, step: Step, start: Int) -> Bool {
+  can_join(oven, setting, step, start) and start + step.minutes <= setting.until
+}
+
+// The oven is ready at a bake's temperature before it starts. If it has a turn, the dial is turned
+// as it starts, and the oven is ready as soon as it can be.
+spec fn can_join(oven: Oven, setting: Setting, step: Step, start: Int) -> Bool {
+  heat = step.heat() else return false
+  heat.celsius == setting.celsius
+    and setting.ready <= start + heat.turn_minutes(oven)
+    and (heat.before == heat.celsius or setting.from == start)
 }
 
 // A bake is out by `off`, with time for its oven to go cold by `on`. Or else it goes in late enough
@@ -170,12 +194,11 @@ spec fn can_spare(oven: Oven, step: Step, start: Int, off: Int, on: Int) -> Bool
   :heat(celsius) = step.need else return false
   end = start + step.minutes
   (end <= off and can_reach(oven, celsius, room_celsius, on - end))
-    or can_reach(oven, room_celsius, celsius, start - on)
+    or can_reach(oven, room_celsius, step.stays_in_from else celsius, start - on)
 }
 
 // What a valid schedule guarantees of two bakes in one oven.
 spec fn can_follow(oven: Oven, earlier: Booking, later: Booking) -> Bool {
-  (:heat(current), :heat(wanted)) = (earlier.step.need, later.step.need) else return false
   earlier.start <= later.start
-    and (current == wanted or can_reach(oven, current, wanted, later.start - earlier.end))
+    and can_bake_after(oven, earlier.step, later.step, later.start - earlier.start)
 }

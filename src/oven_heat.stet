@@ -4,13 +4,20 @@
 import ./dial { Setting, celsius_before, covers, leave_time, settings_for }
 import ./menu { Oven, room_celsius }
 import ./plan { Plan }
+import ./rules { can_reach }
 
-// The thermometer shows a dish's temperature from the moment it goes in until it comes out.
+// The thermometer shows a dish's temperature from the moment it goes in until it comes out. The one
+// exception is a dish that stays in, until the oven has had time to make its turn.
 pub proof fn every_bake_is_at_its_temperature(plan: Plan, at: Size, number: Size, minute: Int) {
   require at < plan.slots.size
     and plan.slots[at].place == :oven(number)
     and number < plan.job.ovens.size
   require plan.slots[at].start <= minute <= plan.slots[at].start + plan.job.steps[at].minutes
+  require if plan.job.steps[at].stays_in_from is some(before)
+      and plan.job.steps[at].need is :heat(celsius) {
+    can_reach(plan.job.ovens[number], before, celsius, minute - plan.slots[at].start)
+  }
+
   claim if settings_for(plan, number) returns settings {
     plan.job.steps[at].need is :heat(celsius)
       and thermometer(plan.job.ovens[number], settings, minute) == celsius
@@ -18,7 +25,7 @@ pub proof fn every_bake_is_at_its_temperature(plan: Plan, at: Size, number: Size
 
   if settings_for(plan, number) returns settings {
     prove every which in 0..settings.size {
-      if covers(settings[which], plan.job.steps[at], plan.slots[at].start) {
+      if covers(plan.job.ovens[number], settings[which], plan.job.steps[at], plan.slots[at].start) {
         thermometer(plan.job.ovens[number], settings, minute) == settings[which].celsius
       }
     } by {

@@ -1,7 +1,8 @@
 // Decides which schedule the kitchen gets. The Python and the search only propose schedules, and
 // nothing reaches the sheets without passing the check here.
 import ./check
-import ./rules { can_open_at, is_under_way, is_valid }
+import ./oven_load { is_counted }
+import ./rules { can_open_at, is_under_way, is_valid, trays_held }
 import ./schedule { Job, Slot }
 
 pub type Source = old_planner | search
@@ -46,6 +47,26 @@ pub proof fn nothing_collides(plan: Plan, minute: Int, a: Size, b: Size) {
   require is_under_way(plan.job.steps[b], plan.slots[b], minute)
   claim plan.slots[a].place is not :cook(_)
   claim plan.job.steps[a].need == plan.job.steps[b].need
+}
+
+// In each minute from the start of one bake to the end of one that stays in after it, the batch is
+// in the first one's oven. Its trays are counted there, and the oven isn't overfull.
+pub proof fn never_leaves_its_oven(plan: Plan, at: Size, minute: Int) {
+  require at + 1 < plan.slots.size and plan.job.steps[at + 1].stays_in_from is not none
+  require plan.slots[at].start <= minute < plan.slots[at + 1].start + plan.job.steps[at + 1].minutes
+
+  spec steps = plan.job.steps
+  spec now = if is_under_way(steps[at], plan.slots[at], minute) { at } else { at + 1 }
+  claim is_under_way(steps[now], plan.slots[now], minute)
+  claim plan.slots[now].place == plan.slots[at].place
+  claim plan.slots[at].place is :oven(oven)
+    and steps[now].trays
+      <= trays_held(steps, plan.slots, oven, minute, plan.slots.size)
+      <= plan.job.ovens[oven].trays
+
+  if plan.slots[at].place is :oven(oven) {
+    is_counted(steps, plan.slots, now, oven, minute, plan.slots.size)
+  }
 }
 
 // When the guests sit down, nothing is still being made.
