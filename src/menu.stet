@@ -1,7 +1,7 @@
 // The menu file: who's cooking, in which ovens, and the dishes that are due.
 import json { Json }
 import unicode
-import ./recipe_rules { has_few_batches }
+import ./recipe_rules { can_bake, has_few_batches, is_few_loads }
 import ./schedule { minutes_to_reach }
 
 // Every oven starts the day at this temperature.
@@ -105,7 +105,7 @@ pub fn Dish.stays_in_from(self, stage: Size) -> Celsius? {
 
 // Whether an oven is large enough for a batch of this many trays, and quick enough for its turns.
 pub fn Dish.can_bake_in(self, oven: Oven, trays: Count) -> Bool {
-  claim result == recipe_rules.can_bake(oven, self, trays)
+  claim result == can_bake(oven, self, trays)
 
   for stage, step in @recipe {
     (some(before), some(celsius)) = (@stays_in_from(stage), step.celsius) else continue
@@ -125,6 +125,8 @@ fn is_baked(dish: Dish) -> Bool { dish.recipe.any(step => step.kind == :bake) }
 
 // The old planner splits a baked dish evenly, into as few batches as the largest oven allows.
 fn refuse_unbakeable(dish: Dish, ovens: [Oven]) {
+  claim if succeeds { is_few_loads(dish, ovens) }
+
   largest = ovens.max_by(oven => oven.trays) else fail MenuError.no_oven_for(dish.name)
   trays = dish.portions.ceil_div(dish.portions_per_tray)
   batches = trays.ceil_div(largest.trays)

@@ -1,4 +1,4 @@
-// Proofs about an oven's trays, chiefly that the check needn't count them in every minute.
+// The proof that the check needn't count an oven's trays in every minute.
 import ./rules
 import ./schedule { Job, Slot, Step }
 
@@ -81,20 +81,4 @@ proof fn no_fuller_since(
   if count > 0 {
     no_fuller_since(steps, slots, oven, since, minute, count - 1)
   }
-}
-
-// A step's trays are among those that its oven holds.
-pub proof fn is_counted(
-  steps: [Step],
-  slots: [Slot],
-  at: Int,
-  oven: Size,
-  minute: Int,
-  count: Int,
-) {
-  require 0 <= at < count <= slots.size and slots.size == steps.size
-  require slots[at].place == :oven(oven) and rules.is_under_way(steps[at], slots[at], minute)
-  claim steps[at].trays <= rules.trays_held(steps, slots, oven, minute, count)
-
-  if at < count - 1 { is_counted(steps, slots, at, oven, minute, count - 1) }
 }

@@ -1,7 +1,6 @@
 // Decides which schedule the kitchen gets. The Python and the search only propose schedules, and
 // nothing reaches the sheets without passing the check here.
 import ./check
-import ./oven_load { is_counted }
 import ./rules { can_open_at, is_under_way, is_valid, trays_held }
 import ./schedule { Job, Slot }
 
@@ -63,10 +62,6 @@ pub proof fn never_leaves_its_oven(plan: Plan, at: Size, minute: Int) {
     and steps[now].trays
       <= trays_held(steps, plan.slots, oven, minute, plan.slots.size)
       <= plan.job.ovens[oven].trays
-
-  if plan.slots[at].place is :oven(oven) {
-    is_counted(steps, plan.slots, now, oven, minute, plan.slots.size)
-  }
 }
 
 // When the guests sit down, nothing is still being made.

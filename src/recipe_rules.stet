@@ -12,10 +12,12 @@ pub spec fn is_job_for(menu: Menu, job: Job) -> Bool {
 // No baked dish is more than 100 loads of the largest oven. Other dishes aren't split.
 pub spec fn has_few_batches(menu: Menu) -> Bool {
   every dish in menu.dishes {
-    if any written in dish.recipe { written.kind == :bake } {
-      any oven in menu.ovens { dish.portions <= 100 * oven.trays * dish.portions_per_tray }
-    }
+    if any written in dish.recipe { written.kind == :bake } { is_few_loads(dish, menu.ovens) }
   }
+}
+
+pub spec fn is_few_loads(dish: Dish, ovens: [Oven]) -> Bool {
+  any oven in ovens { dish.portions <= 100 * oven.trays * dish.portions_per_tray }
 }
 
 // The steps make every portion of each dish in turn, and nothing else. How a dish is split into
