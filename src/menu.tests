@@ -82,6 +82,18 @@ test "one oven has to be both large enough for a batch and quick enough for its 
   expect complaint_about_turn(2, hurried, other_trays: 1, other_heats: 14) == no_oven
 }
 
+// Only the other oven is quick enough to turn up, and only the big one to turn down.
+test "that's one oven for all of its turns, even if it comes out between them" {
+  up = brown.replace(`"minutes": 4`, `"minutes": 3`)
+  down = brown.replace("220", "160")
+  other = `{"name": "Other", "trays": 4, "heats_per_minute": 14, "cools_per_minute": 4}`
+  source = sample().replace(oven, "{oven}, {other}")
+  expect read(source.replace(bake, "{bake}, {each(up, down)}")).dishes.size == 1
+  expect read(
+    source.replace(bake, "{bake}, {up}, {cool}, {bake}, {down}")
+  ) fails MenuError.turns_too_fast("Pie")
+}
+
 test "that goes for both sizes of batch" {
   by_the_tray = brown.replace(`"minutes": 4`, `"minutes": 0, "minutes_per_tray": 1`)
   expect complaint_about_turn(8, by_the_tray, other_trays: 2, other_heats: 14) == "accepted"
