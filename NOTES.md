@@ -14,7 +14,8 @@
 3. No dish waits longer than its recipe permits, between two steps or before it's served.
 4. Every portion on the menu is made, with each step as its recipe says and in order, by serving time.
 5. No cook has two jobs at once.
-6. If the old schedule keeps these rules, we get a schedule too, and never start earlier than it does.
+6. If a menu is accepted and the old schedule keeps these rules, we get a schedule too, and never
+   start earlier than it does.
 7. A dish that stays in never leaves its oven between those bakes, and its trays keep their room.
 
 ## Other rules

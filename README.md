@@ -62,7 +62,12 @@ oven is split into even batches. Each step of its `recipe` has these fields.
 | `minutes`, `minutes_per_tray` | It lasts the first, plus the second (if given) for each tray. |
 | `celsius` | The temperature, for a bake only. |
 | `may_wait` | The minutes that may pass before the next step, or before serving. It's 0 if left out. |
-| `stays_in` | If true, this bake follows straight on from the one before, in the same oven. Any turn of the dial is made with the dish in, and counts toward its minutes. The sheet says Stay in place of Out and In. |
+| `stays_in` | If true, this bake follows straight on from the one before, in the same oven. |
+
+For a bake that stays in, any turn of the dial is made with the dish in, and counts toward its
+minutes. The sheet says Stay in place of Out and In. The bake before it can't have a wait.
+
+An oven that's empty between two bakes is switched off, if it can stay off for an hour and go cold.
 
 ## Limits
 - A menu is refused with 2 if one dish needs more than 100 batches.
@@ -77,13 +82,16 @@ the checks that are proved.
 when all of this holds, and otherwise there's no verdict and no sheets:
 - Every dish is there, in order, with enough trays for its portions and none to spare, and nothing
   else is. A batch has its dish's name, and a number if there's more than one.
-- Each batch has every step of its recipe in order, with the task, kind, length, temperature and
-  allowed wait that the menu gives. A baked batch fits an oven.
+- Each batch has every step of its recipe in order, with the task, kind, length, temperature,
+  allowed wait and `stays_in` that the menu gives. A baked batch has an oven that's both large enough
+  for it and quick enough for its turns.
 
 **The schedule keeps the rules** (src/rules.stet). A schedule passes exactly when it keeps these,
 and only one that passes can be given sheets:
 - At no minute does an oven hold too many trays or two temperatures, and it has time to heat or cool
   between two.
+- A bake that stays in starts as the one before it ends, in the same oven, and its turn is over by
+  its end. Until the turn is over, the oven holds only batches that make that turn in that minute.
 - Each step is over before the next one, and by serving time. No wait is longer than its step allows.
 - Each step has the cook or oven that it needs, and no cook has two jobs at once.
 
@@ -92,20 +100,29 @@ These are proved from there on, with no further check:
   longer than the menu says (src/main.stet, src/guests.stet).
 - **If either schedule is valid, a valid one is chosen.** It starts no earlier than a valid old one,
   counting the time to heat the ovens from cold, and no oven is switched on before that start.
-- **An oven is at a dish's temperature for the whole of its bake,** if it's run by the times that
-  are worked out for its On, Set and Off lines. It's also at temperature by each "Ready at" time
-  (src/dial.stet, src/oven_heat.stet). That takes an oven to start at 20 °C, and to heat and cool at
-  the menu's rates whatever is in it.
+- **An oven is at a dish's temperature for the whole of its bake,** also after being off, if it's run
+  by the times that are worked out for its On, Set and Off lines. The one exception is a dish that
+  stays in, from its own turn until "Ready at". The oven is also at temperature by each "Ready at"
+  time (src/dial.stet, src/oven_heat.stet). That takes an oven to start at 20 °C, and to heat and cool
+  at the menu's rates whatever is in it.
+- **An oven is off for any hour or more** in which it can go cold and still be hot for its next bake.
+  Between two settings of its dial, it's never off for less, or without going cold (src/dial.stet).
+- **A dish that stays in never leaves its oven** between those bakes, and its trays are counted
+  against that oven's room in every minute (src/plan.stet).
 - **The list behind each sheet** has all of that cook's or oven's steps, and no others, in order of
-  starting (src/bookings.stet).
+  starting. It marks just those bakes after which a dish is left in (src/bookings.stet).
+
+It's also proved that the old planner is never given a baked dish of more than 100 loads of the
+largest oven (src/old_planner.stet).
 
 The proofs start from the menu once it's been read, and stop at those lists and times, before they
 become text. They cover runs that finish, and don't rule out a crash or a hang.
 
 ## What's only tested
-- **Reading the menu, and the printing,** which includes the clock times, the order of an oven's
-  lines and the verdicts. test/replay.py cooks 120 random menus from the printed sheets alone, and
-  compares them with the recipes. The stated start has to be the first time on the sheets.
+- **Reading the menu, and the printing,** which includes which menus are refused, the clock times,
+  the words and order of an oven's lines, and the verdicts. test/replay.py cooks 240 random menus
+  from the printed sheets alone, half of them with dishes that may stay in, and compares them with
+  the recipes. The stated start has to be the first time on the sheets.
 - **The old schedule is the one that the old planner books.** The proofs take it as the Python hands
   it over. The replay books it separately, judges it, and compares that with the program's verdict.
 - **How a dish is split.** The check accepts any split that fits, and doesn't read the 2 in
@@ -113,13 +130,17 @@ become text. They cover runs that finish, and don't rule out a crash or a hang.
 - **The search.** It reorders the steps, and then, if there are at most 64, goes through all the
   other schedules for as long as `--effort` allows. So it can miss the latest start, or miss a valid
   schedule when the old one is invalid. Above 64 steps, a higher effort may never find one.
-  - On 300 tiny jobs, it does as well as trying every schedule.
+  - On 300 tiny jobs, and 600 more whose bakes stay in where they can, it does as well as trying
+    every schedule.
   - 1,000 jobs of two to four dishes are made from a valid schedule, and each gets one that starts
     no earlier.
   - Each random menu that it finds no schedule for is shown to have none.
   - test/finds_schedules.py builds menus of 4 to 12 dishes around a valid schedule. All 90 that have
     15 minutes to spare on every wait get sheets. So do 89 of the 90 that have none to spare, and
-    the other does at `--effort 2000` (slow/hard_menus.py, which is run by hand).
+    the other does at `--effort 2000` (slow/hard_menus.py, which is run by hand). With dishes that
+    stay in, all 180 get sheets.
   - Misses are commoner on the largest of those. Of 300 menus with 10 to 12 dishes and no minute to
-    spare, measured once, 7 got no sheets at the usual effort.
-- **Speed.** 120 dishes take about five seconds.
+    spare, measured once, 7 got no sheets at the usual effort. Nor did 5 of 600 such menus of 4 to
+    12 dishes in which some stay in.
+- **Speed.** 120 dishes take about five seconds. One dish in 100 batches takes about three, or ten
+  if it stays in for a turn.
