@@ -1,28 +1,28 @@
 # Notes
 
 ## Open questions
-- **Must one oven be quick enough for all of a batch's turns, even if the batch comes out between
-  them?** Here it must, as the ticket words it. So a dish that's turned down, rested, and later
-  turned up is refused if only one oven cools fast enough and only another heats fast enough, though
-  it could be cooked in the two.
+None.
 
 ## Rules that must always hold
 1. An oven never holds more trays than it has room for.
 2. An oven never holds two temperatures at once, and has time to reach each one before food goes in.
    Run by its sheet, it's at a dish's temperature for the whole of the bake, also after being off.
    The one exception is a dish that stays in, from its own turn until "Ready at".
-3. No dish waits longer than its recipe permits, between two steps or before it's served.
+3. No dish waits longer than its recipe permits. Between steps and before serving, a batch either
+   waits no longer than `may_wait`, or is in the cupboard throughout, for no longer than `may_hold`.
 4. Every portion on the menu is made, with each step as its recipe says and in order, by serving time.
 5. No cook has two jobs at once.
 6. If a menu is accepted and the old schedule keeps these rules, we get a schedule too, and never
-   start earlier than it does.
+   start earlier than it does, counting the cupboard in both.
 7. A dish that stays in never leaves its oven between those bakes, and its trays keep their room.
+8. The cupboard never holds more trays than it has room for. Run by its sheet, it's at its
+   temperature whenever food is in it.
 
 ## Other rules
 - Times are whole minutes, and heating and cooling are rounded up. Ovens start at 20 °C.
 - "Reheating time" is an oven's time to change temperature, up or down. Food is never reheated
   unless its recipe has a step for it.
-- Switching an oven on starts the kitchen, in both schedules. Loading one takes no cook.
+- Switching on an oven or the cupboard starts the kitchen, in both schedules. Loading takes no cook.
 - An oven is switched on as late as it can be. After that, its dial is turned as soon as it's empty,
   or for a dish that stays in.
 - An oven that empties is switched off until the latest minute at which it could be switched on for
@@ -37,13 +37,26 @@
     and ordered like an In line.
   - The old planner books it like any other bake, and its schedule is judged by these rules.
 - A menu is refused if `stays_in` is on anything but a bake that follows a bake with no wait, or if a
-  batch has no oven that's both large enough for it and quick enough for its turns.
-- An oven's trays can come out, and others go in, in the same minute.
+  batch has no oven that's both large enough for it and quick enough for all of its turns. That's one
+  oven, even if the batch comes out between two turns.
+- If there's a cupboard, and a step's `may_hold` is more than its `may_wait`, then a wait of more
+  than `may_wait` is a hold. A shorter wait is spent outside, and the two allowances aren't added.
+  - All of the batch's trays go in as the step ends, and come out as its next step starts, or at
+    serving time. So a batch with more trays than the cupboard can't be held, though it's accepted.
+  - Any dishes may share the cupboard. It's switched on and off as an oven would be if the holds were
+    bakes at its temperature. Its sheet follows the ovens', and is written and ordered like one.
+  - The old planner knows nothing of the cupboard, and its schedule is judged by these rules.
+  - A verdict has a line for each hold that's too long, and one for each hold in whose first minute
+    the cupboard is overfull. A hold with either fault still takes room, and counts toward the start.
+- A menu is refused if its cupboard is below 63 °C or has an oven's name, or if a bake has a
+  `may_hold` above 0 and its next step stays in, with or without a cupboard.
+- Trays can come out of an oven or the cupboard, and others go in, in the same minute.
 - Any cook can do any work, and a step is never interrupted or shared. A batch stays with its cook
   if they're free, and otherwise goes to the free cook who has worked least.
 - A batch is never divided between ovens, and the search never changes how a dish was split.
 - If the old and new schedules start at the same time, the new one is printed. Among schedules that
-  start together, the search prefers less waiting in all, but may not find the least.
+  start together, the search prefers fewer minutes of holding, and then less waiting in all, but may
+  not find the least. Both are added up over batches, however many trays each has.
 - The same menu and effort always give the same sheets.
 - A time before the day of serving is printed as `23:30 (1 day before)`.
 - A menu is refused if it has an unknown field, no cook or no dish, a bake but no oven, or two cooks,
