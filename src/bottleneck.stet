@@ -1,6 +1,5 @@
 // Finds the steps that make a schedule as bad as it is. Those are the ones worth reordering.
-import ./check { wait_after }
-import ./schedule { Heat, Job, Slot, minutes_to_reach }
+import ./schedule { Heat, Job, Slot, minutes_to_reach, wait_after }
 
 // Returns the steps after which a dish waits too long or, if there are none, those that open the
 // kitchen. With them come the steps that stop those from being later, and so on to serving time.

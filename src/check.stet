@@ -1,17 +1,20 @@
 // Finds the rules that a schedule breaks. Both the old schedule and the new one come through here.
+import ./cupboard_load { fullest_as_a_hold_starts, has_room_to_hold }
 import ./menu { Oven }
 import ./oven_load { fullest_at_a_start, has_room }
 import ./rules
-import ./schedule { Job, Slot, Step, minutes_to_reach }
+import ./schedule { Job, Slot, Step, minutes_to_reach, wait_after }
 
 // Each number is a position in the job's steps.
 pub type Fault =
-  | misplaced(Size)       // it has no cook or oven of the kind that it needs
-  | unfinished(Size)      // it isn't over when the next step or serving is due
-  | waits_too_long(Size)  // its dish waits for too long after it
-  | overfull(Size)        // its oven has too many trays once it has gone in
-  | not_left_in(Size)     // it should stay in, and doesn't follow on in the same oven
-  | slow_turn(Size)       // it stays in, and is over before its oven has reached its temperature
+  | misplaced(Size)        // it has no cook or oven of the kind that it needs
+  | unfinished(Size)       // it isn't over when the next step or serving is due
+  | waits_too_long(Size)   // its dish waits for too long after it
+  | held_too_long(Size)    // its dish is in the cupboard for too long after it
+  | no_room_to_hold(Size)  // the cupboard has too many trays once its dish has gone in
+  | overfull(Size)         // its oven has too many trays once it has gone in
+  | not_left_in(Size)      // it should stay in, and doesn't follow on in the same oven
+  | slow_turn(Size)        // it stays in, and is over before its oven has reached its temperature
   | cook_clash(Size, Size)
   | heat_clash(Size, Size)  // one oven has both temperatures, or no time to change between them
 
@@ -23,6 +26,7 @@ pub fn faults(job: Job, slots: [Slot]) -> List<Fault> {
   for at in 0..slots.size {
     if own_fault(job, slots, at) is some(fault) { found.push(fault) }
     if stay_fault(job, slots, at) is some(fault) { found.push(fault) }
+    if not can_go_in_cupboard(job, slots, at) { found.push(:no_room_to_hold(at)) }
     for other in 0..at {
       invariant found.is_empty()
         == (is_faultless(job, slots, at, other)
@@ -33,6 +37,7 @@ pub fn faults(job: Job, slots: [Slot]) -> List<Fault> {
   }
 
   proof fullest_at_a_start(job, slots)
+  proof fullest_as_a_hold_starts(job, slots)
   found
 }
 
@@ -43,13 +48,8 @@ spec fn is_faultless(job: Job, slots: [Slot], at: Int, others: Int) -> Bool {
     and has_room(job, slots, at)
     and rules.is_left_in(job, slots, at)
     and rules.can_turn(job, slots, at)
+    and has_room_to_hold(job, slots, at)
     and every other in 0..others { rules.can_coexist(job, slots, other, at) }
-}
-
-// The minutes between the end of a step and the start of the next, or serving time.
-pub fn wait_after(steps: [Step], slots: [Slot], at: Size) -> Int {
-  next_start = if steps[at].is_last { 0 } else { slots[at + 1].start }
-  next_start - (slots[at].start + steps[at].minutes)
 }
 
 fn own_fault(job: Job, slots: [Slot], at: Size) -> Fault? {
@@ -76,8 +76,11 @@ fn own_fault(job: Job, slots: [Slot], at: Size) -> Fault? {
 
   wait = wait_after(job.steps, slots, at)
   if wait < 0 { return :unfinished(at) }
-  if wait > step.may_wait { return :waits_too_long(at) }
-  none
+  if job.can_hold(step) {
+    return if wait > step.may_hold { :held_too_long(at) } else { none }
+  }
+
+  if wait > step.may_wait { :waits_too_long(at) } else { none }
 }
 
 fn stay_fault(job: Job, slots: [Slot], at: Size) -> Fault? {
@@ -111,6 +114,23 @@ fn trays_in(steps: [Step], slots: [Slot], oven: Size, minute: Int) -> Int {
   }
 
   trays
+}
+
+fn can_go_in_cupboard(job: Job, slots: [Slot], at: Size) -> Bool {
+  require at < slots.size and slots.size == job.steps.size
+  claim result == has_room_to_hold(job, slots, at)
+
+  (some(cupboard), some(hold)) = (job.cupboard, job.hold_after(slots, at)) else return true
+  var trays = 0
+  for other, step in job.steps {
+    invariant trays == rules.trays_in_cupboard(job, slots, hold.from, other)
+
+    if job.hold_after(slots, other) is some(inside) and inside.from <= hold.from < inside.until {
+      trays += step.trays
+    }
+  }
+
+  trays <= cupboard.trays
 }
 
 fn clash(job: Job, slots: [Slot], a: Size, b: Size) -> Fault? {

@@ -1,4 +1,7 @@
-import ./samples { bake, big_oven, first, job_of, pork, rest, slots_at, staying_in, work }
+import ./menu { Count }
+import ./samples {
+  bake, big_oven, first, holding, job_of, job_with_cupboard, pork, rest, slots_at, staying_in, work,
+}
 import ./schedule { Minute, Place }
 
 fn faults_at(steps: [Step], starts: [Minute]) -> List<Fault> {
@@ -91,4 +94,43 @@ test "with no turn, others share as usual, and the trays keep their room" {
   gratin = staying_in("Gratin", [(30, 180), (30, 180)], trays: 2)
   expect faults_at(gratin + [bake("Pie", 20, 180, 2, 99)], [-60, -30, -40]).is_empty()
   expect faults_at(gratin + [bake("Pie", 20, 180, 3, 99)], [-60, -30, -30]).has(:overfull(2))
+}
+
+fn faults_with_cupboard(trays: Count, steps: [Step], starts: [Minute]) -> List<Fault> {
+  job = job_with_cupboard(trays, steps)
+  faults(job, slots_at(job, starts))
+}
+
+test "a hold is counted from the step's end, and isn't added to the wait" {
+  gravy = [holding(work("Gravy", 10, may_wait: 5), 30)]
+  expect faults_with_cupboard(1, gravy, [each(-10, -15, -16, -40)]).is_empty()
+  expect faults_with_cupboard(1, gravy, [-41]) == [:held_too_long(0)]
+
+  stew = [first(gravy[0]), rest("Gravy", 20)]
+  expect faults_with_cupboard(1, stew, [-60, -20]).is_empty()
+  expect faults_with_cupboard(1, stew, [-61, -20]) == [:held_too_long(0)]
+}
+
+test "may_hold allows nothing without a cupboard, or unless it's more than may_wait" {
+  expect faults_at([holding(work("Gravy", 10, may_wait: 5), 30)], [-16]) == [:waits_too_long(0)]
+
+  gravy = [holding(work("Gravy", 10, may_wait: 5), each(0, 4, 5))]
+  expect faults_with_cupboard(1, gravy, [-15]).is_empty()
+  expect faults_with_cupboard(1, gravy, [-16]) == [:waits_too_long(0)]
+}
+
+test "a batch only takes room in the cupboard if it waits for longer than may_wait" {
+  pie = [holding(bake("Pie", 10, 180, trays: 2, may_wait: 5), 30)]
+  expect faults_with_cupboard(1, pie, [-15]).is_empty()
+  expect faults_with_cupboard(1, pie, [-16]) == [:no_room_to_hold(0)]
+  expect faults_with_cupboard(1, pie, [-41]) == [:held_too_long(0), :no_room_to_hold(0)]
+}
+
+test "dishes share the cupboard until it's full, and can change places in one minute" {
+  soup = holding(rest("Soup", 10), 60)
+  steps = [first(holding(rest("Stew", 10), 60)), rest("Stew", 20), soup, soup]
+  expect faults_with_cupboard(2, steps, [-60, -20, -40, -30]).is_empty()
+  expect faults_with_cupboard(2, steps, [-60, -20, -40, -31]) == [:no_room_to_hold(3)]
+  expect faults_with_cupboard(2, steps, [-60, -20, -40, -40])
+    == [:no_room_to_hold(2), :no_room_to_hold(3)]
 }

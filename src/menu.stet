@@ -10,10 +10,14 @@ pub const room_celsius = 20
 // More than this of one dish is taken for a slip in its portions.
 const max_batches = 100
 
+// Food isn't safe if it's held any cooler.
+const min_holding_celsius = 63
+
 // The upper limit only keeps the arithmetic in range. As minutes, it's 45 days.
 pub type Amount = Int where 0 <= it <= 65_535
 pub type Count = Int where 1 <= it <= 65_535
 pub type Celsius = Int where room_celsius < it <= 65_535
+pub type HoldingCelsius = Int where min_holding_celsius <= it <= 65_535
 
 pub type Name = Text where is_printable(it), "must be one line of text, and not blank"
 pub type ClockTime = Text where parse_clock(it) is not none, "must be a time such as 18:00"
@@ -41,6 +45,15 @@ pub type Recipe = List<RecipeStep>
 pub data Dish is Json { name: Name, portions: Count, portions_per_tray: Count, recipe: Recipe }
 
 pub data Oven is Json { name: Name, trays: Count, heats_per_minute: Count, cools_per_minute: Count }
+
+// A hot cupboard, in which cooked food can wait for longer than it can outside.
+pub data Cupboard is Json {
+  name: Name,
+  trays: Count,
+  heats_per_minute: Count,
+  cools_per_minute: Count,
+  celsius: HoldingCelsius,
+}
 
 pub data Menu is Json {
   serve_at: ClockTime,
@@ -96,6 +109,16 @@ pub fn read(source: [u8]) -> Menu {
 // Serving time, in minutes after midnight.
 pub fn Menu.serving_minute(self) -> Int {
   parse_clock(@serve_at) else panic("a ClockTime always parses")
+}
+
+// A cupboard heats and cools as an oven does.
+pub fn Cupboard.as_oven(self) -> Oven {
+  Oven {
+    name: @name,
+    trays: @trays,
+    heats_per_minute: @heats_per_minute,
+    cools_per_minute: @cools_per_minute,
+  }
 }
 
 // For a step that stays in, the temperature of the bake before it.

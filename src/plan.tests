@@ -1,4 +1,4 @@
-import ./samples { bake, job_of, slots_at, work }
+import ./samples { bake, holding, job_of, job_with_cupboard, slots_at, work }
 import ./schedule { Minute }
 
 // The salad may start from -30 to -10.
@@ -25,4 +25,12 @@ test "heating the oven counts toward the start" {
 
   // The new one's first bake is later, but its oven goes on 5 minutes sooner.
   expect choose(job, slots_at(job, [-45, -10]), slots_at(job, [-10, -40]))?.source == :old_planner
+}
+
+test "so does heating the cupboard, if anything is held" {
+  job = job_with_cupboard(1, [holding(work("Soup", 10), 60), work("Salad", 20, may_wait: 60)])
+
+  // The new one's first step is later, but its cupboard goes on at -45.
+  expect choose(job, slots_at(job, [-10, -44]), slots_at(job, [-30, -20]))?.source == :old_planner
+  expect choose(job, slots_at(job, [-10, -45]), slots_at(job, [-30, -20]))?.source == :search
 }

@@ -2,7 +2,7 @@
 import ./check { Fault }
 import ./clock { WallClock }
 import ./plan { Plan }
-import ./schedule { Job, Slot, Step }
+import ./schedule { Job, Slot, Step, wait_after }
 
 // A line such as "The old schedule starts at 14:14 and keeps every rule.", and one for each fault.
 pub fn verdict(title: Str, job: Job, slots: [Slot], wall: WallClock) -> Text {
@@ -32,9 +32,16 @@ fn describe(fault: Fault, job: Job, slots: [Slot]) -> Text {
     :unfinished(at) => "{label(steps[at])} isn't over in time."
     :waits_too_long(at) => {
       step = steps[at]
-      wait = check.wait_after(steps, slots, at)
+      wait = wait_after(steps, slots, at)
       "{step.batch} waits {wait} min after \"{step.task}\", and may only wait {step.may_wait}."
     }
+    :held_too_long(at) => {
+      Step { batch, task, may_hold, .. } = steps[at]
+      held = wait_after(steps, slots, at)
+      "{batch} is held {held} min after \"{task}\", and may only be held {may_hold}."
+    }
+    :no_room_to_hold(at) =>
+      "{steps[at].batch} has no room in the cupboard after \"{steps[at].task}\"."
     :overfull(at) => "{label(steps[at])} goes into an oven that has no room for it."
     :not_left_in(at) => "{label(steps[at])} doesn't stay in from the bake before it."
     :slow_turn(at) => "{label(steps[at])} is over before its oven has changed temperature."

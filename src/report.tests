@@ -1,4 +1,4 @@
-import ./samples { bake, job_of, slots_at, staying_in, work }
+import ./samples { bake, holding, job_of, job_with_cupboard, slots_at, staying_in, work }
 
 const six = WallClock { serving_minute: 18 * 60 }
 
@@ -49,4 +49,14 @@ test "the reader is told when the old schedule is kept" {
   kept = plan.choose(job, slots_at(job, [-10]), slots_at(job, [-15])) else panic("both are valid")
   expect decision(kept, six)
     == "These sheets follow the old schedule, since no better one was found. Serve at 18:00.\n"
+}
+
+test "a hold that's too long or has no room has a line, and still counts toward the start" {
+  job = job_with_cupboard(1, [holding(work("Soup", 10), 15), holding(work("Gravy", 10), 15)])
+  expect verdict("It", job, slots_at(job, [-30, -20]), six) == """
+    It starts at 17:15, but can't be used:
+      Soup is held 20 min after "Chop", and may only be held 15.
+      Gravy has no room in the cupboard after "Chop".
+
+    """
 }

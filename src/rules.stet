@@ -11,6 +11,7 @@ pub spec fn is_valid(job: Job, slots: [Slot]) -> Bool {
       every a in 0..b { can_coexist(job, slots, a, b) }
     }
     and is_never_overfull(job, slots)
+    and is_cupboard_never_overfull(job, slots)
 }
 
 // A step has a cook or an oven that exists, if it needs one.
@@ -23,12 +24,27 @@ pub spec fn is_in_place(job: Job, slots: [Slot], at: Int) -> Bool {
 }
 
 // A step is over when the next step or serving is due, and no longer before than its recipe
-// permits.
+// permits, either outside or in the cupboard.
 pub spec fn is_on_time(job: Job, slots: [Slot], at: Int) -> Bool {
   step = job.steps[at]
-  end = slots[at].start + step.minutes
-  due = if step.is_last { 0 } else { slots[at + 1].start }
-  end <= due <= end + step.may_wait
+  wait = due_after(job, slots, at) - end_of(job, slots, at)
+  0 <= wait <= if is_held(job, slots, at) { step.may_hold } else { step.may_wait }
+}
+
+pub spec fn end_of(job: Job, slots: [Slot], at: Int) -> Int {
+  slots[at].start + job.steps[at].minutes
+}
+
+pub spec fn due_after(job: Job, slots: [Slot], at: Int) -> Int {
+  if job.steps[at].is_last { 0 } else { slots[at + 1].start }
+}
+
+// Whether a batch spends its wait after a step in the cupboard.
+pub spec fn is_held(job: Job, slots: [Slot], at: Int) -> Bool {
+  step = job.steps[at]
+  job.cupboard is not none
+    and step.may_hold > step.may_wait
+    and due_after(job, slots, at) - end_of(job, slots, at) > step.may_wait
 }
 
 // A bake that stays in starts in the minute that its batch's last bake ends, and in the same oven.
@@ -116,10 +132,37 @@ pub spec fn is_under_way(step: Step, slot: Slot, minute: Int) -> Bool {
   slot.start <= minute < slot.start + step.minutes
 }
 
-// Whether a schedule can be followed by people who arrive at `minute` to cold ovens.
+pub spec fn is_cupboard_never_overfull(job: Job, slots: [Slot]) -> Bool {
+  cupboard = job.cupboard else return true
+  every minute: Int {
+    trays_in_cupboard(job, slots, minute, slots.size) <= cupboard.trays
+  }
+}
+
+// The trays that are held after the first `count` steps, during one minute.
+pub spec fn trays_in_cupboard(job: Job, slots: [Slot], minute: Int, count: Int) -> Int {
+  claim result >= 0
+
+  if count <= 0 or count > slots.size or slots.size != job.steps.size { return 0 }
+  at = count - 1
+  is_inside =
+    is_held(job, slots, at) and end_of(job, slots, at) <= minute < due_after(job, slots, at)
+  trays_in_cupboard(job, slots, minute, at) + if is_inside { job.steps[at].trays } else { 0 }
+}
+
+// Whether a schedule can be followed by people who arrive at `minute` to find everything cold.
 pub spec fn can_open_at(job: Job, slots: [Slot], minute: Int) -> Bool {
   slots.size == job.steps.size
     and every at in 0..slots.size { can_prepare(job, job.steps[at], slots[at], minute) }
+    and every at in 0..slots.size { can_warm_up(job, slots, at, minute) }
+}
+
+// A cupboard that's switched on at `minute` is hot in time for any hold after a step.
+pub spec fn can_warm_up(job: Job, slots: [Slot], at: Int, minute: Int) -> Bool {
+  cupboard = job.cupboard else return true
+  not is_held(job, slots, at)
+    or cupboard.celsius - room_celsius
+      <= (end_of(job, slots, at) - minute) * cupboard.heats_per_minute
 }
 
 pub spec fn can_prepare(job: Job, step: Step, slot: Slot, minute: Int) -> Bool {

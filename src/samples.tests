@@ -1,5 +1,5 @@
 // Small jobs for the tests of several modules.
-import ./menu { Amount, Celsius, Count, Oven }
+import ./menu { Amount, Celsius, Count, Cupboard, Oven }
 import ./schedule { Job, Length, Minute, Need, Slot, Step }
 
 // It holds four trays. It takes 16 minutes to reach 180 from cold, 2 more to reach 200, and 4 to
@@ -10,6 +10,16 @@ pub fn big_oven() -> Oven {
 
 // A kitchen with one cook and one oven.
 pub fn job_of(steps: [Step]) -> Job { Job { cooks: ["Ana"], ovens: [big_oven()], steps } }
+
+// It takes 25 minutes to heat from cold, and 50 to go cold again.
+pub fn hot_box(trays: Count) -> Cupboard {
+  Cupboard { name: "Hot box", trays, heats_per_minute: 2, cools_per_minute: 1, celsius: 70 }
+}
+
+// The same kitchen, with a cupboard.
+pub fn job_with_cupboard(trays: Count, steps: [Step]) -> Job {
+  Job { ..job_of(steps), cupboard: hot_box(trays) }
+}
 
 // Each of these three is a whole dish, unless `first` makes it lead to the step after it.
 pub fn work(batch: Str, minutes: Length, may_wait: Amount = 0) -> Step {
@@ -31,6 +41,8 @@ pub fn bake(
 }
 
 pub fn first(step: Step) -> Step { Step { ..step, is_last: false } }
+
+pub fn holding(step: Step, may_hold: Amount) -> Step { Step { ..step, may_hold } }
 
 // A whole dish that stays in from each of these bakes to the next.
 pub fn staying_in(

@@ -1,6 +1,6 @@
 // What there is to schedule, and what a schedule is. Times are whole minutes from serving time, so
 // -90 is an hour and a half before it.
-import ./menu { Amount, Celsius, Count, Name, Oven, room_celsius }
+import ./menu { Amount, Celsius, Count, Cupboard, Name, Oven, room_celsius }
 import ./rules
 
 // These ranges are far beyond what any menu can reach.
@@ -19,6 +19,7 @@ pub data Step {
   may_wait: Amount,
   is_last: Bool,  // whether serving comes next, and not the following step in the list
   stays_in_from: Celsius? = none,  // for a bake that stays in, the temperature of the one before
+  may_hold: Amount = 0,
 }
 
 pub fn Step.stays_in(self) -> Bool { @stays_in_from is not none }
@@ -40,7 +41,7 @@ pub fn Heat.is_turn(self) -> Bool { @before != @celsius }
 pub fn Heat.turn_minutes(self, oven: Oven) -> Amount { minutes_to_reach(oven, @before, @celsius) }
 
 // Each batch's steps are side by side, in the recipe's order.
-pub data Job { cooks: List<Name>, ovens: List<Oven>, steps: List<Step> }
+pub data Job { cooks: List<Name>, ovens: List<Oven>, steps: List<Step>, cupboard: Cupboard? = none }
   where steps.size > 0 and steps[steps.size - 1].is_last
 
 // A stint is a step, and any bakes that stay in after it. They share one place, with no break.
@@ -77,6 +78,34 @@ pub type Place = cook(Size) | oven(Size) | counter
 // A schedule is a list with one of these for each of a job's steps, in the same order.
 pub data Slot { start: Minute, place: Place }
 
+// The minutes between the end of a step and the start of the next, or serving time.
+pub fn wait_after(steps: [Step], slots: [Slot], at: Size) -> Int {
+  next_start = if steps[at].is_last { 0 } else { slots[at + 1].start }
+  next_start - (slots[at].start + steps[at].minutes)
+}
+
+// A batch's time in the cupboard.
+pub data Hold { from: Int, until: Int }
+
+pub fn Job.can_hold(self, step: Step) -> Bool {
+  @cupboard is not none and step.may_hold > step.may_wait
+}
+
+// The hold that follows a step, if there is one. It may be too long, or have no room.
+pub fn Job.hold_after(self, slots: [Slot], at: Size) -> Hold? {
+  require at < slots.size and slots.size == @steps.size
+  claim (result is not none) == rules.is_held(self, slots, at)
+  claim if result is some(hold) {
+    hold.from == rules.end_of(self, slots, at) and hold.until == rules.due_after(self, slots, at)
+  }
+
+  step = @steps[at]
+  if not @can_hold(step) { return none }
+  wait = wait_after(@steps, slots, at)
+  from = slots[at].start + step.minutes
+  if wait > step.may_wait { Hold { from, until: from + wait } } else { none }
+}
+
 // How long an oven takes to heat up or cool down.
 pub fn minutes_to_reach(oven: Oven, current: Amount, wanted: Amount) -> Amount {
   claim every minutes: Int {
@@ -100,14 +129,34 @@ pub fn Job.opening_for(self, step: Step, slot: Slot) -> Int {
   slot.start
 }
 
-// When the kitchen starts, which is when the first step begins or the first oven is switched on.
+// How long the cupboard takes to heat from cold.
+pub fn Job.warm_up_minutes(self) -> Amount {
+  cupboard = @cupboard else return 0
+  minutes_to_reach(cupboard.as_oven(), room_celsius, cupboard.celsius)
+}
+
+// How early the kitchen has to open for one step, and for any hold after it.
+pub fn Job.opening_at(self, slots: [Slot], at: Size) -> Int {
+  require at < slots.size and slots.size == @steps.size
+  claim every minute: Int {
+    (rules.can_prepare(self, @steps[at], slots[at], minute)
+        and rules.can_warm_up(self, slots, at, minute))
+      == (minute <= result)
+  }
+
+  opening = @opening_for(@steps[at], slots[at])
+  hold = @hold_after(slots, at) else return opening
+  min(opening, hold.from - @warm_up_minutes())
+}
+
+// When the kitchen starts, which is when the first step begins or anything is first switched on.
 pub fn Job.kitchen_start(self, slots: [Slot]) -> Int {
   require slots.size == @steps.size
 
   // It's early enough for everything, and no later time is.
   claim every minute: Int { rules.can_open_at(self, slots, minute) == (minute <= result) }
 
-  var start = @opening_for(@steps[0], slots[0])
-  for at, slot in slots { start = min(start, @opening_for(@steps[at], slot)) }
+  var start = @opening_at(slots, 0)
+  for at in 1..slots.size { start = min(start, @opening_at(slots, at)) }
   start
 }

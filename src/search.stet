@@ -3,11 +3,10 @@
 // proposes.
 import random { Rng }
 import ./bottleneck { forcing_steps }
-import ./check { wait_after }
 import ./crew
 import ./exhaustive
 import ./placement { Order, Placer }
-import ./schedule { Job, Slot }
+import ./schedule { Job, Slot, wait_after }
 
 // These were chosen by trying them on a dozen crowded menus. None of them is delicate.
 const rounds = 4             // fresh starts, since one run can settle on a poor order
