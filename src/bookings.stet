@@ -1,5 +1,7 @@
 // Picks out what happens in one place, for that place's sheet.
+import ./menu { Cupboard }
 import ./plan { Plan }
+import ./rules { due_after, end_of, is_held }
 import ./schedule { Place, Step }
 
 // A bake is left in if its batch's next step stays in.
@@ -40,4 +42,53 @@ pub spec fn is_booking_of(plan: Plan, at: Int, booking: Booking) -> Bool {
     and booking.end == booking.start + booking.step.minutes
     and booking.is_left_in
       == (at + 1 < plan.slots.size and plan.job.steps[at + 1].stays_in_from is not none)
+}
+
+// What goes in the cupboard, in order of starting. Each hold is booked as a bake at its
+// temperature.
+pub fn holds_in(cupboard: Cupboard, plan: Plan) -> List<Booking> {
+  claim every at in 0..plan.slots.size {
+    if is_held(plan.job, plan.slots, at) {
+      any booking in result { is_hold_after(cupboard, plan, at, booking) }
+    }
+  }
+
+  claim every booking in result {
+    any at in 0..plan.slots.size {
+      is_held(plan.job, plan.slots, at) and is_hold_after(cupboard, plan, at, booking)
+    }
+  }
+
+  claim every b in 0..result.size {
+    every a in 0..b { result[a].start <= result[b].start }
+  }
+
+  var bookings = List<Booking>()
+  for at, before in plan.job.steps {
+    hold = plan.job.hold_after(plan.slots, at) else continue
+    step = Step {
+      ..before,
+      task: "Hold",
+      minutes: hold.until - hold.from,
+      need: :heat(cupboard.celsius),
+      stays_in_from: none,
+    }
+
+    bookings.push(Booking { step, start: hold.from, end: hold.until, is_left_in: false })
+  }
+
+  bookings.sort_by(booking => booking.start)
+  bookings
+}
+
+// All of a batch's trays go in as a step ends, and come out when the next step or serving is due.
+pub spec fn is_hold_after(cupboard: Cupboard, plan: Plan, at: Int, booking: Booking) -> Bool {
+  booking.step.batch == plan.job.steps[at].batch
+    and booking.step.trays == plan.job.steps[at].trays
+    and booking.step.need == :heat(cupboard.celsius)
+    and booking.step.stays_in_from is none
+    and booking.start == end_of(plan.job, plan.slots, at)
+    and booking.end == due_after(plan.job, plan.slots, at)
+    and booking.end == booking.start + booking.step.minutes
+    and not booking.is_left_in
 }

@@ -1,6 +1,7 @@
-// Works out when an oven is switched on, turned to another temperature and switched off.
-import ./bookings { Booking, bookings_at }
-import ./menu { Celsius, Oven, room_celsius }
+// Works out when an oven or the cupboard is switched on, turned to another temperature and switched
+// off.
+import ./bookings { Booking, bookings_at, holds_in }
+import ./menu { Celsius, Cupboard, Oven, room_celsius }
 import ./plan { Plan }
 import ./rules { can_bake_after, can_open_at, can_reach, is_ready_after }
 import ./schedule { Step, minutes_to_reach }
@@ -43,6 +44,11 @@ pub fn settings_for(plan: Plan, number: Size) -> List<Setting> {
 
   bakes = bookings_at(:oven(number), plan)
   settings_for_bakes(plan.job.ovens[number], bakes)
+}
+
+// The cupboard is run as an oven would be, if its holds were bakes.
+pub fn cupboard_settings(plan: Plan, cupboard: Cupboard) -> List<Setting> {
+  settings_for_bakes(cupboard.as_oven(), holds_in(cupboard, plan))
 }
 
 fn settings_for_bakes(oven: Oven, bakes: [Booking]) -> List<Setting> {

@@ -1,5 +1,5 @@
-import ./samples { bake, job_of, slots_at, work }
-import ./schedule { Minute }
+import ./samples { bake, first, holding, hot_box, job_of, rest, slots_at, work }
+import ./schedule { Job, Length, Minute }
 
 fn settings_at(steps: [Step], starts: [Minute]) -> List<Setting> {
   job = job_of(steps)
@@ -42,4 +42,23 @@ test "an oven that would go cold sooner still has to be off for an hour" {
 test "an oven isn't idle while a long bake is still in" {
   steps = [bake("Stew", 200, 180), bake("Pie", 10, 180, 1, 199), bake("Tart", 10, 180)]
   expect settings_at(steps, [-200, -190, -10]).size == 1
+}
+
+// The stew is held for 10 minutes on either side of its simmer.
+fn cupboard_hours(simmer: Length, cupboard: Cupboard) -> List<(Int, Int)> {
+  step = holding(work("Stew", 10), 10)
+  job = Job { ..job_of([first(step), first(rest("Stew", simmer)), step]), cupboard }
+  slots = slots_at(job, [-40 - simmer, -20 - simmer, -20])
+  valid = plan.choose(job, slots, slots) else panic("the test's schedule is valid")
+  cupboard_settings(valid, cupboard).map(setting => (setting.from, setting.until))
+}
+
+test "the cupboard is switched off too, for an hour or more in which it can go cold" {
+  expect cupboard_hours(74, hot_box(1)) == [(-129, 0)]
+  expect cupboard_hours(75, hot_box(1)) == [(-130, -95), (-35, 0)]
+
+  // This one takes 35 minutes to heat, and 70 to go cold.
+  hotter = Cupboard { ..hot_box(1), celsius: 90 }
+  expect cupboard_hours(94, hotter) == [(-159, 0)]
+  expect cupboard_hours(95, hotter) == [(-160, -115), (-45, 0)]
 }

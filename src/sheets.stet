@@ -1,7 +1,7 @@
-// The sheets that are pinned up in the kitchen: one for each cook and oven, and one for the
-// counter.
+// The sheets that are pinned up in the kitchen: one for each cook and oven, one for the cupboard
+// and one for the counter.
 import unicode
-import ./bookings { Booking, bookings_at }
+import ./bookings { Booking, bookings_at, holds_in }
 import ./clock { WallClock }
 import ./dial { Setting }
 import ./plan { Plan }
@@ -15,6 +15,11 @@ pub fn all(plan: Plan, wall: WallClock) -> Text {
   for number, oven in plan.job.ovens {
     rows = oven_rows(dial.settings_for(plan, number), bookings_at(:oven(number), plan), wall)
     text.add(sheet("Oven: {oven.name}, room for {trays_text(oven.trays)}", rows))
+  }
+
+  if plan.job.cupboard is some(cupboard) {
+    rows = oven_rows(dial.cupboard_settings(plan, cupboard), holds_in(cupboard, plan), wall)
+    text.add(sheet("Cupboard: {cupboard.name}, room for {trays_text(cupboard.trays)}", rows))
   }
 
   resting = bookings_at(:counter, plan)

@@ -1,4 +1,6 @@
-import ./samples { bake, first, job_of, pork, rest, slots_at, staying_in, work }
+import ./samples {
+  bake, first, holding, job_of, job_with_cupboard, pork, rest, slots_at, staying_in, work,
+}
 import ./schedule { Job, Minute }
 
 fn sheets_for(job: Job, starts: [Minute]) -> Text {
@@ -79,5 +81,35 @@ test "with no turn there's no Set line, and Stay and In lines are in the menu's 
     17:30  In    Pie     1 tray  Bake until 18:00
     17:30  Stay  Gratin  1 tray  Bake until 18:00
     17:30  In    Tart    1 tray  Bake until 18:00
+    """)
+}
+
+test "the cupboard's sheet follows the ovens', even if nothing is held" {
+  job = job_with_cupboard(1, [holding(rest("Soup", 10, may_wait: 5), 60)])
+  expect sheets_for(job, [-15]).ends_with("""
+    == Oven: Big, room for 4 trays ==
+    Nothing to do.
+
+    == Cupboard: Hot box, room for 1 tray ==
+    Nothing to do.
+
+    == Left to itself ==
+    17:45 to 17:55  Soup  Cool  1 tray
+
+    """)
+}
+
+test "a dish that has stayed in its oven goes into the cupboard like any other" {
+  var steps = pork() + [first(holding(work("Gravy", 10), 60)), work("Gravy", 20)]
+  steps[1].may_hold = 30
+  expect sheets_for(job_with_cupboard(2, steps), [-100, -80, -50, -20]).ends_with("""
+    == Cupboard: Hot box, room for 2 trays ==
+    16:55  On   70 °C           Ready at 17:20
+    17:20  In   Gravy  1 tray   Hold until 17:40
+    17:40  Out  Gravy  1 tray
+    17:40  In   Pork   2 trays  Hold until 18:00
+    18:00  Out  Pork   2 trays
+    18:00  Off
+
     """)
 }
