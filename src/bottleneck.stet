@@ -1,14 +1,20 @@
 // Finds the steps that make a schedule as bad as it is. Those are the ones worth reordering.
+import ./check { can_go_in_cupboard }
 import ./schedule { Heat, Job, Slot, minutes_to_reach, wait_after }
 
-// Returns the steps after which a dish waits too long or, if there are none, those that open the
-// kitchen. With them come the steps that stop those from being later, and so on to serving time.
+// Returns the steps after which a dish waits too long or has no room in the cupboard or, if there
+// are none, those that open the kitchen. With them come the steps that stop those from being later,
+// and so on to serving time.
 pub fn forcing_steps(job: Job, slots: [Slot]) -> List<Size> {
   all: List<Size> = List.filled_by(slots.size, at => at)
-  var found = all.filter(at => wait_after(job.steps, slots, at) > job.steps[at].may_wait)
+  var found = all.filter(at => {
+    wait_after(job.steps, slots, at) > job.longest_wait(job.steps[at])
+      or not can_go_in_cupboard(job, slots, at)
+  })
+
   if found.is_empty() {
     start = job.kitchen_start(slots)
-    found = all.filter(at => job.opening_for(job.steps[at], slots[at]) == start)
+    found = all.filter(at => job.opening_at(slots, at) == start)
   }
 
   var is_found = List.filled(slots.size, false), followed = 0
@@ -32,7 +38,8 @@ fn holds_back(job: Job, slots: [Slot], other: Size, held: Size) -> Bool {
   steps = job.steps
   if other == held + 1 and not steps[held].is_last { return wait_after(steps, slots, held) == 0 }
   if other + 1 == held and not steps[other].is_last {
-    return wait_after(steps, slots, other) >= steps[other].may_wait
+    wait = wait_after(steps, slots, other)
+    return wait == steps[other].may_wait or wait >= job.longest_wait(steps[other])
   }
 
   // Cook 0 stands for every cook here, as in placement.stet.

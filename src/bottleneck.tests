@@ -1,4 +1,6 @@
-import ./samples { bake, first, job_of, pork, rest, slots_at, staying_in, work }
+import ./samples {
+  bake, first, holding, job_of, job_with_cupboard, pork, rest, slots_at, staying_in, work,
+}
 
 test "the chain runs from the first step to serving time, through recipes, cooks and ovens" {
   job = job_of([
@@ -26,4 +28,11 @@ test "a turn is held back by a dish that shares it, and by one that goes in when
   lamb = staying_in("Lamb", [(10, 220), (20, 180)], may_wait: 99)
   job = job_of(pork(may_wait: 99) + lamb + [bake("Pie", 62, 180)])
   expect forcing_steps(job, slots_at(job, [-90, -70, -80, -70, -62])).sorted() == [0, 1, 2, 3, 4]
+}
+
+test "a hold can force the start, and one with no room matters more" {
+  steps = [rest("Jelly", 40), holding(work("Soup", 5), 60), holding(work("Gravy", 20), 60)]
+  job = job_with_cupboard(1, steps)
+  expect forcing_steps(job, slots_at(job, [-40, -25, -20])) == [1, 2]
+  expect forcing_steps(job, slots_at(job, [-40, -35, -21])) == [2]
 }

@@ -116,7 +116,8 @@ fn trays_in(steps: [Step], slots: [Slot], oven: Size, minute: Int) -> Int {
   trays
 }
 
-fn can_go_in_cupboard(job: Job, slots: [Slot], at: Size) -> Bool {
+// Whether the cupboard has room in the first minute of any hold after a step.
+pub fn can_go_in_cupboard(job: Job, slots: [Slot], at: Size) -> Bool {
   require at < slots.size and slots.size == job.steps.size
   claim result == has_room_to_hold(job, slots, at)
 

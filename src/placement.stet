@@ -1,15 +1,17 @@
 // Turns an order of steps into a schedule, by booking each in its turn as late as it fits. The
 // steps of a stint are booked together.
 //
-// The result keeps every rule but one: a dish may wait too long. Every job for a cook is given to
-// cook 0, which stands for whoever is free. crew.stet picks the names.
+// The result keeps every rule but those on waiting: a dish may wait too long, or be held without
+// room. Every job for a cook is given to cook 0, which stands for whoever is free. crew.stet picks
+// the names.
 import ./menu { room_celsius }
-import ./schedule { Heat, Job, Place, Slot, Step }
+import ./schedule { Heat, Hold, Job, Place, Slot, Step }
 import ./timeline { Demand, Timeline }
 
 pub data Order {
-  turns: List<Size>,   // each step's position in the job, starting with the one that picks first
+  turns: List<Size>,  // each step's position in the job, starting with the one that picks first
   ovens: List<Size?>,  // at a stint's first step, the oven that it must use, if it can't take any
+  wait_limits: Map<Size, Int> = Map(),  // for some steps, a shorter hold than the recipe allows
 }
 
 // Holds the timelines between orders, so that trying another allocates next to nothing.
@@ -17,6 +19,7 @@ pub type Placer {
   job: read Job,
   cooks: Timeline,
   ovens: List<Timeline>,
+  cupboard: Timeline,
   demands: List<Demand>,
   suitable_ovens: List<List<Size>>,  // for each step
   earliest_starts: List<Int>,
@@ -31,11 +34,12 @@ pub fn Placer.new(job: Job) -> Placer {
   count = job.steps.size
   Placer {
     job,
-    cooks: Timeline.of_cooks(job.cooks.size),
+    cooks: Timeline.with_room(job.cooks.size),
     ovens: job.ovens.map(oven => Timeline.of_oven(oven)),
+    cupboard: Timeline.with_room(job.cupboard?.trays else 0),
     demands: job.steps.map(demand_of),
     suitable_ovens: List.filled_by(count, at => job.ovens_for(at)),
-    earliest_starts: earliest_starts(job.steps),
+    earliest_starts: earliest_starts(job),
     is_booked: List.filled(count, false),
     end_by: List.filled(count, 0),
     slots: List.filled(count, Slot { start: 0, place: :counter }),
@@ -45,6 +49,7 @@ pub fn Placer.new(job: Job) -> Placer {
 // Replaces `slots` with the schedule for this order.
 pub fn Placer.place(edit self, order: Order) {
   @cooks.clear()
+  @cupboard.clear()
   for edit oven in @ovens { oven.clear() }
   @is_booked.fill(false)
   @end_by.fill(0)
@@ -53,12 +58,16 @@ pub fn Placer.place(edit self, order: Order) {
   }
 }
 
+// The trays that the cupboard has no room for, added up over every minute.
+pub fn Placer.overload(self) -> Int { @cupboard.overload() }
+
 // If a step starts before this, its dish has to wait too long somewhere.
-fn earliest_starts(steps: [Step]) -> List<Int> {
+fn earliest_starts(job: Job) -> List<Int> {
+  steps = job.steps
   var starts = List.filled(steps.size, 0)
   for at in reverse 0..steps.size {
     next_start = if steps[at].is_last { 0 } else { starts[at + 1] }
-    starts[at] = next_start - steps[at].may_wait - steps[at].minutes
+    starts[at] = next_start - job.longest_wait(steps[at]) - steps[at].minutes
   }
 
   starts
@@ -80,7 +89,7 @@ fn Placer.book_back_to(edit self, goal: Size, order: Order) {
 
     // If the dish would wait too long for its next step, that step is booked again, earlier. Each
     // retreat lowers an `end_by`, and `earliest_starts` limits them, so the loop ends.
-    keeps_until = slot.start + @minutes_of(first, at) + step.may_wait
+    keeps_until = @keeps_until(at, slot.start + @minutes_of(first, at), order)
     if not step.is_last and @earliest_starts[at + 1] <= keeps_until < due {
       next = at + 1
       at = @job.last_of_stint(next)
@@ -91,6 +100,14 @@ fn Placer.book_back_to(edit self, goal: Size, order: Order) {
       at = first - 1
     }
   }
+}
+
+// How long a dish can be left after a step that's over at `end`, outside or in the cupboard.
+fn Placer.keeps_until(self, at: Size, end: Int, order: Order) -> Int {
+  step = @job.steps[at]
+  if not @job.can_hold(step) { return end + step.may_wait }
+  limit = order.wait_limits.get(at) else step.may_hold
+  end + max(step.may_wait, min(limit, @cupboard.minutes_of_room(step.trays, end)))
 }
 
 fn Placer.minutes_of(self, first: Size, last: Size) -> Int {
@@ -127,6 +144,8 @@ fn Placer.book(edit self, first: Size, last: Size, slot: Slot) {
     if edit @timeline_of(slot.place) is some(timeline) { timeline.book(demand, start) }
     start += demand.minutes
   }
+
+  if @hold_after(last) is some(hold) { @cupboard.book(hold, start) }
 }
 
 fn Placer.release(edit self, at: Size) {
@@ -134,6 +153,13 @@ fn Placer.release(edit self, at: Size) {
   @is_booked[at] = false
   demand = @demands[at]
   if edit @timeline_of(slot.place) is some(timeline) { timeline.release(demand, slot.start) }
+  if @hold_after(at) is some(hold) { @cupboard.release(hold, slot.start + demand.minutes) }
+}
+
+// What a step that's booked takes from the cupboard once it's over.
+fn Placer.hold_after(self, at: Size) -> Demand? {
+  Hold { from, until } = try @job.hold_after(@slots, at)
+  Demand { minutes: until - from, load: @job.steps[at].trays, heat: Heat.steady(room_celsius) }
 }
 
 fn Placer.timeline_of(self, place: Place) -> edit Timeline? {

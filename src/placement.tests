@@ -2,7 +2,10 @@ import random
 import ./check
 import ./crew
 import ./menu { Oven }
-import ./samples { JobSketch, bake, big_oven, first, job_of, pork, rest, staying_in, work }
+import ./samples {
+  JobSketch, bake, big_oven, first, holding, is_about_waiting, job_of, job_with_cupboard, pork,
+  rest, staying_in, work,
+}
 
 fn starts_for(steps: [Step], turns: [Size]) -> List<Int> {
   job = job_of(steps)
@@ -68,7 +71,28 @@ test "it only goes in an oven that's quick enough for its turn" {
   expect placer.slots.map(slot => slot.place) == [:oven(1), :oven(1)]
 }
 
-test "in any order, the only rule that can break is the one on waiting" (
+// The salad keeps the cook busy, so the stew is browned 30 minutes before it could simmer.
+fn stew_starts(others: [Step], wait_limits: Map<Size, Int> = Map()) -> List<Int> {
+  stew = [first(holding(work("Stew", 10, may_wait: 5), 60)), rest("Stew", 20, may_wait: 60)]
+  job = job_with_cupboard(1, [work("Salad", 50)] + others + stew)
+  var placer = Placer.new(job)
+  turns: List<Size> = List.filled_by(job.steps.size, at => at)
+  placer.place(Order { turns, ovens: List.filled(turns.size, none), wait_limits })
+  placer.slots.last_items(2).map(slot => Int(slot.start))
+}
+
+test "a dish is held between two steps, for no longer than the order allows" {
+  expect stew_starts([]) == [-60, -20]
+  expect stew_starts([], Map.of_pairs([(1, 12)])) == [-60, -38]
+  expect stew_starts([], Map.of_pairs([(1, 5)])) == [-60, -45]
+}
+
+test "its next step is moved earlier, so that it's out before the cupboard is full" {
+  pies = [bake("Pie", 30, 180, 4), holding(bake("Tart", 10, 180), 60)]
+  expect stew_starts(pies) == [-60, -30]
+}
+
+test "in any order, the only rules that can break are those on waiting" (
   sketch: JobSketch,
   seed: u64,
 ) {
@@ -80,6 +104,8 @@ test "in any order, the only rule that can break is the one on waiting" (
     placer.place(Order { turns, ovens: List.filled(turns.size, none) })
     var slots = copy placer.slots
     crew.assign_cooks(job, edit slots)
-    expect check.faults(job, slots).all(fault => fault is :waits_too_long(_))
+    faults = check.faults(job, slots)
+    expect faults.all(is_about_waiting)
+    expect faults.any(fault => fault is :no_room_to_hold(_)) == (placer.overload() > 0)
   }
 }

@@ -1,4 +1,5 @@
 // Small jobs for the tests of several modules.
+import ./check { Fault }
 import ./menu { Amount, Celsius, Count, Cupboard, Oven }
 import ./schedule { Job, Length, Minute, Need, Slot, Step }
 
@@ -85,6 +86,7 @@ pub fn keep_in_if_baked(edit steps: [Step], at: Size) {
   if at == 0 or steps[at - 1].is_last { return }
   (:heat(before), :heat(_)) = (steps[at - 1].need, steps[at].need) else return
   steps[at - 1].may_wait = 0
+  steps[at - 1].may_hold = 0
   steps[at].stays_in_from = before
 }
 
@@ -93,11 +95,24 @@ pub fn keep_in_if_baked(edit steps: [Step], at: Size) {
 pub type Few = Int where 1 <= it <= 3
 pub type Patience = Int where 0 <= it <= 6
 pub type Kind = Int where 1 <= it <= 4
-pub data StepSketch { kind: Kind, length: Few, heat: Few, patience: Patience, stays_in: Bool }
+
+pub data StepSketch {
+  kind: Kind,
+  length: Few,
+  heat: Few,
+  patience: Patience,
+  holding: Patience,
+  stays_in: Bool,
+}
+
 pub data BatchSketch { trays: Few, steps: List<StepSketch> } where 1 <= steps.size <= 4
 
-pub data JobSketch { cooks: Few, has_small_oven: Bool, batches: List<BatchSketch> }
-  where 1 <= batches.size <= 6
+pub data JobSketch {
+  cooks: Few,
+  has_small_oven: Bool,
+  cupboard_trays: Few?,
+  batches: List<BatchSketch>,
+} where 1 <= batches.size <= 6
 
 pub fn JobSketch.job(self) -> Job {
   var steps = List<Step>(), ovens: List<Oven> = [big_oven()]
@@ -107,6 +122,7 @@ pub fn JobSketch.job(self) -> Job {
       needs: List<Need> = [:hands, heat, :nothing, heat]
       steps.push(Step {
         ..work("Dish {number}", 7 * sketch.length, 3 * sketch.patience * sketch.patience),
+        may_hold: 15 * sketch.holding,
         trays: batch.trays,
         need: needs[sketch.kind - 1],
         is_last: at == batch.steps.size - 1,
@@ -120,5 +136,10 @@ pub fn JobSketch.job(self) -> Job {
     ovens.push(Oven { name: "Small", trays: 2, heats_per_minute: 15, cools_per_minute: 3 })
   }
 
-  Job { cooks: List.filled_by(@cooks, number => "Cook {number}"), ovens, steps }
+  cupboard = @cupboard_trays.map(trays => hot_box(trays))
+  Job { cooks: List.filled_by(@cooks, number => "Cook {number}"), ovens, steps, cupboard }
+}
+
+pub fn is_about_waiting(fault: Fault) -> Bool {
+  fault is :waits_too_long(_) | :held_too_long(_) | :no_room_to_hold(_)
 }

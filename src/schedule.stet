@@ -91,6 +91,12 @@ pub fn Job.can_hold(self, step: Step) -> Bool {
   @cupboard is not none and step.may_hold > step.may_wait
 }
 
+// The longest wait that a valid schedule can have after a step.
+pub fn Job.longest_wait(self, step: Step) -> Amount {
+  cupboard = @cupboard else return step.may_wait
+  if step.trays <= cupboard.trays { max(step.may_wait, step.may_hold) } else { step.may_wait }
+}
+
 // The hold that follows a step, if there is one. It may be too long, or have no room.
 pub fn Job.hold_after(self, slots: [Slot], at: Size) -> Hold? {
   require at < slots.size and slots.size == @steps.size

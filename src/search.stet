@@ -14,20 +14,22 @@ const forcing_share = 0.6    // how many changes are made to a step that forces 
 const first_tolerance = 0.2  // the typical setback that's accepted at first, in steps
 const excess_wait_weight = 3.0
 const mean_wait_weight = 0.5
+const mean_hold_weight = 0.5
 
 // A draft's size grows with the square of the steps. A dozen dishes have about 40.
 const max_exhaustive_steps = 64
 
-// A schedule that's better has a lower score. The fields are in order of importance.
-data Score { excess_wait: Int, lead: Int, total_wait: Int }
+// A schedule that's better has a lower score. The fields are in order of importance. Each minute
+// that a tray spends in the cupboard without room counts as an excess wait.
+data Score { excess_wait: Int, lead: Int, total_held: Int, total_wait: Int }
 
 Score is Ordered
 
 data Found { score: Score, slots: List<Slot> }
 
-// Returns the best schedule that was found, in which a dish may still wait too long. `lookups`
-// limits how often a step looks for room, in each half of the search. It's used in place of a time
-// limit, so that a menu always gets the same schedule.
+// Returns the best schedule that was found, in which a dish may still wait too long, or be held
+// without room. `lookups` limits how often a step looks for room, in each half of the search. It's
+// used in place of a time limit, so that a menu always gets the same schedule.
 pub fn propose(job: Job, old_slots: [Slot], lookups: Int) -> List<Slot> {
   var rng = random.new(1)
   old_order = order_of(job, old_slots)
@@ -59,13 +61,13 @@ fn order_of(job: Job, slots: [Slot]) -> Order {
 fn anneal(job: Job, start: Order, lookups: Int, edit rng: Rng) -> Found {
   var placer = Placer.new(job), order = copy start
   placer.place(order)
-  var score = score_of(job, placer.slots), forcing = forcing_steps(job, placer.slots)
+  var score = score_of(job, placer), forcing = forcing_steps(job, placer.slots)
   var best = Found { score, slots: placer.slots }
   mean_step_minutes = F64(job.steps.sum(step => Int(step.minutes))) / F64(job.steps.size)
   while placer.lookups < lookups {
     changed = reordered(job, order, forcing, edit rng)
     placer.place(changed)
-    changed_score = score_of(job, placer.slots)
+    changed_score = score_of(job, placer)
     if changed_score < best.score { best = Found { score: changed_score, slots: placer.slots } }
 
     // A worse order is often kept at first, and hardly ever by the end.
@@ -81,22 +83,28 @@ fn anneal(job: Job, start: Order, lookups: Int, edit rng: Rng) -> Found {
   best
 }
 
-fn score_of(job: Job, slots: [Slot]) -> Score {
-  var excess_wait = 0, total_wait = 0
+fn score_of(job: Job, placer: Placer) -> Score {
+  slots = placer.slots
+  var excess_wait = placer.overload(), total_held = 0, total_wait = 0
   for at, step in job.steps {
     wait = wait_after(job.steps, slots, at)
-    excess_wait += max(wait - step.may_wait, 0)
+    excess_wait += max(wait - job.longest_wait(step), 0)
+    if job.hold_after(slots, at) is not none { total_held += wait }
     total_wait += wait
   }
 
-  Score { excess_wait, lead: -job.kitchen_start(slots), total_wait }
+  Score { excess_wait, lead: -job.kitchen_start(slots), total_held, total_wait }
 }
 
 // A score as one number, in minutes. An excess wait is costly but allowed, since the way from one
 // valid schedule to a better one often passes through others.
 fn cost(job: Job, score: Score) -> F64 {
   mean_wait = F64(score.total_wait) / F64(job.steps.size)
-  F64(score.lead) + excess_wait_weight * F64(score.excess_wait) + mean_wait_weight * mean_wait
+  mean_hold = F64(score.total_held) / F64(job.steps.size)
+  F64(score.lead)
+    + excess_wait_weight * F64(score.excess_wait)
+    + mean_wait_weight * mean_wait
+    + mean_hold_weight * mean_hold
 }
 
 // Makes one change, usually to a step that forces the early start.
@@ -105,6 +113,15 @@ fn reordered(job: Job, take order: Order, forcing: [Size], edit rng: Rng) -> Ord
     forcing[rng.below(forcing.size)]
   } else {
     rng.below(job.steps.size)
+  }
+
+  // A hold before another step can be avoided, if that step is booked earlier.
+  if job.can_hold(job.steps[step]) and not job.steps[step].is_last and rng.chance(0.3) {
+    if order.wait_limits.swap_remove(step) is none {
+      order.wait_limits[step] = job.steps[step].may_wait
+    }
+
+    if rng.chance(0.5) { return order }
   }
 
   if job.steps[step].need is :heat(_) and rng.chance(0.3) {

@@ -1,8 +1,8 @@
 import ./check
 import ./menu { Oven }
 import ./samples {
-  JobSketch, bake, big_oven, first, job_of, keep_in_if_baked, pork, rest, slots_at, staying_in,
-  work,
+  JobSketch, bake, big_oven, first, holding, is_about_waiting, job_of, job_with_cupboard,
+  keep_in_if_baked, pork, rest, slots_at, staying_in, work,
 }
 import ./schedule { Need, Place, Step }
 
@@ -34,7 +34,7 @@ test "when no schedule is valid, the one with the least extra waiting is propose
 }
 
 // A panic here would cost the kitchen its sheets, even if the old schedule was valid.
-test "from any old schedule, the only rule that a proposal can break is the one on waiting" (
+test "from any old schedule, the only rules that a proposal can break are those on waiting" (
   sketch: JobSketch,
   old_slots: List<Slot>,
 ) {
@@ -42,7 +42,7 @@ test "from any old schedule, the only rule that a proposal can break is the one 
   var slots = copy old_slots
   slots.grow_to(job.steps.size, Slot { start: 0, place: :counter })
   proposed = propose(job, slots[..job.steps.size], 1_000)
-  expect check.faults(job, proposed).all(fault => fault is :waits_too_long(_))
+  expect check.faults(job, proposed).all(is_about_waiting)
 }
 
 // A job that's small enough to try every schedule of.
@@ -172,4 +172,10 @@ test "two dishes share a turn, even in a job that's too large to go through" {
   jellies = List.filled_by(each(0, max_exhaustive_steps), number => rest("Jelly {number}", 5))
   job = job_of(lamb + pork() + jellies)
   expect search(job)[..4].map(slot => slot.start) == [-70, -60, -80, -60]
+}
+
+test "the dish that fits in the cupboard is held, even in a job that's too large to go through" {
+  pies = [holding(bake("Pie", 30, 180, 2), 90), holding(bake("Tart", 30, 180, 3), 90)]
+  jellies = List.filled_by(each(0, max_exhaustive_steps), number => rest("Jelly {number}", 5))
+  expect search(job_with_cupboard(2, pies + jellies))[..2].map(slot => slot.start) == [-60, -30]
 }

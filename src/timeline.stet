@@ -1,5 +1,5 @@
 // How full an oven is over time, and at what temperature. The cooks together have a timeline too,
-// with room for one job each and a temperature that never changes.
+// with room for one job each and a temperature that never changes. So does the cupboard.
 import ./menu { Amount, Oven }
 import ./schedule { Heat, minutes_to_reach }
 
@@ -19,8 +19,8 @@ pub fn Timeline.of_oven(oven: Oven) -> Timeline {
   Timeline { room: oven.trays, oven, spans: [empty_day] }
 }
 
-pub fn Timeline.of_cooks(count: Size) -> Timeline {
-  Timeline { room: count, oven: none, spans: [empty_day] }
+pub fn Timeline.with_room(room: Size) -> Timeline {
+  Timeline { room, oven: none, spans: [empty_day] }
 }
 
 pub fn Timeline.clear(edit self) {
@@ -79,7 +79,22 @@ fn Timeline.latest_start(self, demand: Demand, end: Int) -> Int {
   start
 }
 
-// The demand has to fit at `start`, and last at least as long as its turn.
+// How long a load that goes in at `from` can stay before it runs out of room, up to serving time.
+pub fn Timeline.minutes_of_room(self, load: Int, from: Int) -> Int {
+  full = @spans.last_where(span => span.until > from and span.load + load > @room) else return -from
+  max(full.from, from) - from
+}
+
+// The load that's booked beyond the room, added up over every minute.
+pub fn Timeline.overload(self) -> Int {
+  @spans.sum(span => if span.load > @room {
+    (span.load - @room) * (span.until - span.from)
+  } else {
+    0
+  })
+}
+
+// The demand needs the right temperature at `start`, and has to last at least as long as its turn.
 pub fn Timeline.book(edit self, demand: Demand, start: Int) {
   ready = start + @turn_minutes(demand.heat)
   @add_load(ready, start + demand.minutes, demand.load, Heat.steady(demand.heat.celsius))

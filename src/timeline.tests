@@ -97,3 +97,15 @@ test "a released booking leaves nothing behind" {
   oven.release(demand, -45)
   expect oven.spans.map(span => (span.from, span.until, span.load)) == [(empty_day.from, 0, 0)]
 }
+
+test "a load has room until the next stretch that's too full, and any overload is added up" {
+  var cupboard = Timeline.with_room(3)
+  demand = Demand { minutes: 20, load: 2, heat: Heat.steady(70) }
+  cupboard.book(demand, -30)
+  expect cupboard.minutes_of_room(1, -50) == 50 and cupboard.minutes_of_room(2, -50) == 20
+  expect cupboard.minutes_of_room(2, -11) == 0 and cupboard.minutes_of_room(2, -10) == 10
+  expect cupboard.minutes_of_room(4, -50) == 0 and cupboard.overload() == 0
+
+  cupboard.book(Demand { ..demand, load: 3 }, -45)
+  expect cupboard.overload() == 2 * 5
+}
