@@ -44,6 +44,9 @@ pub fn latest_schedule(job: Job, to_beat: Int?, max_drafts: Int) -> List<Slot>? 
       slots = List.filled_by(job.steps.size, at => draft.slot(at))
       best_start = job.kitchen_start(slots)
       best = slots
+
+      // The same draft may open later still, if a dish is kept out of the cupboard.
+      if not draft.held(job).is_empty() { drafts.push(draft) }
     }
   }
 
@@ -57,7 +60,7 @@ fn first_draft(job: Job) -> Draft {
   for at, step in reverse job.steps {
     next = if step.is_last { serving } else { at + 1 }
     gaps.keep_at_least(at, next, step.minutes)
-    gaps.keep_at_least(next, at, -(step.minutes + step.may_wait))
+    gaps.keep_at_least(next, at, -(step.minutes + job.longest_wait(step)))
   }
 
   places: List<Place?> = job.steps.map(step => match step.need {
@@ -77,8 +80,47 @@ fn Draft.slot(self, at: Size) -> Slot {
   Slot { start: @start(at), place: @places[at] else :counter }
 }
 
+// The event that a dish waits for after a step.
+fn Draft.next(self, job: Job, at: Size) -> Size {
+  if job.steps[at].is_last { @serving() } else { at + 1 }
+}
+
+fn Draft.end(self, job: Job, at: Size) -> Int { @start(at) + job.steps[at].minutes }
+
+fn Draft.wait(self, job: Job, at: Size) -> Int { @start(@next(job, at)) - @end(job, at) }
+
+// The steps after which a dish is in the cupboard, as the draft stands.
+fn Draft.held(self, job: Job) -> List<Size> {
+  var held = List<Size>()
+  if job.cupboard is none { return held }
+  for at, step in job.steps {
+    if @wait(job, at) > step.may_wait { held.push(at) }
+  }
+
+  held
+}
+
+// The way in which the wait after one step is over by some minutes after another step ends.
+fn Draft.way_to_end_wait(self, job: Job, waiting: Size, other: Size, grace: Int) -> Way {
+  next = @next(job, waiting)
+  minutes = -(job.steps[other].minutes + grace)
+  Way { first: next, second: other, minutes, slack: @gaps.widest(next, other) - minutes }
+}
+
+fn Draft.way_to_stay_out(self, job: Job, at: Size) -> Way {
+  @way_to_end_wait(job, at, at, job.steps[at].may_wait)
+}
+
 // Rules out opening the kitchen at `minute` or before. Returns false if the draft can't open later.
 fn Draft.open_after(edit self, job: Job, minute: Int) -> Bool {
+  // No step can be moved later, so one that ends before the cupboard can be hot mustn't be held.
+  hot_at = minute + 1 + job.warm_up_minutes()
+  while @held(job).first_where(at => @end(job, at) < hot_at) is some(at) {
+    way = @way_to_stay_out(job, at)
+    if way.slack < 0 { return false }
+    @gaps.keep_at_least(way.first, way.second, way.minutes)
+  }
+
   for at, step in job.steps {
     opening = job.opening_for(step, @slot(at))
     if opening <= minute { return false }
@@ -131,6 +173,33 @@ fn Draft.way_out_of_tightest_clash(self, job: Job) -> Way? {
     if load > room {
       tightest = @way_out_if_tighter(crowd, tightest, (a, b) => @lead(job, a, b))
     }
+  }
+
+  @way_out_of_cupboard_if_tighter(job, tightest)
+}
+
+// If some holds don't fit in the cupboard together, one has to be over before another starts, or
+// else not be a hold at all.
+fn Draft.way_out_of_cupboard_if_tighter(self, job: Job, known: Way?) -> Way? {
+  cupboard = job.cupboard else return known
+  held = @held(job)
+  var tightest = known
+  for at in held {
+    minute = @end(job, at)
+    crowd = held.filter(other => @end(job, other) <= minute < @start(@next(job, other)))
+    if crowd.sum(other => Int(job.steps[other].trays)) <= cupboard.trays { continue }
+
+    ways = crowd.flat_map(first => crowd.map(second => {
+      if first == second {
+        @way_to_stay_out(job, first)
+      } else {
+        @way_to_end_wait(job, first, second, 0)
+      }
+    }))
+
+    easiest = ways.max_by(way => way.slack) else panic("a hold is in its own crowd")
+    if tightest is some(tighter) and tighter.slack <= easiest.slack { continue }
+    tightest = easiest
   }
 
   tightest

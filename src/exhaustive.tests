@@ -1,7 +1,11 @@
 import ./check
 import ./crew
 import ./menu { Oven }
-import ./samples { JobSketch, bake, big_oven, job_of, pork, staying_in, work }
+import ./samples {
+  JobSketch, bake, big_oven, first, holding, job_of, job_with_cupboard, rest, pork, staying_in,
+  work,
+}
+import ./schedule { Minute, Step }
 
 test "the dish that can't wait goes last" {
   job = job_of([work("Omelette", 5), work("Slaw", 20, 60)])
@@ -42,4 +46,19 @@ test "whenever it's stopped, its answer keeps every rule and beats the start tha
   crew.assign_cooks(job, edit slots)
   expect check.faults(job, slots) == []
   if to_beat is some(start) { expect job.kitchen_start(slots) > start }
+}
+
+fn starts_with_cupboard(steps: [Step]) -> List<Minute>? {
+  latest_schedule(job_with_cupboard(1, steps), none, 100)?.map(slot => slot.start)
+}
+
+test "a dish is kept out of the cupboard, if heating that would open the kitchen sooner" {
+  stew = [first(holding(work("Stew", 5), 60)), rest("Stew", 10, may_wait: 30)]
+  expect starts_with_cupboard([work("Salad", 20)] + stew) == [-20, -25, -20]
+}
+
+test "one dish leaves the cupboard as another goes in" {
+  stew = [first(holding(work("Stew", 10), 60)), rest("Stew", 20, may_wait: 10)]
+  pies = [bake("Pie", 30, 180, 4), holding(bake("Tart", 10, 180), 60)]
+  expect starts_with_cupboard([work("Salad", 50)] + stew + pies) == [-50, -60, -30, -30, -40]
 }

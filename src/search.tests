@@ -1,7 +1,7 @@
 import ./check
-import ./menu { Oven }
+import ./menu { Cupboard, Oven }
 import ./samples {
-  JobSketch, bake, big_oven, first, holding, is_about_waiting, job_of, job_with_cupboard,
+  JobSketch, bake, big_oven, first, holding, hot_box, is_about_waiting, job_of, job_with_cupboard,
   keep_in_if_baked, pork, rest, slots_at, staying_in, work,
 }
 import ./schedule { Need, Place, Step }
@@ -83,7 +83,7 @@ fn best_start(job: Job, edit slots: [Slot], count: Size) -> Int? {
 
   var starts = List<Int>()
   for place in places {
-    for wait in 0..=step.may_wait {
+    for wait in 0..=max(step.may_wait, step.may_hold) {
       slots[count - 1] = Slot { start: due - wait - step.minutes, place }
       if best_start(job, edit slots, count - 1) is some(start) { starts.push(start) }
     }
@@ -110,6 +110,24 @@ test "and on 600 whose bakes stay in wherever the big oven is quick enough" {
   }
 
   expect_best_start(job)
+}
+
+// The cupboard takes from 1 to 10 minutes to heat, so a hold may or may not open the kitchen.
+fn tiny_job_with_cupboard(edit rng: Rng) -> Job {
+  var job = tiny_job(edit rng, [:hands, :hands, :hands, :heat(30), :heat(40), :nothing])
+  job.cupboard = Cupboard { ..hot_box(rng.between(1, 4)), heats_per_minute: rng.between(5, 50) }
+  for edit step in job.steps {
+    step.may_wait = rng.below(3)
+    step.may_hold = rng.below(7)
+  }
+
+  job
+}
+
+test "and on 600 with a cupboard" {
+  set_time_limit(120s)
+  var rng = random.new(u64(each(0..600)))
+  expect_best_start(tiny_job_with_cupboard(edit rng))
 }
 
 fn expect_best_start(job: Job) {
