@@ -34,6 +34,7 @@ def expand(menu):
                     "minutes": step["minutes"] + trays * step.get("minutes_per_tray", 0),
                     "celsius": step.get("celsius"),
                     "may_wait": step.get("may_wait", 0),
+                    "may_hold": step.get("may_hold", 0),
                     "stays_in": step.get("stays_in", False),
                 }
                 for step in dish["recipe"]

@@ -83,6 +83,7 @@ fn follows(step: Step, written: RecipeStep) -> Bool {
   has_need
     and step.task == written.task
     and step.may_wait == written.may_wait
+    and step.may_hold == written.may_hold
     and step.minutes - written.minutes == step.trays * written.minutes_per_tray
 }
 

@@ -59,7 +59,7 @@ test "no step may be left out, or change places" {
 test "a change to any field of any step is found" {
   var steps = lunch_steps()
   edit step = steps[each(0..5)]
-  match each(0..9) {
+  match each(0..10) {
     0 => step.batch = "Tart"
     1 => step.task = "Stir"
     2 => step.trays += 1
@@ -68,6 +68,7 @@ test "a change to any field of any step is found" {
     5 => step.is_last = not step.is_last
     6 => step.need = :heat(181)
     7 => step.stays_in_from = 180
+    8 => step.may_hold += 1
     else => step.need = if step.need is :hands { Need.nothing } else { :hands }
   }
 

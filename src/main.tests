@@ -370,3 +370,238 @@ test "or for a bake that's shorter than its turn" with scenarios {
     "a batch of Pork has no oven that's both large enough and quick enough for its turns",
   )
 }
+
+// A menu for one cook, with a cupboard, and with an oven for two trays if anything is baked.
+fn menu_with_cupboard(trays: Int, dishes: [Text], celsius: Int = 70) -> Text {
+  range = `{"name": "Range", "trays": 2, "heats_per_minute": 10, "cools_per_minute": 4}`
+  ovens = if dishes.any(entry => entry.contains(`"bake"`)) { range } else { "" }
+  """
+    \{"serve_at": "18:00", "cooks": ["Ana"], "ovens": [{ovens}], "dishes": [{dishes.join(", ")}],
+      "cupboard": \{"name": "Hot box", "trays": {trays}, "celsius": {celsius},
+        "heats_per_minute": 2, "cools_per_minute": 1}}
+    """
+}
+
+test "the batch that fits in the cupboard is roasted first, and held" with scenarios {
+  dishes = [
+    dish("Potatoes", 30, [
+      `{"task": "Roast", "kind": "bake", "minutes": 45, "celsius": 200, "may_wait": 10, "may_hold": 60}`,
+    ]),
+  ]
+
+  expect_output(menu_with_cupboard(1, dishes), """
+    The old schedule starts at 16:12 and keeps every rule.
+    The new schedule starts at 16:12 and keeps every rule.
+    These sheets follow the new schedule. Serve at 18:00.
+
+    == Cook: Ana ==
+    Nothing to do.
+
+    == Oven: Range, room for 2 trays ==
+    16:12  On   200 °C                      Ready at 16:30
+    16:30  In   Potatoes (2 of 2)  1 tray   Roast until 17:15
+    17:15  Out  Potatoes (2 of 2)  1 tray
+    17:15  In   Potatoes (1 of 2)  2 trays  Roast until 18:00
+    18:00  Out  Potatoes (1 of 2)  2 trays
+    18:00  Off
+
+    == Cupboard: Hot box, room for 1 tray ==
+    16:50  On   70 °C                      Ready at 17:15
+    17:15  In   Potatoes (2 of 2)  1 tray  Hold until 18:00
+    18:00  Out  Potatoes (2 of 2)  1 tray
+    18:00  Off
+
+    """)
+}
+
+test "an old schedule that holds a dish for too long is replaced" with scenarios {
+  dishes = [
+    dish("Rolls", 20, [`{"task": "Bake", "kind": "bake", "minutes": 15, "celsius": 200}`]),
+    dish("Chicken", 20, [
+      `{"task": "Roast", "kind": "bake", "minutes": 50, "celsius": 200, "may_hold": 40}`,
+      `{"task": "Carve", "kind": "work", "minutes": 15}`,
+    ]),
+    dish("Potatoes", 20, [
+      `{"task": "Roast", "kind": "bake", "minutes": 40, "celsius": 200, "may_wait": 10, "may_hold": 60}`,
+    ]),
+  ]
+
+  expect_output(menu_with_cupboard(2, dishes), """
+    The old schedule starts at 15:57, but can't be used:
+      Potatoes is held 65 min after "Roast", and may only be held 60.
+    The new schedule starts at 15:57 and keeps every rule.
+    These sheets follow the new schedule. Serve at 18:00.
+
+    == Cook: Ana ==
+    17:45 to 18:00  Chicken  Carve  2 trays
+
+    == Oven: Range, room for 2 trays ==
+    15:57  On   200 °C             Ready at 16:15
+    16:15  In   Chicken   2 trays  Roast until 17:05
+    17:05  Out  Chicken   2 trays
+    17:05  In   Potatoes  2 trays  Roast until 17:45
+    17:45  Out  Potatoes  2 trays
+    17:45  In   Rolls     2 trays  Bake until 18:00
+    18:00  Out  Rolls     2 trays
+    18:00  Off
+
+    == Cupboard: Hot box, room for 2 trays ==
+    16:40  On   70 °C              Ready at 17:05
+    17:05  In   Chicken   2 trays  Hold until 17:45
+    17:45  Out  Chicken   2 trays
+    17:45  In   Potatoes  2 trays  Hold until 18:00
+    18:00  Out  Potatoes  2 trays
+    18:00  Off
+
+    """)
+}
+
+test "so is one that holds a dish without room" with scenarios {
+  dishes = [
+    dish("Peppers", 10, [
+      `{"task": "Bake", "kind": "bake", "minutes": 30, "celsius": 180, "may_hold": 90}`,
+    ]),
+    dish("Lasagne", 20, [
+      `{"task": "Bake", "kind": "bake", "minutes": 45, "celsius": 180, "may_wait": 15, "may_hold": 90}`,
+    ]),
+  ]
+
+  expect_output(menu_with_cupboard(1, dishes), """
+    The old schedule starts at 16:29, but can't be used:
+      Lasagne has no room in the cupboard after "Bake".
+    The new schedule starts at 16:29 and keeps every rule.
+    These sheets follow the new schedule. Serve at 18:00.
+
+    == Cook: Ana ==
+    Nothing to do.
+
+    == Oven: Range, room for 2 trays ==
+    16:29  On   180 °C            Ready at 16:45
+    16:45  In   Peppers  1 tray   Bake until 17:15
+    17:15  Out  Peppers  1 tray
+    17:15  In   Lasagne  2 trays  Bake until 18:00
+    18:00  Out  Lasagne  2 trays
+    18:00  Off
+
+    == Cupboard: Hot box, room for 1 tray ==
+    16:50  On   70 °C            Ready at 17:15
+    17:15  In   Peppers  1 tray  Hold until 18:00
+    18:00  Out  Peppers  1 tray
+    18:00  Off
+
+    """)
+}
+
+test "a minute more than may_wait is a hold, and heating the cupboard starts the kitchen"
+    with scenarios {
+  dishes = [
+    dish("Salad", 10, [`{"task": "Toss", "kind": "work", "minutes": 20}`]),
+    dish("Gravy", 10, [
+      `{"task": "Thicken", "kind": "work", "minutes": 10, "may_wait": 19, "may_hold": 60}`,
+    ]),
+  ]
+
+  expect_output(menu_with_cupboard(4, dishes, celsius: 63), """
+    The old schedule starts at 17:18 and keeps every rule.
+    The new schedule starts at 17:18 and keeps every rule.
+    These sheets follow the new schedule. Serve at 18:00.
+
+    == Cook: Ana ==
+    17:30 to 17:40  Gravy  Thicken  1 tray
+    17:40 to 18:00  Salad  Toss     1 tray
+
+    == Cupboard: Hot box, room for 4 trays ==
+    17:18  On   63 °C          Ready at 17:40
+    17:40  In   Gravy  1 tray  Hold until 18:00
+    18:00  Out  Gravy  1 tray
+    18:00  Off
+
+    """)
+}
+
+test "nothing is held if the kitchen can start later without" with scenarios {
+  dishes = [
+    dish("Salad", 10, [
+      `{"task": "Toss", "kind": "work", "minutes": 20, "may_wait": 10, "may_hold": 30}`,
+    ]),
+    dish("Gravy", 10, [
+      `{"task": "Thicken", "kind": "work", "minutes": 10, "may_wait": 5, "may_hold": 60}`,
+    ]),
+  ]
+
+  expect_output(menu_with_cupboard(4, dishes), """
+    The old schedule starts at 17:15 and keeps every rule.
+    The new schedule starts at 17:30 and keeps every rule.
+    These sheets follow the new schedule. Serve at 18:00.
+
+    == Cook: Ana ==
+    17:30 to 17:50  Salad  Toss     1 tray
+    17:50 to 18:00  Gravy  Thicken  1 tray
+
+    == Cupboard: Hot box, room for 4 trays ==
+    Nothing to do.
+
+    """)
+}
+
+test "a cupboard that's empty for long enough is switched off" with scenarios {
+  dishes = [
+    dish("Dumplings", 20, [
+      `{"task": "Mix", "kind": "work", "minutes": 20}`,
+      `{"task": "Chill", "kind": "rest", "minutes": 90}`,
+      `{"task": "Shape", "kind": "work", "minutes": 15}`,
+    ]),
+    dish("Stew", 30, [
+      `{"task": "Brown", "kind": "work", "minutes": 10, "may_hold": 30}`,
+      `{"task": "Simmer", "kind": "rest", "minutes": 75}`,
+      `{"task": "Thicken", "kind": "work", "minutes": 10, "may_hold": 15}`,
+    ]),
+  ]
+
+  expect_output(menu_with_cupboard(3, dishes), """
+    The old schedule starts at 15:30 and keeps every rule.
+    The new schedule starts at 15:30 and keeps every rule.
+    These sheets follow the new schedule. Serve at 18:00.
+
+    == Cook: Ana ==
+    15:45 to 15:55  Stew       Brown    3 trays
+    15:55 to 16:15  Dumplings  Mix      2 trays
+    17:35 to 17:45  Stew       Thicken  3 trays
+    17:45 to 18:00  Dumplings  Shape    2 trays
+
+    == Cupboard: Hot box, room for 3 trays ==
+    15:30  On   70 °C           Ready at 15:55
+    15:55  In   Stew   3 trays  Hold until 16:20
+    16:20  Out  Stew   3 trays
+    16:20  Off
+    17:20  On   70 °C           Ready at 17:45
+    17:45  In   Stew   3 trays  Hold until 18:00
+    18:00  Out  Stew   3 trays
+    18:00  Off
+
+    == Left to itself ==
+    16:15 to 17:45  Dumplings  Chill   2 trays
+    16:20 to 17:35  Stew       Simmer  3 trays
+
+    """)
+}
+
+test "without a cupboard, may_hold changes nothing" with scenarios {
+  source = supper.utf8_lossy().replace(`"task"`, `"may_hold": 500, "task"`)
+  expect_output(source, supper_sheets.utf8_lossy())
+}
+
+test "a dish can't be held before it stays in" with scenarios {
+  expect_wrong_menu(
+    menu_with_cupboard(4, [dish("Pork", 20, [sear.replace("220", `220, "may_hold": 30`), roast])]),
+    `"dishes[0].recipe": can't have may_hold on a bake whose next step has stays_in`,
+  )
+}
+
+test "a cupboard that's too cool to be safe is refused" with scenarios {
+  held = `{"task": "Roast", "kind": "bake", "minutes": 45, "celsius": 200, "may_hold": 60}`
+  expect_wrong_menu(
+    menu_with_cupboard(4, [dish("Potatoes", 20, [held])], celsius: 62),
+    `"cupboard.celsius": must be 63 to 65535`,
+  )
+}

@@ -32,6 +32,7 @@ pub data RecipeStep is Json {
   minutes_per_tray: Amount = 0,
   celsius: Celsius? = none,
   may_wait: Amount = 0,    // the minutes allowed before the next step, or before serving
+  may_hold: Amount = 0,    // the minutes allowed instead, if they're spent in a cupboard
   stays_in: Bool = false,  // whether it's left in its oven from the bake before
 }
   where minutes + minutes_per_tray > 0, "must take at least a minute",
@@ -39,6 +40,8 @@ pub data RecipeStep is Json {
 
 pub type Recipe = List<RecipeStep>
   where not it.is_empty(), "must have a step",
+    every at in 1..it.size { not it[at].stays_in or not is_held_bake(it[at - 1]) },
+    "can't have may_hold on a bake whose next step has stays_in",
     every at in 0..it.size { not it[at].stays_in or can_stay_in(it, at) },
     "can only have stays_in on a bake that follows a bake with no wait"
 
@@ -59,6 +62,7 @@ pub data Menu is Json {
   serve_at: ClockTime,
   cooks: List<Name>,
   ovens: List<Oven>,
+  cupboard: Cupboard? = none,
   dishes: List<Dish>,
 }
 
@@ -98,7 +102,9 @@ pub fn read(source: [u8]) -> Menu {
   }
 
   refuse_repeats(menu.cooks)
-  refuse_repeats(menu.ovens.map(oven => oven.name))
+  var heated_names = menu.ovens.map(oven => oven.name)
+  if menu.cupboard is some(cupboard) { heated_names.push(cupboard.name) }
+  refuse_repeats(heated_names)
   dish_names = menu.dishes.map(dish => dish.name)
   refuse_repeats(dish_names)
   refuse_batch_names(dish_names)
@@ -143,6 +149,8 @@ fn can_stay_in(steps: [RecipeStep], at: Size) -> Bool {
   before = steps.get(at - 1) else return false
   steps[at].kind == :bake and before.kind == :bake and before.may_wait == 0
 }
+
+fn is_held_bake(step: RecipeStep) -> Bool { step.kind == :bake and step.may_hold > 0 }
 
 fn is_baked(dish: Dish) -> Bool { dish.recipe.any(step => step.kind == :bake) }
 

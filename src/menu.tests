@@ -105,6 +105,38 @@ test "that goes for both sizes of batch" {
   expect complaint_about_turn(7, hurried, other_trays: 3, other_heats: 14) == no_oven
 }
 
+const hot_box =
+  `{"name": "Box", "trays": 6, "celsius": 63, "heats_per_minute": 2, "cools_per_minute": 1}`
+
+fn complaint_about_cupboard(piece: Str, replacement: Str) -> Text {
+  complaint(`"dishes"`, "\"cupboard\": {hot_box.replace(piece, replacement)}, \"dishes\"")
+}
+
+test "a cupboard has an oven's fields, and a temperature that's safe for food" {
+  expect complaint_about_cupboard("63", each("63", "65535")) == "accepted"
+  expect complaint_about_cupboard("63", each("62", "20", "-1", "65536"))
+    .contains("cupboard.celsius")
+  expect complaint_about_cupboard(`"celsius": 63, `, "").contains("celsius")
+  expect complaint_about_cupboard(`"trays": 6`, `"trays": 0`).contains("cupboard.trays")
+  expect complaint_about_cupboard(`"trays": 6`, `"trays": 6, "shelves": 2`)
+    .contains("isn't allowed here")
+}
+
+test "it can't have an oven's name, though it may have a cook's or a dish's" {
+  expect complaint_about_cupboard("Box", each("Big", " BIG ", "B\u{ad}ig"))
+    .ends_with("is used twice")
+  expect complaint_about_cupboard("Box", each("Ana", "Pie")) == "accepted"
+}
+
+test "a bake can't be held if its next step stays in, even where there's no cupboard" {
+  held = bake.replace("180", `180, "may_hold": 1`)
+  expect complaint(bake, "{held}, {brown}")
+    == `"dishes[0].recipe": can't have may_hold on a bake whose next step has stays_in`
+  expect complaint(bake, "{held.replace(`"may_hold": 1`, `"may_hold": 0`)}, {brown}") == "accepted"
+  expect complaint(bake, "{held}, {bake}, {brown.replace("220", `220, "may_hold": 9`)}")
+    == "accepted"
+}
+
 test "two cooks, ovens or dishes can't share a name" {
   twin = each(`"Ana"`, oven, pie)
   expect complaint(twin, "{twin}, {twin}").ends_with("is used twice")

@@ -8,7 +8,7 @@ def fields(record, *names):
 
 
 def old_step(step):
-    return {**fields(step, "task", "minutes", "minutes_per_tray", "celsius", "may_wait", "stays_in"), "kind": step.kind.name}
+    return {**fields(step, "task", "minutes", "minutes_per_tray", "celsius", "may_wait", "may_hold", "stays_in"), "kind": step.kind.name}
 
 
 def old_dish(dish):
@@ -42,6 +42,6 @@ def plan(menu):
             is_last = step is batch["steps"][-1]
             stays_in_from = last_celsius if step["stays_in"] else None
             last_celsius = step["celsius"]
-            steps.append(Step(batch["name"], step["task"], batch["trays"], step["minutes"], need, step["may_wait"], is_last, stays_in_from))
+            steps.append(Step(batch["name"], step["task"], batch["trays"], step["minutes"], need, step["may_wait"], is_last, stays_in_from, step["may_hold"]))
             slots.append(Slot(start, place))
     return OldPlan(steps, slots)

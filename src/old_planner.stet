@@ -57,5 +57,8 @@ pub fn expand_and_book(menu: Menu) -> (Job, List<Slot>) {
     fail OldPlannerError.not_the_menu(mismatch)
   }
 
-  (Job { cooks: menu.cooks, ovens: menu.ovens, steps: plan.steps }, plan.slots)
+  (
+    Job { cooks: menu.cooks, ovens: menu.ovens, steps: plan.steps, cupboard: menu.cupboard },
+    plan.slots,
+  )
 }

@@ -6,7 +6,10 @@ import ./rules { can_reach }
 import ./schedule { Job, Step }
 
 pub spec fn is_job_for(menu: Menu, job: Job) -> Bool {
-  job.cooks == menu.cooks and job.ovens == menu.ovens and makes_menu(menu, job.steps)
+  job.cooks == menu.cooks
+    and job.ovens == menu.ovens
+    and job.cupboard == menu.cupboard
+    and makes_menu(menu, job.steps)
 }
 
 // No baked dish is more than 100 loads of the largest oven. Other dishes aren't split.
@@ -83,6 +86,7 @@ pub spec fn is_as_written(step: Step, written: RecipeStep) -> Bool {
   step.task == written.task
     and step.minutes == written.minutes + step.trays * written.minutes_per_tray
     and step.may_wait == written.may_wait
+    and step.may_hold == written.may_hold
     and match step.need {
       :hands => written.kind == :work
       :heat(celsius) => written.kind == :bake and written.celsius == celsius

@@ -69,5 +69,10 @@ class Booking(unittest.TestCase):
 
         self.assertEqual(book_pork(True), book_pork(False))
 
+    def test_a_dish_is_not_moved_earlier_to_be_held(self):
+        salad = dish(step("work", 20))
+        jelly = dish(step("work", 10), step("rest", 10, may_hold=60))
+        self.assertEqual(book(salad, jelly), [[(-20, 0)], [(-30, 0), (-10, None)]])
+
 
 unittest.main()
