@@ -6,6 +6,7 @@
 // this isn't trusted.
 import ./gaps { Gaps }
 import ./schedule { Job, Place, Slot, minutes_to_reach }
+import ./score { score_of }
 
 // As in placement.stet, cook 0 stands for whoever is free. A bake has no place until it's given
 // one.
@@ -23,34 +24,70 @@ pub fn latest_schedule(job: Job, to_beat: Int?, max_drafts: Int) -> List<Slot>? 
     var draft = drafts.pop() else break
     if best_start is some(start) and not draft.open_after(job, start) { continue }
 
-    if draft.way_out_of_tightest_clash(job) is some(way) {
-      if way.slack < 0 { continue }
+    settled = settle(job, draft, edit drafts) else continue
+    slots = settled.slots()
+    best_start = job.kitchen_start(slots)
+    best = slots
 
-      // Taking that way is tried first, and then every schedule that doesn't take it.
-      var without = copy draft
-      without.gaps.keep_at_least(way.second, way.first, 1 - way.minutes)
-      draft.gaps.keep_at_least(way.first, way.second, way.minutes)
-      drafts.push(without)
-      drafts.push(draft)
-    } else if draft.next_bake(job) is some(at) {
-      for number in reverse job.ovens_for(at) {
-        for bake in job.first_of_stint(at)..=job.last_of_stint(at) {
-          draft.places[bake] = :oven(number)
-        }
+    // The same draft may open later still, if a dish is kept out of the cupboard.
+    if not settled.held(job).is_empty() { drafts.push(settled) }
+  }
 
-        drafts.push(draft)
-      }
-    } else {
-      slots = List.filled_by(job.steps.size, at => draft.slot(at))
-      best_start = job.kitchen_start(slots)
+  best
+}
+
+// Looks among the schedules that start no earlier than a valid one, for the fewest minutes of
+// holding and then the least waiting. Returns the best that it finds, if that beats `known`.
+pub fn least_held(job: Job, known: [Slot], max_drafts: Int) -> List<Slot>? {
+  var drafts: List<Draft> = [first_draft(job)], best: List<Slot>? = none
+  var to_beat = score_of(job, known)
+  for _ in 0..max_drafts {
+    var draft = drafts.pop() else break
+    if not draft.open_after(job, -to_beat.lead - 1) { continue }
+    if draft.least_holding_and_waiting(job) >= (to_beat.total_held, to_beat.total_wait) { continue }
+
+    settled = settle(job, draft, edit drafts) else continue
+    slots = settled.slots()
+    if score_of(job, slots) < to_beat {
+      to_beat = score_of(job, slots)
       best = slots
+    }
 
-      // The same draft may open later still, if a dish is kept out of the cupboard.
-      if not draft.held(job).is_empty() { drafts.push(draft) }
+    if settled.way_to_hold_less(job) is some(way) {
+      try_with_and_without(settled, way, edit drafts)
     }
   }
 
   best
+}
+
+// Returns the draft if it's a valid schedule. Otherwise it makes one more decision in each way that
+// it can, and adds those drafts to the ones that are left to try.
+fn settle(job: Job, take draft: Draft, edit drafts: List<Draft>) -> Draft? {
+  if draft.way_out_of_tightest_clash(job) is some(way) {
+    if way.slack >= 0 { try_with_and_without(draft, way, edit drafts) }
+    return none
+  }
+
+  at = draft.next_bake(job) else return draft
+  for number in reverse job.ovens_for(at) {
+    for bake in job.first_of_stint(at)..=job.last_of_stint(at) {
+      draft.places[bake] = :oven(number)
+    }
+
+    drafts.push(draft)
+  }
+
+  none
+}
+
+// Taking the way is tried first, and then every schedule that doesn't take it.
+fn try_with_and_without(take draft: Draft, way: Way, edit drafts: List<Draft>) {
+  var without = copy draft
+  without.gaps.keep_at_least(way.second, way.first, 1 - way.minutes)
+  draft.gaps.keep_at_least(way.first, way.second, way.minutes)
+  drafts.push(without)
+  drafts.push(draft)
 }
 
 // Only the recipes have had their say. Serving comes after the steps, as one more event.
@@ -79,6 +116,8 @@ fn Draft.start(self, at: Size) -> Int { @gaps.widest(@serving(), at) }
 fn Draft.slot(self, at: Size) -> Slot {
   Slot { start: @start(at), place: @places[at] else :counter }
 }
+
+fn Draft.slots(self) -> List<Slot> { List.filled_by(@places.size, at => @slot(at)) }
 
 // The event that a dish waits for after a step.
 fn Draft.next(self, job: Job, at: Size) -> Size {
@@ -109,6 +148,30 @@ fn Draft.way_to_end_wait(self, job: Job, waiting: Size, other: Size, grace: Int)
 
 fn Draft.way_to_stay_out(self, job: Job, at: Size) -> Way {
   @way_to_end_wait(job, at, at, job.steps[at].may_wait)
+}
+
+fn Draft.shortest_wait(self, job: Job, at: Size) -> Int {
+  -@gaps.widest(@next(job, at), at) - job.steps[at].minutes
+}
+
+// No later decision can lower these. Moving a step earlier never shortens its batch's waits in all.
+fn Draft.least_holding_and_waiting(self, job: Job) -> (Int, Int) {
+  var holding = 0, waiting = 0
+  for at, step in job.steps {
+    shortest = @shortest_wait(job, at)
+    if shortest > step.may_wait { holding += shortest }
+    waiting += @wait(job, at)
+  }
+
+  (holding, waiting)
+}
+
+// Finds a hold that could be shorter, and returns the way that takes it halfway there.
+fn Draft.way_to_hold_less(self, job: Job) -> Way? {
+  held = @held(job)
+  at = try held.first_where(at => @shortest_wait(job, at) < @wait(job, at))
+  halfway = (@shortest_wait(job, at) + @wait(job, at)) / 2
+  @way_to_end_wait(job, at, at, max(halfway, job.steps[at].may_wait))
 }
 
 // Rules out opening the kitchen at `minute` or before. Returns false if the draft can't open later.

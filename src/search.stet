@@ -3,10 +3,12 @@
 // proposes.
 import random { Rng }
 import ./bottleneck { forcing_steps }
+import ./check
 import ./crew
 import ./exhaustive
 import ./placement { Order, Placer }
-import ./schedule { Job, Slot, wait_after }
+import ./schedule { Job, Slot }
+import ./score { Score, score_of }
 
 // These were chosen by trying them on a dozen crowded menus. None of them is delicate.
 const rounds = 4             // fresh starts, since one run can settle on a poor order
@@ -19,16 +21,10 @@ const mean_hold_weight = 0.5
 // A draft's size grows with the square of the steps. A dozen dishes have about 40.
 const max_exhaustive_steps = 64
 
-// A schedule that's better has a lower score. The fields are in order of importance. Each minute
-// that a tray spends in the cupboard without room counts as an excess wait.
-data Score { excess_wait: Int, lead: Int, total_held: Int, total_wait: Int }
-
-Score is Ordered
-
 data Found { score: Score, slots: List<Slot> }
 
 // Returns the best schedule that was found, in which a dish may still wait too long, or be held
-// without room. `lookups` limits how often a step looks for room, in each half of the search. It's
+// without room. `lookups` limits how often a step looks for room, in each part of the search. It's
 // used in place of a time limit, so that a menu always gets the same schedule.
 pub fn propose(job: Job, old_slots: [Slot], lookups: Int) -> List<Slot> {
   var rng = random.new(1)
@@ -41,7 +37,22 @@ pub fn propose(job: Job, old_slots: [Slot], lookups: Int) -> List<Slot> {
 
   var slots = improved(job, best, lookups) else best.slots
   crew.assign_cooks(job, edit slots)
+  if job.steps.any(step => job.can_hold(step)) {
+    slots = least_held(job, slots, old_slots, lookups)
+    crew.assign_cooks(job, edit slots)
+  }
+
   slots
+}
+
+// Of the valid schedules that start as late as either of these, looks for the one that holds least.
+fn least_held(job: Job, new_slots: [Slot], old_slots: [Slot], lookups: Int) -> List<Slot> {
+  known = [new_slots, old_slots]
+      .filter(slots => check.faults(job, slots).is_empty())
+      .min_by(slots => score_of(job, slots))
+    else return new_slots
+  if job.steps.size > max_exhaustive_steps { return known }
+  exhaustive.least_held(job, known, lookups / job.steps.size) else known
 }
 
 // Looks among all schedules for a valid one that beats what annealing found.
@@ -61,13 +72,13 @@ fn order_of(job: Job, slots: [Slot]) -> Order {
 fn anneal(job: Job, start: Order, lookups: Int, edit rng: Rng) -> Found {
   var placer = Placer.new(job), order = copy start
   placer.place(order)
-  var score = score_of(job, placer), forcing = forcing_steps(job, placer.slots)
+  var score = placed_score(job, placer), forcing = forcing_steps(job, placer.slots)
   var best = Found { score, slots: placer.slots }
   mean_step_minutes = F64(job.steps.sum(step => Int(step.minutes))) / F64(job.steps.size)
   while placer.lookups < lookups {
     changed = reordered(job, order, forcing, edit rng)
     placer.place(changed)
-    changed_score = score_of(job, placer)
+    changed_score = placed_score(job, placer)
     if changed_score < best.score { best = Found { score: changed_score, slots: placer.slots } }
 
     // A worse order is often kept at first, and hardly ever by the end.
@@ -83,17 +94,8 @@ fn anneal(job: Job, start: Order, lookups: Int, edit rng: Rng) -> Found {
   best
 }
 
-fn score_of(job: Job, placer: Placer) -> Score {
-  slots = placer.slots
-  var excess_wait = placer.overload(), total_held = 0, total_wait = 0
-  for at, step in job.steps {
-    wait = wait_after(job.steps, slots, at)
-    excess_wait += max(wait - job.longest_wait(step), 0)
-    if job.hold_after(slots, at) is not none { total_held += wait }
-    total_wait += wait
-  }
-
-  Score { excess_wait, lead: -job.kitchen_start(slots), total_held, total_wait }
+fn placed_score(job: Job, placer: Placer) -> Score {
+  score_of(job, placer.slots, placer.overload())
 }
 
 // A score as one number, in minutes. An excess wait is costly but allowed, since the way from one

@@ -1,4 +1,3 @@
-import ./check
 import ./menu { Cupboard, Oven }
 import ./samples {
   JobSketch, bake, big_oven, first, holding, hot_box, is_about_waiting, job_of, job_with_cupboard,
@@ -67,11 +66,22 @@ fn tiny_job(edit rng: Rng, needs: [Need]) -> Job {
   job
 }
 
-// Tries every wait and every place for the first `count` steps, and returns the latest valid start.
-fn best_start(job: Job, edit slots: [Slot], count: Size) -> Int? {
-  if count == 0 {
-    return if check.faults(job, slots).is_empty() { job.kitchen_start(slots) } else { none }
+// A valid schedule's minutes from its start to serving, of holding and of waiting. Less is better.
+fn merit(job: Job, slots: [Slot]) -> (Int, Int, Int)? {
+  if not check.faults(job, slots).is_empty() { return none }
+  var holding = 0, waiting = 0
+  for at, step in job.steps {
+    wait = (if step.is_last { 0 } else { slots[at + 1].start }) - slots[at].start - step.minutes
+    waiting += wait
+    if wait > step.may_wait { holding += wait }
   }
+
+  (-job.kitchen_start(slots), holding, waiting)
+}
+
+// Tries every wait and every place for the first `count` steps.
+fn best_merit(job: Job, edit slots: [Slot], count: Size) -> (Int, Int, Int)? {
+  if count == 0 { return merit(job, slots) }
 
   step = job.steps[count - 1]
   due = if step.is_last { 0 } else { slots[count].start }
@@ -81,15 +91,15 @@ fn best_start(job: Job, edit slots: [Slot], count: Size) -> Int? {
     :nothing => [:counter]
   }
 
-  var starts = List<Int>()
+  var merits = List<(Int, Int, Int)>()
   for place in places {
     for wait in 0..=max(step.may_wait, step.may_hold) {
       slots[count - 1] = Slot { start: due - wait - step.minutes, place }
-      if best_start(job, edit slots, count - 1) is some(start) { starts.push(start) }
+      if best_merit(job, edit slots, count - 1) is some(best) { merits.push(best) }
     }
   }
 
-  starts.max()
+  merits.min()
 }
 
 // The search doesn't promise the best schedule, so these jobs are fixed and not generated.
@@ -124,7 +134,7 @@ fn tiny_job_with_cupboard(edit rng: Rng) -> Job {
   job
 }
 
-test "and on 600 with a cupboard" {
+test "and on 600 with a cupboard, where it also holds and waits as little" {
   set_time_limit(120s)
   var rng = random.new(u64(each(0..600)))
   expect_best_start(tiny_job_with_cupboard(edit rng))
@@ -132,11 +142,19 @@ test "and on 600 with a cupboard" {
 
 fn expect_best_start(job: Job) {
   var slots = search(job)
-  found: Int? = if check.faults(job, slots).is_empty() { job.kitchen_start(slots) } else { none }
-  expect found == best_start(job, edit slots, job.steps.size)
+  found = merit(job, slots)
+  best = best_merit(job, edit slots, job.steps.size)
+  expect found?.0 == best?.0
+  if job.steps.any(step => job.can_hold(step)) { expect found == best }
 
-  // Annealing would hide a gap in the second half of the search, so that's tried alone too.
-  expect exhaustive.latest_schedule(job, none, 1_000).map(best => job.kitchen_start(best)) == found
+  // Annealing would hide a gap in the rest of the search, so that's tried alone too.
+  latest = exhaustive.latest_schedule(job, none, 1_000)
+  expect latest.map(alone => -job.kitchen_start(alone)) == best?.0
+  if latest is some(known) {
+    var least = exhaustive.least_held(job, known, 1_000) else copy known
+    crew.assign_cooks(job, edit least)
+    expect merit(job, least) == best
+  }
 }
 
 // Makes a valid schedule for two to four dishes, and the job that allows no other wait than it has.
@@ -196,4 +214,12 @@ test "the dish that fits in the cupboard is held, even in a job that's too large
   pies = [holding(bake("Pie", 30, 180, 2), 90), holding(bake("Tart", 30, 180, 3), 90)]
   jellies = List.filled_by(each(0, max_exhaustive_steps), number => rest("Jelly {number}", 5))
   expect search(job_with_cupboard(2, pies + jellies))[..2].map(slot => slot.start) == [-60, -30]
+}
+
+// With no effort, the search only books the old order again, which cools the ham as late as it can.
+test "an old schedule that starts as late and holds less isn't passed over" {
+  ham = [first(holding(work("Ham", 10), 90)), rest("Ham", 10, may_wait: 15)]
+  job = job_with_cupboard(1, [work("Salad", 60)] + ham)
+  old_slots = slots_at(job, [-60, -70, -25])
+  expect propose(job, old_slots, 0) == old_slots
 }
