@@ -8,9 +8,10 @@ import sys
 
 sys.dont_write_bytecode = True
 sys.path.insert(0, str(pathlib.Path(__file__).resolve().parent.parent / "test"))
-from cookable import HARD_SEEDS, cookable_menu
+from cookable import HARD_SEEDS, HARD_SEEDS_WITH_CUPBOARD, cookable_menu
 from kitchen import cook
 
-for seed in HARD_SEEDS:
-    assert cook(cookable_menu(seed, slack=0), effort=2000, timeout=600) == "rescued", seed
+for has_cupboard, seeds in [(False, HARD_SEEDS), (True, HARD_SEEDS_WITH_CUPBOARD)]:
+    for seed in seeds:
+        assert cook(cookable_menu(seed, slack=0, has_cupboard=has_cupboard), effort=2000, timeout=600) == "rescued", seed
 print("passed")

@@ -3,7 +3,7 @@ import collections
 import itertools
 import random
 
-from kitchen import add_stays, batch_without_oven, minutes_to_reach, planner, random_menu, suits
+from kitchen import add_stays, batch_without_oven, minutes_to_reach, planner, random_menu, suits, trays_at as trays_held
 
 # A turn has a booking of its own, and is the only one in which `before` differs from `celsius`.
 Booking = collections.namedtuple("Booking", "start end before celsius trays")
@@ -59,7 +59,18 @@ def book(menu, diary, stint, trays, due, rng):
             return end - minutes, end
 
 
-def cookable_menu(seed, slack, has_stays=False):
+def make_holds(menu, waits, rng):
+    """Turns most of the allowed waits into holds, in a cupboard with no tray to spare."""
+    for dish in menu["dishes"]:
+        for written in dish["recipe"]:
+            if written["may_wait"] > 0 and rng.random() < 0.7:
+                written["may_hold"], written["may_wait"] = written["may_wait"], rng.randrange(min(written["may_wait"], 30))
+    holds = [(start, end, trays) for written, start, end, trays in waits if end - start > written["may_wait"]]
+    trays = max((trays_held(holds, start) for start, _, _ in holds), default=1)
+    menu["cupboard"] = {"name": "Box", "trays": trays, "celsius": 70, "heats_per_minute": 2, "cools_per_minute": 1}
+
+
+def cookable_menu(seed, slack, has_stays=False, has_cupboard=False):
     """Books 4 to 12 random dishes in a random order, and allows each wait that came of it plus `slack`."""
     menu = random_menu(seed, dishes=4 + seed % 9, cooks=3 - seed % 5 // 2, ovens=2 - seed % 7 // 5, patience=360)
     if has_stays and batch_without_oven(add_stays(menu, seed)):
@@ -68,7 +79,7 @@ def cookable_menu(seed, slack, has_stays=False):
     recipes = {dish["name"]: dish["recipe"] for dish in menu["dishes"]}
     for written in itertools.chain(*recipes.values()):
         written["may_wait"] = 0
-    rng, diary = random.Random(seed), collections.defaultdict(list)
+    rng, diary, waits = random.Random(seed), collections.defaultdict(list), []
     batches = [{**batch, "due": 0} for batch in planner.expand(menu)]
     while unfinished := [batch for batch in batches if batch["steps"]]:
         batch = rng.choice(unfinished)
@@ -81,9 +92,13 @@ def cookable_menu(seed, slack, has_stays=False):
                 stint.insert(0, batch["steps"].pop())
             start, end = book(menu, diary, stint, batch["trays"], batch["due"], rng)
             written["may_wait"] = max(written["may_wait"], batch["due"] - end + slack)
+            waits.append((written, end, batch["due"], batch["trays"]))
             batch["due"] = start
+    if has_cupboard:
+        make_holds(menu, waits, rng)
     return menu
 
 
-# With no slack, the search misses this one at its usual effort. slow/hard_menus.py gives it more.
+# With no slack, the search misses these at its usual effort. slow/hard_menus.py gives them more.
 HARD_SEEDS = (8,)
+HARD_SEEDS_WITH_CUPBOARD = (8, 75)

@@ -4,7 +4,7 @@ import collections
 import sys
 
 sys.dont_write_bytecode = True
-from cookable import HARD_SEEDS, cookable_menu
+from cookable import HARD_SEEDS, HARD_SEEDS_WITH_CUPBOARD, cookable_menu
 from kitchen import cook
 
 
@@ -18,16 +18,18 @@ def cook_within(menu, efforts):
     return outcome
 
 
-for slack, has_stays, efforts, may_miss in [
-    (15, False, (3, 20), ()),
-    (0, False, (3, 20, 100), HARD_SEEDS),
-    (15, True, (3, 20), ()),
-    (0, True, (3, 20, 100), ()),
+for slack, has_stays, has_cupboard, efforts, may_miss in [
+    (15, False, False, (3, 20), ()),
+    (0, False, False, (3, 20, 100), HARD_SEEDS),
+    (15, True, False, (3, 20), ()),
+    (0, True, False, (3, 20, 100), ()),
+    (15, True, True, (3, 20), ()),
+    (0, False, True, (3, 20, 100), HARD_SEEDS_WITH_CUPBOARD),
 ]:
     outcomes = collections.Counter()
     for seed in range(90):
-        print("slack", slack, "stays", has_stays, "seed", seed)
-        outcome = cook_within(cookable_menu(seed, slack, has_stays), efforts)
+        print("slack", slack, "stays", has_stays, "cupboard", has_cupboard, "seed", seed)
+        outcome = cook_within(cookable_menu(seed, slack, has_stays, has_cupboard), efforts)
         assert outcome != "refused", "every batch has an oven that suits it"
         assert outcome != "missed" or seed in may_miss, "this menu has a valid schedule, and none was found"
         outcomes[outcome] += 1

@@ -65,6 +65,27 @@ def add_stays(menu, seed):
     return menu
 
 
+def add_cupboard(menu, seed):
+    """Lets about half of the steps be held, and cuts the wait of most of those. Some gain nothing by it."""
+    rng = random.Random(seed)
+    rates = {"heats_per_minute": rng.randint(1, 9), "cools_per_minute": rng.randint(1, 3)}
+    menu["cupboard"] = {"name": "Box", "trays": rng.randint(2, 12), "celsius": rng.randint(63, 90), **rates}
+    for dish in menu["dishes"]:
+        for step, after in zip(dish["recipe"], dish["recipe"][1:] + [{}]):
+            if not after.get("stays_in") and rng.random() < 0.5:
+                step["may_hold"] = rng.choice([30, step["may_wait"], step["may_wait"] + 30])
+                step["may_wait"] //= rng.choice([1, 2, 10])
+    return menu
+
+
+def longest_wait(menu, step):
+    return max(step.get("may_wait", 0), step.get("may_hold", 0) if "cupboard" in menu else 0)
+
+
+def trays_at(holds, minute):
+    return sum(trays for start, end, trays in holds if start <= minute < end)
+
+
 def count(text):
     return int(text.split()[0].replace(",", ""))
 
@@ -139,49 +160,77 @@ def replay_oven(rows, oven, done):
     assert not inside and last_verb == "Off", "the oven is left on"
 
 
-def check_dish(dish, batches, serve_at):
-    assert sum(steps[0][-1] for steps in batches) == -(-dish["portions"] // dish["portions_per_tray"]), "trays are missing"
-    for steps in batches:
-        due = [step[0] for step in steps[1:]] + [serve_at]
+def check_dish(menu, dish, batches, held):
+    """Checks a dish's batches, and takes each hold that they need out of `held`."""
+    assert sum(steps[0][-1] for steps in batches.values()) == -(-dish["portions"] // dish["portions_per_tray"]), "trays are missing"
+    for batch, steps in batches.items():
+        due = [step[0] for step in steps[1:]] + times(menu["serve_at"])
         for (start, end, task, kind, celsius, stays_in, trays), wanted, next_start in zip(steps, dish["recipe"], due, strict=True):
             assert (task, kind, celsius, trays) == (wanted["task"], wanted["kind"], wanted.get("celsius"), steps[0][-1])
             assert stays_in == wanted.get("stays_in", False), "a dish stays in, or comes out, against its recipe"
             assert end - start == wanted["minutes"] + trays * wanted.get("minutes_per_tray", 0)
-            assert 0 <= next_start - end <= wanted.get("may_wait", 0), "a wait isn't allowed"
+            assert 0 <= next_start - end <= longest_wait(menu, wanted), "a wait isn't allowed"
+            if next_start - end > wanted.get("may_wait", 0):
+                hold = (end, next_start, "Hold", "bake", menu["cupboard"]["celsius"], False, trays)
+                assert hold in held[batch], "a dish is left out of the cupboard"
+                held[batch].remove(hold)
 
 
 def replay(menu, sheets):
     """Checks the sheets, and returns the first time that's on any of them."""
-    done = collections.defaultdict(list)
+    done, held = collections.defaultdict(list), collections.defaultdict(list)
     for sheet in sheets:
         title, *lines = sheet.splitlines()
         rows = [re.split("  +", line) for line in lines if line != "Nothing to do."]
         if title.startswith("== Oven: "):
             [oven] = [oven for oven in menu["ovens"] if title.startswith(f"== Oven: {oven['name']},")]
             replay_oven(rows, oven, done)
+        elif title.startswith("== Cupboard: "):
+            replay_oven(rows, menu["cupboard"], held)
         else:
             replay_tasks(rows, "work" if title.startswith("== Cook: ") else "rest", done)
     titles = [f"== Cook: {cook} ==" for cook in menu["cooks"]]
-    titles += [f"== Oven: {oven['name']}, room for {oven['trays']:,} tray{'s' * (oven['trays'] > 1)} ==" for oven in menu["ovens"]]
+    heated = [("Oven", oven) for oven in menu["ovens"]] + ([("Cupboard", menu["cupboard"])] if "cupboard" in menu else [])
+    titles += [f"== {kind}: {oven['name']}, room for {oven['trays']:,} tray{'s' * (oven['trays'] > 1)} ==" for kind, oven in heated]
     assert [sheet.split("\n")[0] for sheet in sheets] in (titles, titles + ["== Left to itself =="])
     assert {batch.split(" (")[0] for batch in done} == {dish["name"] for dish in menu["dishes"]}
     for dish in menu["dishes"]:
-        batches = [sorted(steps) for batch, steps in done.items() if batch.split(" (")[0] == dish["name"]]
-        check_dish(dish, batches, times(menu["serve_at"])[0])
+        batches = {batch: sorted(steps) for batch, steps in done.items() if batch.split(" (")[0] == dish["name"]}
+        check_dish(menu, dish, batches, held)
+    assert not any(held.values()), "a dish is in the cupboard when it shouldn't be"
     return min(times("\n".join(sheets)))
 
 
+def judge_holds(menu, batches, schedule):
+    """Returns when the cupboard has to be switched on for each hold, and the verdict's lines about them."""
+    holds = []
+    for batch, slots in zip(batches, schedule, strict=True):
+        for step, (start, _), due in zip(batch["steps"], slots, [start for start, _ in slots[1:]] + [0]):
+            if "cupboard" in menu and step["may_wait"] < min(step["may_hold"], due - start - step["minutes"]):
+                holds.append((batch["name"], step, (start + step["minutes"], due, batch["trays"])))
+    openings, lines, stays = [], [], [stay for _, _, stay in holds]
+    for name, step, (start, end, _) in holds:
+        openings.append(start - minutes_to_reach(menu["cupboard"], ROOM_CELSIUS, menu["cupboard"]["celsius"]))
+        if end - start > step["may_hold"]:
+            lines.append(f'  {name} is held {end - start} min after "{step["task"]}", and may only be held {step["may_hold"]}.')
+        if trays_at(stays, start) > menu["cupboard"]["trays"]:
+            lines.append(f'  {name} has no room in the cupboard after "{step["task"]}".')
+    return openings, lines
+
+
 def old_schedule(menu):
-    """Returns when the old planner's schedule opens the kitchen, and whether it keeps the rules."""
+    """Returns when the old planner's schedule opens the kitchen, whether it keeps the rules, and its faults in holding."""
     batches = planner.expand(menu)
-    openings, is_valid, diary = [], True, collections.defaultdict(list)
-    for batch, slots in zip(batches, planner.book(menu, batches), strict=True):
+    schedule = planner.book(menu, batches)
+    openings, hold_faults = judge_holds(menu, batches, schedule)
+    is_valid, diary = not hold_faults, collections.defaultdict(list)
+    for batch, slots in zip(batches, schedule, strict=True):
         due = [start for start, _ in slots[1:]] + [0]
         last_celsius, last_number = None, None
         for step, (start, number), next_start in zip(batch["steps"], slots, due, strict=True):
             end = start + step["minutes"]
             before = last_celsius if step["stays_in"] else step["celsius"]
-            is_valid &= 0 <= next_start - end <= step["may_wait"]
+            is_valid &= 0 <= next_start - end <= longest_wait(menu, step)
             openings.append(start)
             if step["kind"] == "bake":
                 oven = menu["ovens"][number]
@@ -197,7 +246,7 @@ def old_schedule(menu):
             assert end <= start, "the old planner gives a cook or an oven one batch at a time"
             if kind == "bake":
                 is_valid &= end + minutes_to_reach(menu["ovens"][number], current, wanted) <= start
-    return times(menu["serve_at"])[0] + min(openings), is_valid
+    return times(menu["serve_at"])[0] + min(openings), is_valid, hold_faults
 
 
 def suits(oven, trays, steps):
@@ -217,35 +266,52 @@ def batch_without_oven(menu):
     return None
 
 
+def longest_wait_for(menu, batch, step):
+    return longest_wait(menu, step) if batch["trays"] <= menu.get("cupboard", {"trays": 0})["trays"] else step["may_wait"]
+
+
 def is_in_its_own_way(menu, batch):
     """Whether two bakes in a row can only use one oven, which can't change temperature in time."""
     ovens = [oven for oven in menu["ovens"] if oven["trays"] >= batch["trays"]]
     return len(ovens) == 1 and any(
         step["kind"] == after["kind"] == "bake"
         and not after["stays_in"]
-        and minutes_to_reach(ovens[0], step["celsius"], after["celsius"]) > step["may_wait"]
+        and minutes_to_reach(ovens[0], step["celsius"], after["celsius"]) > longest_wait_for(menu, batch, step)
         for step, after in itertools.pairwise(batch["steps"])
     )
 
 
-def has_too_much(kind, room, batches):
-    """Whether the work or baking that must fall in some last stretch is more than the cooks or ovens have room for."""
-    loads = []
+def last_stretches(menu, kind, batches):
+    """For each step of a kind, the most minutes from its start to serving, with its own minutes and its trays."""
     for batch in batches:
         lead = 0
         for step in reversed(batch["steps"]):
-            lead += step["may_wait"] + step["minutes"]
+            lead += longest_wait_for(menu, batch, step) + step["minutes"]
             if step["kind"] == kind:
-                loads.append((lead, step["minutes"] * (batch["trays"] if kind == "bake" else 1)))
+                yield lead, step["minutes"], batch["trays"]
+
+
+def has_too_much(menu, kind, room, batches):
+    """Whether the work or baking that must fall in some last stretch is more than the cooks or ovens have room for."""
+    loads = [(lead, minutes * (trays if kind == "bake" else 1)) for lead, minutes, trays in last_stretches(menu, kind, batches)]
     return any(sum(load for lead, load in loads if lead <= stretch) > stretch * room for stretch, _ in loads)
+
+
+def has_no_time_for_both(menu, batches):
+    """Whether two bakes don't fit in the only oven together, and neither can be early enough to go first."""
+    return len(menu["ovens"]) == 1 and any(
+        trays + other_trays > menu["ovens"][0]["trays"] and max(lead, other_lead) < minutes + other_minutes
+        for (lead, minutes, trays), (other_lead, other_minutes, other_trays) in itertools.combinations(last_stretches(menu, "bake", batches), 2)
+    )
 
 
 def is_impossible(menu):
     """Whether a simple argument shows that no schedule is valid. Some impossible menus have none."""
     batches = planner.expand(menu)
     return (
-        has_too_much("work", len(menu["cooks"]), batches)
-        or has_too_much("bake", sum(oven["trays"] for oven in menu["ovens"]), batches)
+        has_too_much(menu, "work", len(menu["cooks"]), batches)
+        or has_too_much(menu, "bake", sum(oven["trays"] for oven in menu["ovens"]), batches)
+        or has_no_time_for_both(menu, batches)
         or any(is_in_its_own_way(menu, batch) for batch in batches)
     )
 
@@ -266,8 +332,10 @@ def cook(menu, effort, timeout=60):
         return "refused"
     assert run.returncode in (0, 1), run.stderr
     summary, *sheets = run.stdout.split("\n\n")
-    old_start, is_old_valid = old_schedule(menu)
+    old_start, is_old_valid, hold_faults = old_schedule(menu)
     assert verdict(summary, "old") == (old_start, is_old_valid), "the old schedule is misreported"
+    old_lines = summary.split("\nThe new schedule")[0].splitlines()
+    assert [line for line in old_lines if " is held " in line or " the cupboard " in line] == hold_faults
     new_start, is_new_valid = verdict(summary, "new")
     if run.returncode == 1:
         assert not sheets and not is_old_valid and not is_new_valid, run.stdout

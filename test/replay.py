@@ -2,10 +2,11 @@
 """Cooks random menus, and the largest ones, from the sheets that the built program prints."""
 import collections
 import json
+import random
 import sys
 
 sys.dont_write_bytecode = True
-from kitchen import PROJECT, add_stays, cook, random_menu
+from kitchen import PROJECT, add_cupboard, add_stays, cook, random_menu
 
 outcomes, unsearched = collections.Counter(), collections.Counter()
 for seed in range(120):
@@ -32,10 +33,30 @@ for seed in range(120):
 print(with_stays)
 assert with_stays["later"] >= 30 and with_stays["rescued"] >= 30 and with_stays["refused"] >= 1, "the menus no longer try much"
 
+# Every other one of these has dishes that stay in too.
+with_cupboard = collections.Counter()
+for seed in range(120):
+    menu = random_menu(seed, dishes=1 + seed % 12, cooks=3 - seed % 5 // 2, ovens=2 - seed % 7 // 5, patience=720)
+    print("seed", seed, "with a cupboard")
+    outcome = cook(add_cupboard(add_stays(menu, seed) if seed % 2 else menu, seed), effort=3)
+    assert outcome != "missed", "no schedule was found, and nothing shows that there's none"
+    with_cupboard[outcome] += 1
+print(with_cupboard)
+assert with_cupboard["later"] >= 30 and with_cupboard["rescued"] >= 30, "the menus no longer try much"
+
+# The doubled wedding needs its cupboard, and gets sheets however its dishes are listed.
+big_wedding = json.loads((PROJECT / "examples/big_wedding.json").read_text())
+assert cook(big_wedding, effort=100) == "rescued"
+assert cook({key: value for key, value in big_wedding.items() if key != "cupboard"}, effort=10) in ("missed", "impossible")
+for seed in range(10):
+    random.Random(seed).shuffle(big_wedding["dishes"])
+    assert cook(big_wedding, effort=10) == "rescued"
+
 wedding = json.loads((PROJECT / "examples/wedding.json").read_text())
 assert cook(wedding, effort=100) == "rescued"
 assert cook(random_menu(0, dishes=120, cooks=30, ovens=20, patience=360), effort=10) == "rescued"
 assert cook(add_stays(random_menu(0, dishes=120, cooks=30, ovens=20, patience=720), 0), effort=10) == "rescued"
+assert cook(add_cupboard(random_menu(0, dishes=120, cooks=30, ovens=20, patience=720), 0), effort=10) == "rescued"
 
 
 def one_dish(portions, *recipe):
@@ -56,6 +77,11 @@ assert cook(one_dish(1, {**bake, "celsius": 181}, {**bake, "celsius": 180, "may_
 # The most batches that a dish can have, none of which can wait between its steps.
 rolls = one_dish(100, {"task": "Shape", "kind": "work", "minutes": 10}, {**bake, "minutes": 10, "celsius": 200, "may_wait": MOST})
 rolls["ovens"][0]["trays"] = 1
+assert cook(rolls, effort=1) == "same"
+
+# The same rolls are all held instead, in a cupboard that's as hot and slow as can be, with no tray to spare.
+rolls["dishes"][0]["recipe"][1].update(may_wait=0, may_hold=MOST)
+rolls["cupboard"] = {"name": "Box", "trays": 99, "celsius": MOST, "heats_per_minute": 1, "cools_per_minute": 1}
 assert cook(rolls, effort=1) == "same"
 
 # The longest turn that can be asked for, and a dish that stays in for 200 turns.
