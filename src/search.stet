@@ -7,7 +7,7 @@ import ./check
 import ./crew
 import ./exhaustive
 import ./placement { Order, Placer }
-import ./schedule { Job, Slot }
+import ./schedule { Job, Slot, wait_after }
 import ./score { Score, score_of }
 
 // These were chosen by trying them on a dozen crowded menus. None of them is delicate.
@@ -21,7 +21,7 @@ const mean_hold_weight = 0.5
 // A draft's size grows with the square of the steps. A dozen dishes have about 40.
 const max_exhaustive_steps = 64
 
-data Found { score: Score, slots: List<Slot> }
+data Found { score: Score, order: Order, slots: List<Slot> }
 
 // Returns the best schedule that was found, in which a dish may still wait too long, or be held
 // without room. `lookups` limits how often a step looks for room, in each part of the search. It's
@@ -35,9 +35,14 @@ pub fn propose(job: Job, old_slots: [Slot], lookups: Int) -> List<Slot> {
     if found.score < best.score { best = found }
   }
 
+  can_hold = job.steps.any(step => job.can_hold(step))
+  if can_hold {
+    best = with_shorter_holds(job, best, lookups / rounds, edit rng)
+  }
+
   var slots = improved(job, best, lookups) else best.slots
   crew.assign_cooks(job, edit slots)
-  if job.steps.any(step => job.can_hold(step)) {
+  if can_hold {
     slots = least_held(job, slots, old_slots, lookups)
     crew.assign_cooks(job, edit slots)
   }
@@ -73,13 +78,15 @@ fn anneal(job: Job, start: Order, lookups: Int, edit rng: Rng) -> Found {
   var placer = Placer.new(job), order = copy start
   placer.place(order)
   var score = placed_score(job, placer), forcing = forcing_steps(job, placer.slots)
-  var best = Found { score, slots: placer.slots }
+  var best = Found { score, order, slots: placer.slots }
   mean_step_minutes = F64(job.steps.sum(step => Int(step.minutes))) / F64(job.steps.size)
   while placer.lookups < lookups {
     changed = reordered(job, order, forcing, edit rng)
     placer.place(changed)
     changed_score = placed_score(job, placer)
-    if changed_score < best.score { best = Found { score: changed_score, slots: placer.slots } }
+    if changed_score < best.score {
+      best = Found { score: changed_score, order: changed, slots: placer.slots }
+    }
 
     // A worse order is often kept at first, and hardly ever by the end.
     effort_left = 1.0 - F64(placer.lookups) / F64(lookups)
@@ -89,6 +96,32 @@ fn anneal(job: Job, start: Order, lookups: Int, edit rng: Rng) -> Found {
       order = changed
       score = changed_score
     }
+  }
+
+  best
+}
+
+// Annealing cares little for a few minutes of holding. This makes changes to the steps that are
+// held, and keeps only those that do no harm.
+fn with_shorter_holds(job: Job, take best: Found, lookups: Int, edit rng: Rng) -> Found {
+  var placer = Placer.new(job)
+  all: List<Size> = List.filled_by(job.steps.size, at => at)
+  while placer.lookups < lookups {
+    held = all.filter(at => job.hold_after(best.slots, at) is not none)
+    at = rng.choice(held) else break
+    var order = copy best.order
+    if not job.steps[at].is_last and rng.chance(0.5) {
+      // Small cuts are as likely as large ones, so that the last minute is found too.
+      wait = wait_after(job.steps, best.slots, at)
+      cut = max((wait - job.steps[at].may_wait) >> rng.below(8), 1)
+      order.wait_limits[at] = wait - cut
+    } else {
+      order = reordered(job, order, held, edit rng)
+    }
+
+    placer.place(order)
+    score = placed_score(job, placer)
+    if score <= best.score { best = Found { score, order, slots: placer.slots } }
   }
 
   best

@@ -223,3 +223,10 @@ test "an old schedule that starts as late and holds less isn't passed over" {
   old_slots = slots_at(job, [-60, -70, -25])
   expect propose(job, old_slots, 0) == old_slots
 }
+
+test "a hold is cut short by booking the next step early, even in a job that's too large to go through" {
+  ham = [first(holding(work("Ham", 10), 90)), rest("Ham", 10, may_wait: 15)]
+  jellies = List.filled_by(each(0, max_exhaustive_steps), number => rest("Jelly {number}", 5))
+  job = job_with_cupboard(1, [work("Salad", 60)] + ham + jellies)
+  expect search(job)[..3].map(slot => slot.start) == [-60, -70, -25]
+}
