@@ -1,7 +1,7 @@
 // Picks out what happens in one place, for that place's sheet.
 import ./menu { Cupboard }
 import ./plan { Plan }
-import ./rules { due_after, end_of, is_held }
+import ./rules { due_after, end_of, is_held, trays_in_cupboard }
 import ./schedule { Place, Step }
 
 // A bake is left in if its batch's next step stays in.
@@ -47,6 +47,7 @@ pub spec fn is_booking_of(plan: Plan, at: Int, booking: Booking) -> Bool {
 // What goes in the cupboard, in order of starting. Each hold is booked as a bake at its
 // temperature.
 pub fn holds_in(cupboard: Cupboard, plan: Plan) -> List<Booking> {
+  require plan.job.cupboard == cupboard
   claim every at in 0..plan.slots.size {
     if is_held(plan.job, plan.slots, at) {
       any booking in result { is_hold_after(cupboard, plan, at, booking) }
@@ -63,8 +64,20 @@ pub fn holds_in(cupboard: Cupboard, plan: Plan) -> List<Booking> {
     every a in 0..b { result[a].start <= result[b].start }
   }
 
+  // Whoever follows this list never has more trays in the cupboard than it has room for.
+  claim every minute: Int {
+    trays = result.sum(booking => trays_during(booking, minute))
+    trays == trays_in_cupboard(plan.job, plan.slots, minute, plan.slots.size)
+      and trays <= cupboard.trays
+  }
+
   var bookings = List<Booking>()
   for at, before in plan.job.steps {
+    invariant every minute: Int {
+      bookings.sum(booking => trays_during(booking, minute))
+        == trays_in_cupboard(plan.job, plan.slots, minute, at)
+    }
+
     hold = plan.job.hold_after(plan.slots, at) else continue
     step = Step {
       ..before,
@@ -91,4 +104,8 @@ pub spec fn is_hold_after(cupboard: Cupboard, plan: Plan, at: Int, booking: Book
     and booking.end == due_after(plan.job, plan.slots, at)
     and booking.end == booking.start + booking.step.minutes
     and not booking.is_left_in
+}
+
+spec fn trays_during(booking: Booking, minute: Int) -> Int {
+  if booking.start <= minute < booking.end { booking.step.trays } else { 0 }
 }

@@ -3,7 +3,9 @@
 import ./bookings { Booking, bookings_at, holds_in }
 import ./menu { Celsius, Cupboard, Oven, room_celsius }
 import ./plan { Plan }
-import ./rules { can_bake_after, can_open_at, can_reach, is_ready_after }
+import ./rules {
+  can_bake_after, can_open_at, can_reach, due_after, end_of, is_held, is_ready_after,
+}
 import ./schedule { Step, minutes_to_reach }
 
 // An empty oven isn't switched off for less time than this.
@@ -48,6 +50,32 @@ pub fn settings_for(plan: Plan, number: Size) -> List<Setting> {
 
 // The cupboard is run as an oven would be, if its holds were bakes.
 pub fn cupboard_settings(plan: Plan, cupboard: Cupboard) -> List<Setting> {
+  require plan.job.cupboard == cupboard
+  claim leave_time(cupboard.as_oven(), result)
+  claim every at in 0..plan.slots.size {
+    if is_held(plan.job, plan.slots, at) {
+      any setting in result {
+        setting.celsius == cupboard.celsius
+          and setting.ready <= end_of(plan.job, plan.slots, at)
+          and due_after(plan.job, plan.slots, at) <= setting.until
+      }
+    }
+  }
+
+  // Nobody has to come in before the kitchen's start to switch it on.
+  claim every minute: Int {
+    if can_open_at(plan.job, plan.slots, minute) and result.size > 0 { minute <= result[0].from }
+  }
+
+  // It's off for any hour or more that its holds can spare.
+  claim every off: Int, on: Int {
+    if on - off >= 60 and every at in 0..plan.slots.size {
+      if is_held(plan.job, plan.slots, at) { can_hold_spare(cupboard, plan, at, off, on) }
+    } {
+      every setting in result { setting.until <= off or on <= setting.from }
+    }
+  }
+
   settings_for_bakes(cupboard.as_oven(), holds_in(cupboard, plan))
 }
 
@@ -201,6 +229,14 @@ spec fn can_spare(oven: Oven, step: Step, start: Int, off: Int, on: Int) -> Bool
   end = start + step.minutes
   (end <= off and can_reach(oven, celsius, room_celsius, on - end))
     or can_reach(oven, room_celsius, step.stays_in_from else celsius, start - on)
+}
+
+// The same, for the hold after a step.
+spec fn can_hold_spare(cupboard: Cupboard, plan: Plan, at: Int, off: Int, on: Int) -> Bool {
+  start = end_of(plan.job, plan.slots, at)
+  end = due_after(plan.job, plan.slots, at)
+  (end <= off and can_reach(cupboard.as_oven(), cupboard.celsius, room_celsius, on - end))
+    or can_reach(cupboard.as_oven(), room_celsius, cupboard.celsius, start - on)
 }
 
 // What a valid schedule guarantees of two bakes in one oven.

@@ -2,6 +2,7 @@
 import ./menu { Dish, Menu }
 import ./plan { Plan }
 import ./recipe_rules { is_as_written, is_batch, is_job_for, makes_the_rest }
+import ./rules { is_held }
 import ./schedule { Step }
 
 // Every dish on the menu reaches the table, with a portion for everyone.
@@ -13,7 +14,7 @@ pub proof fn nobody_goes_without(menu: Menu, plan: Plan, number: Size) {
 }
 
 // Each step on the sheets is in the recipe of the dish that it's named after, and the dish waits no
-// longer after it than the menu file says.
+// longer after it than the menu file says. Only a menu with a cupboard can allow `may_hold`.
 pub proof fn nothing_spoils(menu: Menu, plan: Plan, at: Size) {
   require is_job_for(menu, plan.job) and at < plan.slots.size
   claim any dish in menu.dishes {
@@ -21,7 +22,13 @@ pub proof fn nothing_spoils(menu: Menu, plan: Plan, at: Size) {
       step = plan.job.steps[at]
       due = if step.is_last { 0 } else { plan.slots[at + 1].start }
       end = plan.slots[at].start + written.minutes + step.trays * written.minutes_per_tray
-      is_of(dish, step) and step.task == written.task and 0 <= due - end <= written.may_wait
+      is_of(dish, step)
+        and step.task == written.task
+        and 0 <= due - end
+        and (due - end <= written.may_wait
+          or (menu.cupboard is not none
+            and is_held(plan.job, plan.slots, at)
+            and due - end <= written.may_hold))
     }
   }
 

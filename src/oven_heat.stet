@@ -1,10 +1,10 @@
 // The harm that the dial's settings are there to prevent: food in an oven that's too hot or cold.
 // This follows a thermometer in the oven from minute to minute, knowing only when the dial is
 // turned and to what. It uses none of the code's sums for how long a change takes.
-import ./dial { Setting, celsius_before, covers, leave_time, settings_for }
+import ./dial { Setting, celsius_before, covers, cupboard_settings, leave_time, settings_for }
 import ./menu { Oven, room_celsius }
 import ./plan { Plan }
-import ./rules { can_reach }
+import ./rules { can_reach, due_after, end_of }
 
 // The thermometer shows a dish's temperature from the moment it goes in until it comes out. The one
 // exception is a dish that stays in, until the oven has had time to make its turn.
@@ -49,6 +49,32 @@ pub proof fn ready_means_ready(plan: Plan, number: Size) {
         == settings[which].celsius
     } by {
       holds_once_ready(plan.job.ovens[number], settings, which, settings[which].ready)
+    }
+  }
+}
+
+// A dish that waits for longer than it may outside is kept safe. From the end of its step until
+// it's wanted again, a thermometer in the cupboard shows the menu's temperature, which is 63 or
+// more.
+pub proof fn every_long_wait_is_hot(plan: Plan, at: Size, minute: Int) {
+  require at < plan.slots.size
+  require end_of(plan.job, plan.slots, at) <= minute <= due_after(plan.job, plan.slots, at)
+  require due_after(plan.job, plan.slots, at) - end_of(plan.job, plan.slots, at)
+    > plan.job.steps[at].may_wait
+
+  claim plan.job.cupboard is some(cupboard) and cupboard.celsius >= 63
+  claim if plan.job.cupboard is some(cupboard)
+      and cupboard_settings(plan, cupboard) returns settings {
+    thermometer(cupboard.as_oven(), settings, minute) == cupboard.celsius
+  }
+
+  if plan.job.cupboard is some(cupboard) and cupboard_settings(plan, cupboard) returns settings {
+    prove every which in 0..settings.size {
+      if settings[which].ready <= minute <= settings[which].until {
+        thermometer(cupboard.as_oven(), settings, minute) == settings[which].celsius
+      }
+    } by {
+      holds_once_ready(cupboard.as_oven(), settings, which, minute)
     }
   }
 }
