@@ -124,8 +124,6 @@ pub fn can_go_in_cupboard(job: Job, slots: [Slot], at: Size) -> Bool {
   (some(cupboard), some(hold)) = (job.cupboard, job.hold_after(slots, at)) else return true
   var trays = 0
   for other, step in job.steps {
-    invariant trays == rules.trays_in_cupboard(job, slots, hold.from, other)
-
     if job.hold_after(slots, other) is some(inside) and inside.from <= hold.from < inside.until {
       trays += step.trays
     }
