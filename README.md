@@ -1,7 +1,8 @@
 # Sharing the Catering Ovens
 
 Schedules a menu's dishes backward from serving time, through shared ovens and cooks, and prints a
-sheet for each cook and oven.
+sheet for each cook and oven. If there's a hot cupboard, cooked food can be held in it, and it gets
+a sheet too.
 
 The old Python planner, legacy/planner.py, still expands the recipes into timed steps, and books
 them one dish at a time. This command then reorders the steps that force an early start, and lets
@@ -40,6 +41,7 @@ These sheets follow the new schedule. Serve at 18:00.
 ```
 
 examples/wedding.json has two ovens, three cooks and a dozen dishes, and takes a second or two.
+examples/big_wedding.json has twice the portions, and a cupboard to hold them in.
 `--effort 1000` searches ten times as long as usual.
 
 | Exit code | Meaning |
@@ -62,17 +64,33 @@ oven is split into even batches. Each step of its `recipe` has these fields.
 | `minutes`, `minutes_per_tray` | It lasts the first, plus the second (if given) for each tray. |
 | `celsius` | The temperature, for a bake only. |
 | `may_wait` | The minutes that may pass before the next step, or before serving. It's 0 if left out. |
+| `may_hold` | The minutes that may pass instead, if the batch spends them in the cupboard. It's 0 if left out. |
 | `stays_in` | If true, this bake follows straight on from the one before, in the same oven. |
 
 For a bake that stays in, any turn of the dial is made with the dish in, and counts toward its
-minutes. The sheet says Stay in place of Out and In. The bake before it can't have a wait.
+minutes. The sheet says Stay in place of Out and In. The bake before it can't have a wait or a hold.
 
 An oven that's empty between two bakes is switched off, if it can stay off for an hour and go cold.
+
+A menu may have one `cupboard`, with an oven's four fields and `celsius`, which is 63 or more. A batch
+that waits for longer than `may_wait` is held there for the whole of that wait, up to `may_hold`. The
+two aren't added, and without a cupboard `may_hold` allows nothing. The cupboard is switched on and
+off as an oven is, and switching it on starts the kitchen too.
+
+```text
+== Cupboard: Hot box, room for 1 tray ==
+16:50  On   70 °C                      Ready at 17:15
+17:15  In   Potatoes (2 of 2)  1 tray  Hold until 18:00
+18:00  Out  Potatoes (2 of 2)  1 tray
+18:00  Off
+```
 
 ## Limits
 - A menu is refused with 2 if one dish needs more than 100 batches.
 - Clock changes are ignored. On such a night, the times before the change are printed an hour out.
-- The search may miss a valid schedule, or the latest start. "What's only tested" says how often.
+- The search may miss a valid schedule, the latest start or the least holding. "What's only tested"
+  says how often.
+- `may_hold` is for one wait. A batch that's held after two steps can be held that long after each.
 
 ## What's proved
 The Python and the search aren't proved. What they hand back is **checked on every run**, and it's
@@ -83,8 +101,8 @@ when all of this holds, and otherwise there's no verdict and no sheets:
 - Every dish is there, in order, with enough trays for its portions and none to spare, and nothing
   else is. A batch has its dish's name, and a number if there's more than one.
 - Each batch has every step of its recipe in order, with the task, kind, length, temperature,
-  allowed wait and `stays_in` that the menu gives. A baked batch has an oven that's both large enough
-  for it and quick enough for its turns.
+  allowed wait and hold, and `stays_in` that the menu gives. A baked batch has an oven that's both
+  large enough for it and quick enough for its turns.
 
 **The schedule keeps the rules** (src/rules.stet). A schedule passes exactly when it keeps these,
 and only one that passes can be given sheets:
@@ -92,21 +110,30 @@ and only one that passes can be given sheets:
   between two.
 - A bake that stays in starts as the one before it ends, in the same oven, and its turn is over by
   its end. Until the turn is over, the oven holds only batches that make that turn in that minute.
-- Each step is over before the next one, and by serving time. No wait is longer than its step allows.
+- Each step is over before the next one, and by serving time. No wait is longer than `may_wait`,
+  unless it's a hold in a cupboard, of no more than `may_hold`.
+- At no minute does the cupboard hold too many trays.
 - Each step has the cook or oven that it needs, and no cook has two jobs at once.
 
 These are proved from there on, with no further check:
 - **Sheets are only made for the menu that was read,** so every portion is served, and no dish waits
   longer than the menu says (src/main.stet, src/guests.stet).
 - **If either schedule is valid, a valid one is chosen.** It starts no earlier than a valid old one,
-  counting the time to heat the ovens from cold, and no oven is switched on before that start.
+  counting the time to heat the ovens and the cupboard from cold, and none of them is switched on
+  before that start.
 - **An oven is at a dish's temperature for the whole of its bake,** also after being off, if it's run
   by the times that are worked out for its On, Set and Off lines. The one exception is a dish that
   stays in, from its own turn until "Ready at". The oven is also at temperature by each "Ready at"
   time (src/dial.stet, src/oven_heat.stet). That takes an oven to start at 20 °C, and to heat and cool
   at the menu's rates whatever is in it.
-- **An oven is off for any hour or more** in which it can go cold and still be hot for its next bake.
-  Between two settings of its dial, it's never off for less, or without going cold (src/dial.stet).
+- **A batch that waits for longer than `may_wait` is in the cupboard throughout,** with all its trays.
+  The list behind the cupboard's sheet has those waits and no others, in order of starting, and never
+  has too many trays in at once (src/bookings.stet).
+- **The cupboard is at its temperature for the whole of each hold,** if it's run by the times that are
+  worked out for its On and Off lines, and heats and cools as an oven does (src/oven_heat.stet).
+- **An oven or the cupboard is off for any hour or more** in which it can go cold and still be hot
+  when it's next needed. Between two settings of its dial, it's never off for less, or without going
+  cold (src/dial.stet).
 - **A dish that stays in never leaves its oven** between those bakes, and its trays are counted
   against that oven's room in every minute (src/plan.stet).
 - **The list behind each sheet** has all of that cook's or oven's steps, and no others, in order of
@@ -120,9 +147,10 @@ become text. They cover runs that finish, and don't rule out a crash or a hang.
 
 ## What's only tested
 - **Reading the menu, and the printing,** which includes which menus are refused, the clock times,
-  the words and order of an oven's lines, and the verdicts. test/replay.py cooks 240 random menus
-  from the printed sheets alone, half of them with dishes that may stay in, and compares them with
-  the recipes. The stated start has to be the first time on the sheets.
+  the words and order of an oven's or the cupboard's lines, and the verdicts. test/replay.py cooks
+  360 random menus from the printed sheets alone, half of them with dishes that may stay in and a
+  third with a cupboard, and compares them with the recipes. The stated start has to be the first
+  time on the sheets.
 - **The old schedule is the one that the old planner books.** The proofs take it as the Python hands
   it over. The replay books it separately, judges it, and compares that with the program's verdict.
 - **How a dish is split.** The check accepts any split that fits, and doesn't read the 2 in
@@ -131,16 +159,21 @@ become text. They cover runs that finish, and don't rule out a crash or a hang.
   other schedules for as long as `--effort` allows. So it can miss the latest start, or miss a valid
   schedule when the old one is invalid. Above 64 steps, a higher effort may never find one.
   - On 300 tiny jobs, and 600 more whose bakes stay in where they can, it does as well as trying
-    every schedule.
+    every schedule. On 600 with a cupboard, it also holds and waits as little.
+  - On larger jobs it shortens the holds for as long as `--effort` allows, and may leave some that
+    could be shorter.
+  - The doubled wedding gets sheets, also with its dishes in ten other orders.
   - 1,000 jobs of two to four dishes are made from a valid schedule, and each gets one that starts
     no earlier.
   - Each random menu that it finds no schedule for is shown to have none.
   - test/finds_schedules.py builds menus of 4 to 12 dishes around a valid schedule. All 90 that have
     15 minutes to spare on every wait get sheets. So do 89 of the 90 that have none to spare, and
     the other does at `--effort 2000` (slow/hard_menus.py, which is run by hand). With dishes that
-    stay in, all 180 get sheets.
+    stay in, all 180 get sheets. With a cupboard that has no tray to spare, 178 of 180 do, and the
+    other two at `--effort 2000`.
   - Misses are commoner on the largest of those. Of 300 menus with 10 to 12 dishes and no minute to
     spare, measured once, 7 got no sheets at the usual effort. Nor did 5 of 600 such menus of 4 to
-    12 dishes in which some stay in.
+    12 dishes in which some stay in, or 9 of 900 with a cupboard.
 - **Speed.** 120 dishes take about five seconds. One dish in 100 batches takes about three, or ten
-  if it stays in for a turn.
+  if it stays in for a turn. The doubled wedding takes about two, and 64 dishes that all compete for
+  the cupboard about seven.
