@@ -57,6 +57,8 @@ None.
 - If the old and new schedules start at the same time, the new one is printed. Among schedules that
   start together, the search prefers fewer minutes of holding, and then less waiting in all, but may
   not find the least. Both are added up over batches, however many trays each has.
+- If any step can be held, a valid old schedule that the search can't match is taken as the new one,
+  with its cooks chosen afresh.
 - The same menu and effort always give the same sheets.
 - A time before the day of serving is printed as `23:30 (1 day before)`.
 - A menu is refused if it has an unknown field, no cook or no dish, a bake but no oven, or two cooks,

@@ -173,7 +173,7 @@ become text. They cover runs that finish, and don't rule out a crash or a hang.
     other two at `--effort 2000`.
   - Misses are commoner on the largest of those. Of 300 menus with 10 to 12 dishes and no minute to
     spare, measured once, 7 got no sheets at the usual effort. Nor did 5 of 600 such menus of 4 to
-    12 dishes in which some stay in, or 9 of 900 with a cupboard.
+    12 dishes in which some stay in, or 8 of 900 with a cupboard.
 - **Speed.** 120 dishes take about five seconds. One dish in 100 batches takes about three, or ten
   if it stays in for a turn. The doubled wedding takes about two, and 64 dishes that all compete for
   the cupboard about seven.
