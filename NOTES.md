@@ -1,7 +1,10 @@
 # Notes
 
 ## Open questions
-None.
+- Should `min_saving` be able to start the kitchen earlier than a valid old schedule? The old schedule
+  can hold food, and so start later than any that holds nothing. Then leaving the cupboard off would
+  break rule 6, which SPEC.md also gives. For now that rule wins, however small the saving: the menu
+  gets what it would without `min_saving`, and food is held.
 
 ## Rules that must always hold
 1. An oven never holds more trays than it has room for.
@@ -17,6 +20,9 @@ None.
 7. A dish that stays in never leaves its oven between those bakes, and its trays keep their room.
 8. The cupboard never holds more trays than it has room for. Run by its sheet, it's at its
    temperature whenever food is in it.
+9. Leaving the cupboard off never makes a batch wait for longer than `may_wait`.
+10. A menu that gets sheets without `min_saving` also gets sheets with it.
+11. The line that says that the cupboard stays off only comes with sheets that hold nothing.
 
 ## Other rules
 - Times are whole minutes, and heating and cooling are rounded up. Ovens start at 20 °C.
@@ -48,6 +54,14 @@ None.
   - The old planner knows nothing of the cupboard, and its schedule is judged by these rules.
   - A verdict has a line for each hold that's too long, and one for each hold in whose first minute
     the cupboard is overfull. A hold with either fault still takes room, and counts toward the start.
+- If the cupboard has `min_saving`, the best valid schedule that's found is compared with the best one
+  that holds nothing. The saving is how much later the first starts, counting the cupboard's warming.
+  - The one that holds nothing is the best of the search's, the old one and the one that the menu
+    would get without a cupboard, at the same effort. If it starts latest of all, the saving is 0.
+  - If the saving is less than `min_saving`, it's taken as the new schedule, unless a valid old one
+    starts later. If it's the old schedule itself, its cooks are chosen afresh.
+  - If it's taken and the saving is above 0, a line before "These sheets follow" gives the saving.
+  - If it isn't taken, or none is found, the output is what it would be without `min_saving`.
 - A menu is refused if its cupboard is below 63 °C or has an oven's name, or if a bake has a
   `may_hold` above 0 and its next step stays in, with or without a cupboard.
 - Trays can come out of an oven or the cupboard, and others go in, in the same minute.
