@@ -87,6 +87,8 @@ pub fn wait_after(steps: [Step], slots: [Slot], at: Size) -> Int {
 // A batch's time in the cupboard.
 pub data Hold { from: Int, until: Int }
 
+pub fn Job.without_cupboard(self) -> Job { Job { ..self, cupboard: none } }
+
 pub fn Job.can_hold(self, step: Step) -> Bool {
   @cupboard is not none and step.may_hold > step.may_wait
 }
