@@ -11,6 +11,7 @@ import ./plan
 import ./recipe_rules { is_job_for }
 import ./report
 import ./rules { can_open_at, is_valid }
+import ./saving
 import ./search
 import ./sheets
 
@@ -59,14 +60,17 @@ fn main() -> u8 {
   source = io.read(options.menu.path()) catch e { return report_error(2, "{e}") }
   dinner = menu.read(source) catch e { return report_error(2, "{options.menu}: {e}") }
   (job, old_slots) = old_planner.expand_and_book(dinner) catch e { return report_error(3, "{e}") }
-  new_slots = search.propose(job, old_slots, options.effort * lookups_per_effort)
+  lookups = options.effort * lookups_per_effort
+  found = search.propose(job, old_slots, lookups)
+  unheld = saving.unheld_instead(job, old_slots, found, lookups)
+  new_slots = unheld?.slots else found
   chosen = plan.choose(job, old_slots, new_slots)
 
   wall = WallClock { serving_minute: dinner.serving_minute() }
   var output = report.verdict("The old schedule", job, old_slots, wall)
   output.add(report.verdict("The new schedule", job, new_slots, wall))
   if chosen is some(valid) {
-    output.add(report.decision(valid, wall) + sheets.all(valid, wall))
+    output.add(report.decision(valid, wall, unheld?.saving else 0) + sheets.all(valid, wall))
   }
 
   io.write_stdout(output) catch e { return report_error(3, "the output is incomplete: {e}") }

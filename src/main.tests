@@ -605,3 +605,219 @@ test "a cupboard that's too cool to be safe is refused" with scenarios {
     `"cupboard.celsius": must be 63 to 65535`,
   )
 }
+
+const hot_box = `"celsius": 70, "heats_per_minute": 2`
+
+// A menu for one cook, with an oven and a cupboard for two trays each.
+fn menu_with_saving(min_saving: Int?, dishes: [Text], cupboard: Str = hot_box) -> Text {
+  field = if min_saving is some(minutes) { ", \"min_saving\": {minutes}" } else { "" }
+  """
+    \{"serve_at": "18:00", "cooks": ["Ana"],
+      "ovens": [\{"name": "Range", "trays": 2, "heats_per_minute": 10, "cools_per_minute": 10}],
+      "cupboard": \{"name": "Hot box", "trays": 2, "cools_per_minute": 1, {cupboard}{field}},
+      "dishes": [{dishes.join(", ")}]}
+    """
+}
+
+fn roast_potatoes() -> Text {
+  dish("Potatoes", 20, [
+    `{"task": "Roast", "kind": "bake", "minutes": 40, "celsius": 200, "may_hold": 60}`,
+  ])
+}
+
+fn crumble(mixing_minutes: Int) -> Text {
+  dish("Crumble", 10, [
+    "\{\"task\": \"Mix\", \"kind\": \"work\", \"minutes\": {mixing_minutes}}",
+    `{"task": "Bake", "kind": "bake", "minutes": 30, "celsius": 180, "may_wait": 60}`,
+  ])
+}
+
+// The second cupboard is so slow to warm that switching it on would start the kitchen.
+test "the cupboard stays off if holding would save less than min_saving" with scenarios {
+  (min_saving, cupboard, saved) =
+    each((8, hot_box, 7), (7, `"celsius": 82, "heats_per_minute": 1`, 3))
+  expect_output(menu_with_saving(min_saving, [roast_potatoes(), crumble(25)], cupboard), """
+    The old schedule starts at 16:23 and keeps every rule.
+    The new schedule starts at 16:23 and keeps every rule.
+    Holding food would save only {saved} min, so the cupboard stays off.
+    These sheets follow the new schedule. Serve at 18:00.
+
+    == Cook: Ana ==
+    16:23 to 16:48  Crumble  Mix  1 tray
+
+    == Oven: Range, room for 2 trays ==
+    16:32  On   180 °C             Ready at 16:48
+    16:48  In   Crumble   1 tray   Bake until 17:18
+    17:18  Out  Crumble   1 tray
+    17:18  Set  200 °C             Ready at 17:20
+    17:20  In   Potatoes  2 trays  Roast until 18:00
+    18:00  Out  Potatoes  2 trays
+    18:00  Off
+
+    == Cupboard: Hot box, room for 2 trays ==
+    Nothing to do.
+
+    """)
+}
+
+test "food is held if that saves just min_saving" with scenarios {
+  expect_output(menu_with_saving(7, [roast_potatoes(), crumble(25)]), """
+    The old schedule starts at 16:23 and keeps every rule.
+    The new schedule starts at 16:30 and keeps every rule.
+    These sheets follow the new schedule. Serve at 18:00.
+
+    == Cook: Ana ==
+    17:05 to 17:30  Crumble  Mix  1 tray
+
+    == Oven: Range, room for 2 trays ==
+    16:30  On   200 °C             Ready at 16:48
+    16:48  In   Potatoes  2 trays  Roast until 17:28
+    17:28  Out  Potatoes  2 trays
+    17:28  Set  180 °C             Ready at 17:30
+    17:30  In   Crumble   1 tray   Bake until 18:00
+    18:00  Out  Crumble   1 tray
+    18:00  Off
+
+    == Cupboard: Hot box, room for 2 trays ==
+    17:03  On   70 °C              Ready at 17:28
+    17:28  In   Potatoes  2 trays  Hold until 18:00
+    18:00  Out  Potatoes  2 trays
+    18:00  Off
+
+    """)
+}
+
+test "the schedule that holds nothing needn't be the old one" with scenarios {
+  dishes = [
+    roast_potatoes(),
+    crumble(25),
+    dish("Gravy", 10, [`{"task": "Thicken", "kind": "work", "minutes": 10, "may_wait": 12}`]),
+    dish("Salad", 10, [`{"task": "Dress", "kind": "work", "minutes": 10}`]),
+  ]
+
+  expect_output(menu_with_saving(15, dishes), """
+    The old schedule starts at 16:23, but can't be used:
+      Salad waits 10 min after "Dress", and may only wait 0.
+    The new schedule starts at 16:23 and keeps every rule.
+    Holding food would save only 7 min, so the cupboard stays off.
+    These sheets follow the new schedule. Serve at 18:00.
+
+    == Cook: Ana ==
+    16:23 to 16:48  Crumble  Mix      1 tray
+    17:40 to 17:50  Gravy    Thicken  1 tray
+    17:50 to 18:00  Salad    Dress    1 tray
+
+    == Oven: Range, room for 2 trays ==
+    16:32  On   180 °C             Ready at 16:48
+    16:48  In   Crumble   1 tray   Bake until 17:18
+    17:18  Out  Crumble   1 tray
+    17:18  Set  200 °C             Ready at 17:20
+    17:20  In   Potatoes  2 trays  Roast until 18:00
+    18:00  Out  Potatoes  2 trays
+    18:00  Off
+
+    == Cupboard: Hot box, room for 2 trays ==
+    Nothing to do.
+
+    """)
+}
+
+test "food is held if there's no other way, whatever min_saving is" with scenarios {
+  souffle = dish("Souffle", 10, [`{"task": "Bake", "kind": "bake", "minutes": 20, "celsius": 180}`])
+  expect_output(menu_with_saving(65_535, [roast_potatoes(), souffle]), """
+    The old schedule starts at 16:42, but can't be used:
+      Souffle waits 42 min after "Bake", and may only wait 0.
+    The new schedule starts at 16:40 and keeps every rule.
+    These sheets follow the new schedule. Serve at 18:00.
+
+    == Cook: Ana ==
+    Nothing to do.
+
+    == Oven: Range, room for 2 trays ==
+    16:40  On   200 °C             Ready at 16:58
+    16:58  In   Potatoes  2 trays  Roast until 17:38
+    17:38  Out  Potatoes  2 trays
+    17:38  Set  180 °C             Ready at 17:40
+    17:40  In   Souffle   1 tray   Bake until 18:00
+    18:00  Out  Souffle   1 tray
+    18:00  Off
+
+    == Cupboard: Hot box, room for 2 trays ==
+    17:13  On   70 °C              Ready at 17:38
+    17:38  In   Potatoes  2 trays  Hold until 18:00
+    18:00  Out  Potatoes  2 trays
+    18:00  Off
+
+    """)
+}
+
+test "there's no line about the saving if holding saves nothing" with scenarios {
+  expect_output(menu_with_saving(15, [roast_potatoes(), crumble(10)]), """
+    The old schedule starts at 16:32 and keeps every rule.
+    The new schedule starts at 16:32 and keeps every rule.
+    These sheets follow the new schedule. Serve at 18:00.
+
+    == Cook: Ana ==
+    16:38 to 16:48  Crumble  Mix  1 tray
+
+    == Oven: Range, room for 2 trays ==
+    16:32  On   180 °C             Ready at 16:48
+    16:48  In   Crumble   1 tray   Bake until 17:18
+    17:18  Out  Crumble   1 tray
+    17:18  Set  200 °C             Ready at 17:20
+    17:20  In   Potatoes  2 trays  Roast until 18:00
+    18:00  Out  Potatoes  2 trays
+    18:00  Off
+
+    == Cupboard: Hot box, room for 2 trays ==
+    Nothing to do.
+
+    """)
+}
+
+test "without min_saving, food is held to save a minute" with scenarios {
+  expect_output(menu_with_saving(none, [roast_potatoes(), crumble(19)]), """
+    The old schedule starts at 16:29 and keeps every rule.
+    The new schedule starts at 16:30 and keeps every rule.
+    These sheets follow the new schedule. Serve at 18:00.
+
+    == Cook: Ana ==
+    17:11 to 17:30  Crumble  Mix  1 tray
+
+    == Oven: Range, room for 2 trays ==
+    16:30  On   200 °C             Ready at 16:48
+    16:48  In   Potatoes  2 trays  Roast until 17:28
+    17:28  Out  Potatoes  2 trays
+    17:28  Set  180 °C             Ready at 17:30
+    17:30  In   Crumble   1 tray   Bake until 18:00
+    18:00  Out  Crumble   1 tray
+    18:00  Off
+
+    == Cupboard: Hot box, room for 2 trays ==
+    17:03  On   70 °C              Ready at 17:28
+    17:28  In   Potatoes  2 trays  Hold until 18:00
+    18:00  Out  Potatoes  2 trays
+    18:00  Off
+
+    """)
+}
+
+test "a min_saving of 0 is refused" with scenarios {
+  expect_wrong_menu(
+    menu_with_saving(0, [roast_potatoes(), crumble(25)]),
+    `"cupboard.min_saving": must be 1 to 65535`,
+  )
+}
+
+// With the crumble first on the menu, the old planner bakes it last, and so the potatoes are held.
+test "food is held if a valid old schedule would otherwise start later" with scenarios {
+  with_menu(menu_with_saving(8, [crumble(25), roast_potatoes()]), () => {
+    run = run_command("menu.json --effort 1")
+    expect run.exit_code == 0 and run.stdout.contains("Hold until 18:00")
+    expect run.stdout.starts_with("""
+      The old schedule starts at 16:30 and keeps every rule.
+      The new schedule starts at 16:30 and keeps every rule.
+      These sheets follow the new schedule.
+      """)
+  })
+}

@@ -56,6 +56,7 @@ pub data Cupboard is Json {
   heats_per_minute: Count,
   cools_per_minute: Count,
   celsius: HoldingCelsius,
+  min_saving: Count? = none,  // the fewest minutes that make it worth holding food
 }
 
 pub data Menu is Json {

@@ -122,6 +122,14 @@ test "a cupboard has an oven's fields, and a temperature that's safe for food" {
     .contains("isn't allowed here")
 }
 
+test "its min_saving is a whole number of minutes from 1 to 65,535" {
+  expect complaint_about_cupboard("63", "63, \"min_saving\": {each("1", "65535")}") == "accepted"
+
+  wrong = each("0", "-1", "65536", "7.5", "1e30", "99999999999999999999", `"7"`)
+  expect complaint_about_cupboard("63", "63, \"min_saving\": {wrong}")
+    .contains("cupboard.min_saving")
+}
+
 test "it can't have an oven's name, though it may have a cook's or a dish's" {
   expect complaint_about_cupboard("Box", each("Big", " BIG ", "B\u{ad}ig"))
     .ends_with("is used twice")

@@ -15,14 +15,16 @@ pub fn verdict(title: Str, job: Job, slots: [Slot], wall: WallClock) -> Text {
   text
 }
 
-// Says which schedule is on the sheets.
-pub fn decision(plan: Plan, wall: WallClock) -> Text {
+// Says which schedule is on the sheets, after any minutes that were given up to hold nothing.
+pub fn decision(plan: Plan, wall: WallClock, saving: Int) -> Text {
   source = match plan.source {
     :search => "the new schedule"
     :old_planner => "the old schedule, since no better one was found"
   }
 
-  "These sheets follow {source}. Serve at {wall.show(0)}.\n"
+  line = "These sheets follow {source}. Serve at {wall.show(0)}.\n"
+  if saving == 0 { return line }
+  "Holding food would save only {saving} min, so the cupboard stays off.\n{line}"
 }
 
 fn describe(fault: Fault, job: Job, slots: [Slot]) -> Text {

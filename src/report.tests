@@ -47,7 +47,7 @@ test "an oven that's turned up with a dish in is only heated beforehand for the 
 test "the reader is told when the old schedule is kept" {
   job = job_of([work("Salad", 10, may_wait: 5)])
   kept = plan.choose(job, slots_at(job, [-10]), slots_at(job, [-15])) else panic("both are valid")
-  expect decision(kept, six)
+  expect decision(kept, six, saving: 0)
     == "These sheets follow the old schedule, since no better one was found. Serve at 18:00.\n"
 }
 

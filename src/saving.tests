@@ -1,4 +1,5 @@
-import ./samples { holding, job_with_cupboard, slots_at, work }
+import ./menu { Cupboard, Oven }
+import ./samples { bake, big_oven, holding, job_with_cupboard, slots_at, work }
 import ./schedule { Minute }
 
 // The stew is held if it starts before -40, and the cupboard then goes on 25 minutes before it's
@@ -66,4 +67,29 @@ test "the saving counts the time that the cupboard takes to warm" {
   unheld = slots_at(job, [-10, -48])
   expect weigh(job, 4, unheld, held, [unheld]) == Unheld { slots: unheld, saving: 3 }
   expect weigh(job, 3, unheld, held, [unheld]) is none
+}
+
+fn with_min_saving(job: Job, min_saving: Count) -> Job {
+  Job { ..job, cupboard: job.cupboard.map(cupboard => Cupboard { ..cupboard, min_saving }) }
+}
+
+test "without min_saving, what the search found is left alone" {
+  expect unheld_instead(stew_and_salad(), slots_for(clashing), slots_for((-50, -10)), 1_000) is none
+}
+
+test "the search is run without the cupboard, even if what it found with one holds nothing" {
+  job = with_min_saving(stew_and_salad(), 1)
+  expect unheld_instead(job, slots_for(clashing), slots_for((-30, -90)), 1_000)
+    == Unheld { slots: slots_for((-40, -10)), saving: 0 }
+}
+
+// With no effort, the search takes the first oven that's free, though the other heats sooner.
+test "an old schedule that beats the search's is taken, with its cooks chosen afresh" {
+  var job = with_min_saving(job_with_cupboard(1, [bake("Pie", 30, 180), work("Salad", 10)]), 1)
+  job.cooks.push("Ben")
+  job.ovens.push(Oven { ..big_oven(), name: "Quick", heats_per_minute: 20 })
+  pie = Slot { start: -30, place: :oven(1) }
+  old_slots = [pie, Slot { start: -10, place: :cook(1) }]
+  expect unheld_instead(job, old_slots, slots_at(job, [-30, -10]), 0)
+    == Unheld { slots: [pie, Slot { start: -10, place: :cook(0) }], saving: 0 }
 }
