@@ -323,10 +323,17 @@ def verdict(summary, which):
     return times(line)[0], line.endswith("every rule.")
 
 
-def cook(menu, effort, timeout=60):
-    """Runs the program, checks what it prints, and says how the menu turned out."""
+def run_program(menu, effort, timeout=60):
     pathlib.Path("menu.json").write_text(json.dumps(menu))
-    run = subprocess.run([os.environ["PROGRAM"], "menu.json", "--effort", str(effort)], capture_output=True, encoding="utf-8", timeout=timeout)
+    return subprocess.run([os.environ["PROGRAM"], "menu.json", "--effort", str(effort)], capture_output=True, encoding="utf-8", timeout=timeout)
+
+
+def cook(menu, effort, timeout=60):
+    return judge_run(menu, run_program(menu, effort, timeout))
+
+
+def judge_run(menu, run):
+    """Checks what the program printed, and says how the menu turned out."""
     if batch := batch_without_oven(menu):
         assert (run.returncode, run.stdout) == (2, "") and f'"{batch["name"].split(" (")[0]}"' in run.stderr, run.stderr
         return "refused"
