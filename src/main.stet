@@ -43,6 +43,12 @@ fn main() -> u8 {
     }
   }
 
+  // If the cupboard is to stay off, the sheets follow the schedule that holds nothing.
+  claim before sheets.all(chosen, _) {
+    last saving.unheld_instead returned answer
+      and if answer is some(taken) { chosen.source == :search and chosen.slots == taken.slots }
+  }
+
   // A valid schedule, old or new, always leads to sheets, and a run that ends with 0 has made them.
   claim after old_planner.expand_and_book(_) returned answer {
     if is_valid(answer.0, answer.1) { sheets.all called }

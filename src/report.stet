@@ -2,6 +2,7 @@
 import ./check { Fault }
 import ./clock { WallClock }
 import ./plan { Plan }
+import ./rules { holds_nothing }
 import ./schedule { Job, Slot, Step, wait_after }
 
 // A line such as "The old schedule starts at 14:14 and keeps every rule.", and one for each fault.
@@ -17,6 +18,9 @@ pub fn verdict(title: Str, job: Job, slots: [Slot], wall: WallClock) -> Text {
 
 // Says which schedule is on the sheets, after any minutes that were given up to hold nothing.
 pub fn decision(plan: Plan, wall: WallClock, saving: Int) -> Text {
+  // The cupboard is only said to stay off if it does.
+  proved require saving == 0 or holds_nothing(plan.job, plan.slots)
+
   source = match plan.source {
     :search => "the new schedule"
     :old_planner => "the old schedule, since no better one was found"

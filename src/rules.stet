@@ -47,6 +47,10 @@ pub spec fn is_held(job: Job, slots: [Slot], at: Int) -> Bool {
     and due_after(job, slots, at) - end_of(job, slots, at) > step.may_wait
 }
 
+pub spec fn holds_nothing(job: Job, slots: [Slot]) -> Bool {
+  slots.size == job.steps.size and every at in 0..slots.size { not is_held(job, slots, at) }
+}
+
 // A bake that stays in starts in the minute that its batch's last bake ends, and in the same oven.
 pub spec fn is_left_in(job: Job, slots: [Slot], at: Int) -> Bool {
   before = job.steps[at].stays_in_from else return true
