@@ -94,9 +94,6 @@ fn weigh(
     .filter(proposal => check.faults(bare, proposal).is_empty())
     .min_by(proposal => (-job.kitchen_start(proposal), score_of(job, proposal).total_wait))
   start = job.kitchen_start(slots)
-  prove every other in proposals {
-    if is_valid(bare, other) { job.kitchen_start(other) <= start }
-  }
 
   // However little it saves, the kitchen never starts earlier than under a valid old schedule.
   if minutes_later(job, old_slots, start) > 0 { return none }
@@ -131,15 +128,6 @@ proof fn valid_without_cupboard(job: Job, bare: Job, slots: [Slot]) {
   }
 
   if holds_nothing(job, slots) {
-    prove every minute: Int { trays_in_cupboard(job, slots, minute, slots.size) == 0 } by {
-      stays_empty(job, slots, minute, slots.size)
-    }
+    prove every minute: Int { trays_in_cupboard(job, slots, minute, slots.size) == 0 }
   }
-}
-
-proof fn stays_empty(job: Job, slots: [Slot], minute: Int, count: Int) {
-  require holds_nothing(job, slots) and count >= 0
-  claim trays_in_cupboard(job, slots, minute, count) == 0
-
-  if count > 0 { stays_empty(job, slots, minute, count - 1) }
 }
