@@ -85,6 +85,18 @@ off as an oven is, and switching it on starts the kitchen too.
 18:00  Off
 ```
 
+Holding dries food out, so the cupboard may also have `min_saving`, from 1 to 65,535 minutes. The
+search is then run again without the cupboard. If holding would let the kitchen start later by less
+than `min_saving`, the best schedule that holds nothing becomes the new one. If any time is given up,
+this line comes before "These sheets follow":
+
+```text
+Holding food would save only 7 min, so the cupboard stays off.
+```
+
+Food is still held if no valid schedule is found that holds nothing, or if a valid old schedule would
+start later than the best of those.
+
 ## Limits
 - A menu is refused with 2 if one dish needs more than 100 batches.
 - Clock changes are ignored. On such a night, the times before the change are printed an hour out.
@@ -139,6 +151,15 @@ These are proved from there on, with no further check:
 - **The list behind each sheet** has all of that cook's or oven's steps, and no others, in order of
   starting. It marks just those bakes after which a dish is left in (src/bookings.stet).
 
+These are proved of `min_saving` (src/saving.stet, src/main.stet):
+- **Leaving the cupboard off never makes a batch wait for longer than `may_wait`.** It's only done for
+  a saving of less than `min_saving`, and the saving is only reported for a schedule that holds
+  nothing, which is the one on the sheets.
+- **It never costs a menu its sheets.** There are sheets if the old schedule is valid, or the one that
+  the search found with the cupboard, or the one that it found without.
+- **The schedule that holds nothing starts no earlier** than a valid old one, or than a valid one that
+  the search found without the cupboard.
+
 It's also proved that the old planner is never given a baked dish of more than 100 loads of the
 largest oven (src/old_planner.stet).
 
@@ -174,6 +195,10 @@ become text. They cover runs that finish, and don't rule out a crash or a hang.
   - Misses are commoner on the largest of those. Of 300 menus with 10 to 12 dishes and no minute to
     spare, measured once, 7 got no sheets at the usual effort. Nor did 5 of 600 such menus of 4 to
     12 dishes in which some stay in, or 8 of 900 with a cupboard.
+- **That the cupboard is left off whenever it should be,** and that the two searches find what they
+  would for the same menu without `min_saving`, and without a cupboard. test/min_saving.py runs 180
+  random menus in all three ways, with a `min_saving` on each side of the saving, and cooks each from
+  its sheets. With 10, the doubled wedding keeps its sheets, and five eighths of it holds nothing.
 - **Speed.** 120 dishes take about five seconds. One dish in 100 batches takes about three, or ten
   if it stays in for a turn. The doubled wedding takes about two, and 64 dishes that all compete for
-  the cupboard about seven.
+  the cupboard about seven. With `min_saving`, 36 menus took from 1.2 to 2 times as long.
