@@ -128,21 +128,19 @@ and only one that passes can be given sheets:
 - Each step has the cook or oven that it needs, and no cook has two jobs at once.
 
 These are proved from there on, with no further check:
-- **Sheets are only made for the menu that was read,** so every portion is served, and no dish waits
-  longer than the menu says (src/main.stet, src/guests.stet).
-- **If either schedule is valid, a valid one is chosen.** It starts no earlier than a valid old one,
-  counting the time to heat the ovens and the cupboard from cold, and none of them is switched on
+- **Sheets are only made for the menu that was read,** so every portion is served, and no wait is
+  longer than the menu allows (src/main.stet, src/guests.stet). Each wait counts by itself, so a batch
+  that's held twice can be in the cupboard for longer than `may_hold` in all.
+- **If the old or the new schedule is valid, a valid one is chosen.** It starts no earlier than a valid
+  old one, counting the time to heat the ovens and the cupboard from cold. Nothing is switched on
   before that start.
-- **An oven is at a dish's temperature for the whole of its bake,** also after being off, if it's run
-  by the times that are worked out for its On, Set and Off lines. The one exception is a dish that
-  stays in, from its own turn until "Ready at". The oven is also at temperature by each "Ready at"
-  time (src/dial.stet, src/oven_heat.stet). That takes an oven to start at 20 °C, and to heat and cool
-  at the menu's rates whatever is in it.
+- **An oven is at a dish's temperature for the whole of its bake,** also after being off. The one
+  exception is a dish that stays in, from its own turn of the dial until "Ready at". The oven is also
+  at temperature by each "Ready at" time (src/dial.stet, src/oven_heat.stet).
 - **A batch that waits for longer than `may_wait` is in the cupboard throughout,** with all its trays.
   The list behind the cupboard's sheet has those waits and no others, in order of starting, and never
   has too many trays in at once (src/bookings.stet).
-- **The cupboard is at its temperature for the whole of each hold,** if it's run by the times that are
-  worked out for its On and Off lines, and heats and cools as an oven does (src/oven_heat.stet).
+- **The cupboard is at its temperature for the whole of each hold** (src/oven_heat.stet).
 - **An oven or the cupboard is off for any hour or more** in which it can go cold and still be hot
   when it's next needed. Between two settings of its dial, it's never off for less, or without going
   cold (src/dial.stet).
@@ -151,20 +149,26 @@ These are proved from there on, with no further check:
 - **The list behind each sheet** has all of that cook's or oven's steps, and no others, in order of
   starting. It marks just those bakes after which a dish is left in (src/bookings.stet).
 
-These are proved of `min_saving` (src/saving.stet, src/main.stet):
-- **Leaving the cupboard off never makes a batch wait for longer than `may_wait`.** It's only done for
-  a saving of less than `min_saving`, and the saving is only reported for a schedule that holds
-  nothing, which is the one on the sheets.
-- **It never costs a menu its sheets.** There are sheets if the old schedule is valid, or the one that
-  the search found with the cupboard, or the one that it found without.
-- **The schedule that holds nothing starts no earlier** than a valid old one, or than a valid one that
-  the search found without the cupboard.
+With `min_saving`, the search is run twice, with the cupboard and without it. These are proved of
+the choice that follows (src/saving.stet, src/main.stet):
+- **Leaving the cupboard off never makes a batch wait for longer than `may_wait`.**
+- **It's only left off for a saving of less than `min_saving`,** and a saving is only reported if the
+  sheets hold nothing.
+- **With it off, the kitchen starts no earlier** than under a valid old schedule, or a valid one from
+  the search without the cupboard.
+- **There are sheets if any of the three schedules is valid:** the old one, or either search's.
+
+A menu that gets sheets without `min_saving` also gets them with it. That follows from the last rule
+only if `min_saving` doesn't change what the search with the cupboard finds, which is only tested.
 
 It's also proved that the old planner is never given a baked dish of more than 100 loads of the
 largest oven (src/old_planner.stet).
 
-The proofs start from the menu once it's been read, and stop at those lists and times, before they
-become text. They cover runs that finish, and don't rule out a crash or a hang.
+The proofs about heat assume that each oven and the cupboard is run by its On, Set and Off times,
+starts at 20 °C, and heats and cools at the menu's rates whatever is in it.
+
+All the proofs start from the menu once it's been read, and stop at the lists and times behind the
+sheets, before they become text. They cover runs that finish, and don't rule out a crash or a hang.
 
 ## What's only tested
 - **Reading the menu, and the printing,** which includes which menus are refused, the clock times,
