@@ -544,7 +544,8 @@ test "nothing is held if the kitchen can start later without" with scenarios {
     """)
 }
 
-test "a cupboard that's empty for long enough is switched off" with scenarios {
+// The dumplings can't wait, so the stew has to be held for 25 minutes, and then for 15.
+fn stew_held_twice() -> Text {
   dishes = [
     dish("Dumplings", 20, [
       `{"task": "Mix", "kind": "work", "minutes": 20}`,
@@ -552,13 +553,17 @@ test "a cupboard that's empty for long enough is switched off" with scenarios {
       `{"task": "Shape", "kind": "work", "minutes": 15}`,
     ]),
     dish("Stew", 30, [
-      `{"task": "Brown", "kind": "work", "minutes": 10, "may_hold": 30}`,
+      `{"task": "Brown", "kind": "work", "minutes": 10, "may_hold": 40}`,
       `{"task": "Simmer", "kind": "rest", "minutes": 75}`,
       `{"task": "Thicken", "kind": "work", "minutes": 10, "may_hold": 15}`,
     ]),
   ]
 
-  expect_output(menu_with_cupboard(3, dishes), """
+  menu_with_cupboard(3, dishes)
+}
+
+test "a cupboard that's empty for long enough is switched off" with scenarios {
+  expect_output(stew_held_twice(), """
     The old schedule starts at 15:30 and keeps every rule.
     The new schedule starts at 15:30 and keeps every rule.
     These sheets follow the new schedule. Serve at 18:00.
@@ -582,6 +587,88 @@ test "a cupboard that's empty for long enough is switched off" with scenarios {
     == Left to itself ==
     16:15 to 17:45  Dumplings  Chill   2 trays
     16:20 to 17:35  Stew       Simmer  3 trays
+
+    """)
+}
+
+test "a stew that would be held for too long in all gets no sheets" with scenarios {
+  limit = each(30, 39)
+  with_menu(stew_held_twice().replace(`"may_hold": 40`, "\"may_hold\": {limit}"), () => {
+    run = run_command("menu.json --effort 1")
+    expect run.exit_code == 1 and not run.stdout.contains("==") and run.stdout.starts_with("""
+      The old schedule starts at 15:30, but can't be used:
+        Stew is held 40 min in all, and may only be held {limit}.
+      The new schedule
+      """)
+  })
+}
+
+// These dumplings can wait once they're mixed, and this cupboard is quick to heat.
+fn stew_that_may_wait(minutes: Int) -> Text {
+  dishes = [
+    dish("Dumplings", 20, [
+      `{"task": "Mix", "kind": "work", "minutes": 20, "may_wait": 15}`,
+      `{"task": "Chill", "kind": "rest", "minutes": 80}`,
+      `{"task": "Shape", "kind": "work", "minutes": 15}`,
+    ]),
+    dish("Stew", 30, [
+      `{"task": "Brown", "kind": "work", "minutes": 10, "may_hold": 29, "may_wait": `
+        + "{minutes}}",
+      `{"task": "Simmer", "kind": "rest", "minutes": 75}`,
+      `{"task": "Thicken", "kind": "work", "minutes": 10, "may_hold": 15}`,
+    ]),
+  ]
+
+  menu_with_cupboard(3, dishes).replace(`"heats_per_minute": 2`, `"heats_per_minute": 10`)
+}
+
+test "an old schedule whose holds add up to too much is replaced" with scenarios {
+  expect_output(stew_that_may_wait(0), """
+    The old schedule starts at 15:55, but can't be used:
+      Stew is held 30 min in all, and may only be held 29.
+    The new schedule starts at 15:50 and keeps every rule.
+    These sheets follow the new schedule. Serve at 18:00.
+
+    == Cook: Ana ==
+    15:50 to 16:10  Dumplings  Mix      2 trays
+    16:10 to 16:20  Stew       Brown    3 trays
+    17:35 to 17:45  Stew       Thicken  3 trays
+    17:45 to 18:00  Dumplings  Shape    2 trays
+
+    == Cupboard: Hot box, room for 3 trays ==
+    17:40  On   70 °C           Ready at 17:45
+    17:45  In   Stew   3 trays  Hold until 18:00
+    18:00  Out  Stew   3 trays
+    18:00  Off
+
+    == Left to itself ==
+    16:20 to 17:35  Stew       Simmer  3 trays
+    16:25 to 17:45  Dumplings  Chill   2 trays
+
+    """)
+}
+
+test "a wait outside the cupboard isn't added to the holds" with scenarios {
+  expect_output(stew_that_may_wait(15), """
+    The old schedule starts at 15:55 and keeps every rule.
+    The new schedule starts at 15:55 and keeps every rule.
+    These sheets follow the new schedule. Serve at 18:00.
+
+    == Cook: Ana ==
+    15:55 to 16:05  Stew       Brown    3 trays
+    16:05 to 16:25  Dumplings  Mix      2 trays
+    17:35 to 17:45  Stew       Thicken  3 trays
+    17:45 to 18:00  Dumplings  Shape    2 trays
+
+    == Cupboard: Hot box, room for 3 trays ==
+    17:40  On   70 °C           Ready at 17:45
+    17:45  In   Stew   3 trays  Hold until 18:00
+    18:00  Out  Stew   3 trays
+    18:00  Off
+
+    == Left to itself ==
+    16:20 to 17:35  Stew       Simmer  3 trays
+    16:25 to 17:45  Dumplings  Chill   2 trays
 
     """)
 }
