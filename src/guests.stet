@@ -2,7 +2,7 @@
 import ./menu { Dish, Menu }
 import ./plan { Plan }
 import ./recipe_rules { is_as_written, is_batch, is_job_for, makes_the_rest }
-import ./rules { is_held }
+import ./rules { due_after, end_of, is_held }
 import ./schedule { Step }
 
 // Every dish on the menu reaches the table, with a portion for everyone.
@@ -33,6 +33,25 @@ pub proof fn nothing_spoils(menu: Menu, plan: Plan, at: Size) {
   }
 
   rest_is_written(menu, plan.job.steps, 0, 0, 0, 0, at)
+}
+
+// From any step of a batch to any later one, the batch spends no longer in the cupboard, in all,
+// than some one `may_hold` in its dish's recipe.
+pub proof fn nothing_dries_out(menu: Menu, plan: Plan, from: Size, to: Size) {
+  require is_job_for(menu, plan.job) and from <= to < plan.slots.size
+  require every at in from..to { not plan.job.steps[at].is_last }
+  claim any dish in menu.dishes {
+    is_of(dish, plan.job.steps[to])
+      and any written in dish.recipe { minutes_in_cupboard(plan, from, to) <= written.may_hold }
+  }
+}
+
+// Adds up the waits after some steps that are too long to be spent outside.
+spec fn minutes_in_cupboard(plan: Plan, from: Int, to: Int) -> Int {
+  if not (0 <= from <= to < plan.slots.size) { return 0 }
+  wait = due_after(plan.job, plan.slots, to) - end_of(plan.job, plan.slots, to)
+  minutes_in_cupboard(plan, from, to - 1)
+    + if wait > plan.job.steps[to].may_wait { wait } else { 0 }
 }
 
 spec fn is_of(dish: Dish, step: Step) -> Bool {

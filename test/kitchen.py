@@ -82,6 +82,10 @@ def longest_wait(menu, step):
     return max(step.get("may_wait", 0), step.get("may_hold", 0) if "cupboard" in menu else 0)
 
 
+def largest_hold(recipe):
+    return max(step.get("may_hold", 0) for step in recipe)
+
+
 def trays_at(holds, minute):
     return sum(trays for start, end, trays in holds if start <= minute < end)
 
@@ -164,6 +168,7 @@ def check_dish(menu, dish, batches, held):
     """Checks a dish's batches, and takes each hold that they need out of `held`."""
     assert sum(steps[0][-1] for steps in batches.values()) == -(-dish["portions"] // dish["portions_per_tray"]), "trays are missing"
     for batch, steps in batches.items():
+        assert sum(end - start for start, end, *_ in held[batch]) <= largest_hold(dish["recipe"]), "a batch is held too long in all"
         due = [step[0] for step in steps[1:]] + times(menu["serve_at"])
         for (start, end, task, kind, celsius, stays_in, trays), wanted, next_start in zip(steps, dish["recipe"], due, strict=True):
             assert (task, kind, celsius, trays) == (wanted["task"], wanted["kind"], wanted.get("celsius"), steps[0][-1])
