@@ -13,6 +13,7 @@
    The one exception is a dish that stays in, from its own turn until "Ready at".
 3. No dish waits longer than its recipe permits. Between steps and before serving, a batch either
    waits no longer than `may_wait`, or is in the cupboard throughout, for no longer than `may_hold`.
+   No batch spends longer in the cupboard, in all, than its recipe's largest `may_hold`.
 4. Every portion on the menu is made, with each step as its recipe says and in order, by serving time.
 5. No cook has two jobs at once.
 6. If a menu is accepted and the old schedule keeps these rules, we get a schedule too, and never
@@ -54,6 +55,9 @@
   - The old planner knows nothing of the cupboard, and its schedule is judged by these rules.
   - A verdict has a line for each hold that's too long, and one for each hold in whose first minute
     the cupboard is overfull. A hold with either fault still takes room, and counts toward the start.
+  - A batch with two or more holds that are too long in all gets one more line, after any others about
+    its holds. Each hold counts in full, even one with a fault. The limit can come from any step's
+    `may_hold`, even one that's no more than its `may_wait`.
 - If the cupboard has `min_saving`, the best valid schedule that's found is compared with the best one
   that holds nothing. The saving is how much later the first starts, counting the cupboard's warming.
   - The one that holds nothing is the best of the search's, the old one and the one that the menu

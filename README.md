@@ -74,8 +74,9 @@ An oven that's empty between two bakes is switched off, if it can stay off for a
 
 A menu may have one `cupboard`, with an oven's four fields and `celsius`, which is 63 or more. A batch
 that waits for longer than `may_wait` is held there for the whole of that wait, up to `may_hold`. The
-two aren't added, and without a cupboard `may_hold` allows nothing. The cupboard is switched on and
-off as an oven is, and switching it on starts the kitchen too.
+two aren't added, and without a cupboard `may_hold` allows nothing. A batch's holds together may last
+no longer than the largest `may_hold` in its recipe, and waits outside don't count toward that. The
+cupboard is switched on and off as an oven is, and switching it on starts the kitchen too.
 
 ```text
 == Cupboard: Hot box, room for 1 tray ==
@@ -102,7 +103,6 @@ start later than the best of those.
 - Clock changes are ignored. On such a night, the times before the change are printed an hour out.
 - The search may miss a valid schedule, the latest start or the least holding. "What's only tested"
   says how often.
-- `may_hold` is for one wait. A batch that's held after two steps can be held that long after each.
 
 ## What's proved
 The Python and the search aren't proved. What they hand back is **checked on every run**, and it's
@@ -184,12 +184,12 @@ sheets, before they become text. They cover runs that finish, and don't rule out
   other schedules for as long as `--effort` allows. So it can miss the latest start, or miss a valid
   schedule when the old one is invalid. Above 64 steps, a higher effort may never find one.
   - On 300 tiny jobs, and 600 more whose bakes stay in where they can, it does as well as trying
-    every schedule. On 600 with a cupboard, it also holds and waits as little.
+    every schedule. On 900 with a cupboard, it also holds and waits as little.
   - On larger jobs it shortens the holds for as long as `--effort` allows, and may leave some that
     could be shorter.
   - The doubled wedding gets sheets, also with its dishes in ten other orders.
-  - 1,000 jobs of two to four dishes are made from a valid schedule, and each gets one that starts
-    no earlier.
+  - 2,000 jobs of two to four dishes are made from a valid schedule, and each gets one that starts
+    no earlier. In half of them, no batch has a minute of holding to spare.
   - Each random menu that it finds no schedule for is shown to have none.
   - test/finds_schedules.py builds menus of 4 to 12 dishes around a valid schedule. All 90 that have
     15 minutes to spare on every wait get sheets. So do 89 of the 90 that have none to spare, and

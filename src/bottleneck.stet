@@ -10,6 +10,8 @@ pub fn forcing_steps(job: Job, slots: [Slot]) -> List<Size> {
   var found = all.filter(at => {
     wait_after(job.steps, slots, at) > job.longest_wait(job.steps[at])
       or not can_go_in_cupboard(job, slots, at)
+      or (job.hold_after(slots, at) is not none
+        and job.holding(slots, job.last_of_batch(at)).excess() > 0)
   })
 
   if found.is_empty() {

@@ -7,14 +7,15 @@ import ./schedule { Job, Slot, Step, minutes_to_reach, wait_after }
 
 // Each number is a position in the job's steps.
 pub type Fault =
-  | misplaced(Size)        // it has no cook or oven of the kind that it needs
-  | unfinished(Size)       // it isn't over when the next step or serving is due
-  | waits_too_long(Size)   // its dish waits for too long after it
-  | held_too_long(Size)    // its dish is in the cupboard for too long after it
+  | misplaced(Size)  // it has no cook or oven of the kind that it needs
+  | unfinished(Size)  // it isn't over when the next step or serving is due
+  | waits_too_long(Size)  // its dish waits for too long after it
+  | held_too_long(Size)  // its dish is in the cupboard for too long after it
   | no_room_to_hold(Size)  // the cupboard has too many trays once its dish has gone in
-  | overfull(Size)         // its oven has too many trays once it has gone in
-  | not_left_in(Size)      // it should stay in, and doesn't follow on in the same oven
-  | slow_turn(Size)        // it stays in, and is over before its oven has reached its temperature
+  | held_too_long_in_all(Size)  // it ends a batch whose holds add up to too much
+  | overfull(Size)  // its oven has too many trays once it has gone in
+  | not_left_in(Size)  // it should stay in, and doesn't follow on in the same oven
+  | slow_turn(Size)  // it stays in, and is over before its oven has reached its temperature
   | cook_clash(Size, Size)
   | heat_clash(Size, Size)  // one oven has both temperatures, or no time to change between them
 
@@ -27,6 +28,7 @@ pub fn faults(job: Job, slots: [Slot]) -> List<Fault> {
     if own_fault(job, slots, at) is some(fault) { found.push(fault) }
     if stay_fault(job, slots, at) is some(fault) { found.push(fault) }
     if not can_go_in_cupboard(job, slots, at) { found.push(:no_room_to_hold(at)) }
+    if is_held_too_long_in_all(job, slots, at) { found.push(:held_too_long_in_all(at)) }
     for other in 0..at {
       invariant found.is_empty()
         == (is_faultless(job, slots, at, other)
@@ -130,6 +132,13 @@ pub fn can_go_in_cupboard(job: Job, slots: [Slot], at: Size) -> Bool {
   }
 
   trays <= cupboard.trays
+}
+
+// A batch is judged at its last step, so that this fault follows any others about its holds.
+fn is_held_too_long_in_all(job: Job, slots: [Slot], at: Size) -> Bool {
+  require at < slots.size and slots.size == job.steps.size
+
+  job.steps[at].is_last and job.holding(slots, at).excess() > 0
 }
 
 fn clash(job: Job, slots: [Slot], a: Size, b: Size) -> Fault? {

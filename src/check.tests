@@ -134,3 +134,35 @@ test "dishes share the cupboard until it's full, and can change places in one mi
   expect faults_with_cupboard(2, steps, [-60, -20, -40, -40])
     == [:no_room_to_hold(2), :no_room_to_hold(3)]
 }
+
+test "a batch's holds together last no longer than its largest may_hold, wherever that is" {
+  var stew = [
+    first(holding(rest("Stew", 10), 20)),
+    first(rest("Stew", 10)),
+    holding(rest("Stew", 10), 20),
+  ]
+  stew[each(0..3)].may_hold = 30
+  expect faults_with_cupboard(1, stew, [-60, -30, -20]).is_empty()
+  expect faults_with_cupboard(1, stew, [-61, -31, -21]) == [:held_too_long_in_all(2)]
+
+  // Even a step that's never held can set the limit.
+  stew[1] = holding(first(rest("Stew", 10, may_wait: 99)), 31)
+  expect faults_with_cupboard(1, stew, [-61, -31, -21]).is_empty()
+}
+
+test "each hold still keeps its own limit, and a wait outside doesn't count" {
+  stew = [first(holding(rest("Stew", 10), 30)), holding(rest("Stew", 10, may_wait: 5), 10)]
+  expect faults_with_cupboard(1, stew, [-32, -21]) == [:held_too_long(1)]
+  expect faults_with_cupboard(1, stew, [-55, -15]).is_empty()
+  expect faults_with_cupboard(1, stew, [-56, -16]) == [:held_too_long_in_all(1)]
+}
+
+test "another batch's holds and limits don't count" {
+  steps = [
+    holding(rest("Soup", 10), 99),
+    first(holding(rest("Stew", 10), 20)),
+    holding(rest("Stew", 10), 20),
+  ]
+  expect faults_with_cupboard(2, steps, [-60, -40, -20]).is_empty()
+  expect faults_with_cupboard(2, steps, [-10, -41, -20]) == [:held_too_long_in_all(2)]
+}

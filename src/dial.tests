@@ -46,7 +46,7 @@ test "an oven isn't idle while a long bake is still in" {
 
 // The stew is held for 10 minutes on either side of its simmer.
 fn cupboard_hours(simmer: Length, cupboard: Cupboard) -> List<(Int, Int)> {
-  step = holding(work("Stew", 10), 10)
+  step = holding(work("Stew", 10), 20)
   job = Job { ..job_of([first(step), first(rest("Stew", simmer)), step]), cupboard }
   slots = slots_at(job, [-40 - simmer, -20 - simmer, -20])
   valid = plan.choose(job, slots, slots) else panic("the test's schedule is valid")

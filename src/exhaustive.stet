@@ -154,12 +154,20 @@ fn Draft.shortest_wait(self, job: Job, at: Size) -> Int {
   -@gaps.widest(@next(job, at), at) - job.steps[at].minutes
 }
 
+fn Draft.shortest_hold(self, job: Job, at: Size) -> Int {
+  shortest = @shortest_wait(job, at)
+  if shortest > job.steps[at].may_wait { shortest } else { 0 }
+}
+
+fn Draft.needless_holding(self, job: Job, at: Size) -> Int {
+  @wait(job, at) - @shortest_hold(job, at)
+}
+
 // No later decision can lower these. Moving a step earlier never shortens its batch's waits in all.
 fn Draft.least_holding_and_waiting(self, job: Job) -> (Int, Int) {
   var holding = 0, waiting = 0
-  for at, step in job.steps {
-    shortest = @shortest_wait(job, at)
-    if shortest > step.may_wait { holding += shortest }
+  for at in 0..job.steps.size {
+    holding += @shortest_hold(job, at)
     waiting += @wait(job, at)
   }
 
@@ -238,7 +246,7 @@ fn Draft.way_out_of_tightest_clash(self, job: Job) -> Way? {
     }
   }
 
-  @way_out_of_cupboard_if_tighter(job, tightest)
+  @way_to_cut_holds_if_tighter(job, @way_out_of_cupboard_if_tighter(job, tightest))
 }
 
 // If some holds don't fit in the cupboard together, one has to be over before another starts, or
@@ -263,6 +271,26 @@ fn Draft.way_out_of_cupboard_if_tighter(self, job: Job, known: Way?) -> Way? {
     easiest = ways.max_by(way => way.slack) else panic("a hold is in its own crowd")
     if tightest is some(tighter) and tighter.slack <= easiest.slack { continue }
     tightest = easiest
+  }
+
+  tightest
+}
+
+// If a batch's holds add up to too much, one of them has to be shorter. This cuts the one that can
+// give most, and its slack is what they could all give beyond what's needed.
+fn Draft.way_to_cut_holds_if_tighter(self, job: Job, known: Way?) -> Way? {
+  var tightest = known
+  held = @held(job)
+  for holds in held.chunks_by(at => job.last_of_batch(at)) {
+    if holds.size < 2 { continue }
+    excess = job.holding(@slots(), job.last_of_batch(holds[0])).excess()
+    if excess == 0 { continue }
+    slack = holds.sum(at => @needless_holding(job, at)) - excess
+    if tightest is some(tighter) and tighter.slack <= slack { continue }
+
+    at = holds.max_by(at => @needless_holding(job, at)) else panic("there are two holds or more")
+    wait = max(@wait(job, at) - excess, max(@shortest_wait(job, at), job.steps[at].may_wait))
+    tightest = Way { ..@way_to_end_wait(job, at, at, wait), slack }
   }
 
   tightest

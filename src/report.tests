@@ -1,4 +1,4 @@
-import ./samples { bake, holding, job_of, job_with_cupboard, slots_at, staying_in, work }
+import ./samples { bake, first, holding, job_of, job_with_cupboard, slots_at, staying_in, work }
 
 const six = WallClock { serving_minute: 18 * 60 }
 
@@ -57,6 +57,20 @@ test "a hold that's too long or has no room has a line, and still counts toward 
     It starts at 17:15, but can't be used:
       Soup is held 20 min after "Chop", and may only be held 15.
       Gravy has no room in the cupboard after "Chop".
+
+    """
+}
+
+test "holds that add up to too much have one line, after the others about them" {
+  step = holding(bake("Pie", 10, 180, trays: 2), 15)
+  job = job_with_cupboard(1, [first(step), first(step), step])
+  expect verdict("It", job, slots_at(job, [-66, -46, -26]), six) == """
+    It starts at 16:38, but can't be used:
+      Pie has no room in the cupboard after "Bake".
+      Pie has no room in the cupboard after "Bake".
+      Pie is held 16 min after "Bake", and may only be held 15.
+      Pie has no room in the cupboard after "Bake".
+      Pie is held 36 min in all, and may only be held 15.
 
     """
 }

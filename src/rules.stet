@@ -7,6 +7,7 @@ pub spec fn is_valid(job: Job, slots: [Slot]) -> Bool {
   slots.size == job.steps.size
     and every at in 0..slots.size { is_in_place(job, slots, at) and is_on_time(job, slots, at) }
     and every at in 0..slots.size { is_left_in(job, slots, at) and can_turn(job, slots, at) }
+    and every at in 0..slots.size { is_within_total_hold(job, slots, at) }
     and every b in 0..slots.size {
       every a in 0..b { can_coexist(job, slots, a, b) }
     }
@@ -46,6 +47,32 @@ pub spec fn is_held(job: Job, slots: [Slot], at: Int) -> Bool {
     and step.may_hold > step.may_wait
     and due_after(job, slots, at) - end_of(job, slots, at) > step.may_wait
 }
+
+// By the time that a batch is served, its holds add up to no more than its largest `may_hold`.
+pub spec fn is_within_total_hold(job: Job, slots: [Slot], at: Int) -> Bool {
+  not job.steps[at].is_last or minutes_held(job, slots, at) <= largest_may_hold(job.steps, at)
+}
+
+// The minutes of a batch's holds, up to and including any after this step.
+pub spec fn minutes_held(job: Job, slots: [Slot], at: Int) -> Int {
+  claim result >= 0
+
+  if not (0 <= at < slots.size and slots.size == job.steps.size) { return 0 }
+  earlier = if starts_batch(job.steps, at) { 0 } else { minutes_held(job, slots, at - 1) }
+  wait = due_after(job, slots, at) - end_of(job, slots, at)
+  earlier + if is_held(job, slots, at) { wait } else { 0 }
+}
+
+// The largest `may_hold` of a batch's steps, up to and including this one.
+pub spec fn largest_may_hold(steps: [Step], at: Int) -> Int {
+  claim result >= 0
+
+  if not (0 <= at < steps.size) { return 0 }
+  earlier = if starts_batch(steps, at) { 0 } else { largest_may_hold(steps, at - 1) }
+  max(earlier, steps[at].may_hold)
+}
+
+pub spec fn starts_batch(steps: [Step], at: Int) -> Bool { at == 0 or steps[at - 1].is_last }
 
 pub spec fn holds_nothing(job: Job, slots: [Slot]) -> Bool {
   slots.size == job.steps.size and every at in 0..slots.size { not is_held(job, slots, at) }

@@ -141,5 +141,5 @@ pub fn JobSketch.job(self) -> Job {
 }
 
 pub fn is_about_waiting(fault: Fault) -> Bool {
-  fault is :waits_too_long(_) | :held_too_long(_) | :no_room_to_hold(_)
+  fault is :waits_too_long(_) | :held_too_long(_) | :held_too_long_in_all(_) | :no_room_to_hold(_)
 }

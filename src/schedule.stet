@@ -44,6 +44,18 @@ pub fn Heat.turn_minutes(self, oven: Oven) -> Amount { minutes_to_reach(oven, @b
 pub data Job { cooks: List<Name>, ovens: List<Oven>, steps: List<Step>, cupboard: Cupboard? = none }
   where steps.size > 0 and steps[steps.size - 1].is_last
 
+pub fn Job.first_of_batch(self, at: Size) -> Size {
+  var first = at
+  while first > 0 and not @steps[first - 1].is_last { first -= 1 }
+  first
+}
+
+pub fn Job.last_of_batch(self, at: Size) -> Size {
+  var last = at
+  while not @steps[last].is_last { last += 1 }
+  last
+}
+
 // A stint is a step, and any bakes that stay in after it. They share one place, with no break.
 pub fn Job.first_of_stint(self, at: Size) -> Size {
   var first = at
@@ -112,6 +124,29 @@ pub fn Job.hold_after(self, slots: [Slot], at: Size) -> Hold? {
   wait = wait_after(@steps, slots, at)
   from = slots[at].start + step.minutes
   if wait > step.may_wait { Hold { from, until: from + wait } } else { none }
+}
+
+// All of a batch's holds, and the most minutes that its recipe allows them together.
+pub data Holding { count: Int = 0, minutes: Int = 0, limit: Amount = 0 }
+
+// Adds up the holds of the batch whose last step this is.
+pub fn Job.holding(self, slots: [Slot], last: Size) -> Holding {
+  require last < slots.size and slots.size == @steps.size
+
+  var holding = Holding {}
+  for at in @first_of_batch(last)..last + 1 {
+    holding.limit = max(holding.limit, @steps[at].may_hold)
+    hold = @hold_after(slots, at) else continue
+    holding.count += 1
+    holding.minutes += hold.until - hold.from
+  }
+
+  holding
+}
+
+// The minutes by which the holds are too long together. A lone hold is judged by its own step.
+pub fn Holding.excess(self) -> Int {
+  if @count < 2 { 0 } else { max(@minutes - @limit, 0) }
 }
 
 // How long an oven takes to heat up or cool down.

@@ -14,6 +14,7 @@ pub fn score_of(job: Job, slots: [Slot], overload: Int = 0) -> Score {
     excess_wait += max(wait - job.longest_wait(step), 0)
     if job.can_hold(step) and wait > step.may_wait { total_held += wait }
     total_wait += wait
+    if step.is_last and total_held > 0 { excess_wait += job.holding(slots, at).excess() }
   }
 
   Score { excess_wait, lead: -job.kitchen_start(slots), total_held, total_wait }

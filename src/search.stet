@@ -173,10 +173,8 @@ fn reordered(job: Job, take order: Order, forcing: [Size], edit rng: Rng) -> Ord
 
 // Gives a step a new turn. Steps of its batch are carried along where that keeps them in order.
 fn move_turn(job: Job, edit turns: List<Size>, step: Size, to: Size) {
-  var first = step, last = step
-  while first > 0 and not job.steps[first - 1].is_last { first -= 1 }
-  while not job.steps[last].is_last { last += 1 }
-
+  first = job.first_of_batch(step)
+  last = job.last_of_batch(step)
   var before = List<Size>(), moved = List<Size>(), after = List<Size>()
   for turn, other in turns {
     is_carried = if turn < to { first <= other <= step } else { step <= other <= last }

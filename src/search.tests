@@ -140,6 +140,24 @@ test "and on 600 with a cupboard, where it also holds and waits as little" {
   expect_best_start(tiny_job_with_cupboard(edit rng))
 }
 
+// The dumplings take the cook now and then, and the stew has to be held while they do.
+test "and on 300 in which a dish may be held after each of its steps" {
+  set_time_limit(120s)
+  var rng = random.new(u64(each(0..300))), steps = List<Step>()
+  for at in 0..5 {
+    step = work("Dumplings", rng.between(2, 3), if rng.chance(0.3) { 2 } else { 0 })
+    steps.push(Step { ..step, need: if at % 2 == 0 { :hands } else { :nothing }, is_last: at == 4 })
+  }
+
+  for at in 0..3 {
+    step = holding(work("Stew", rng.between(1, 2), rng.below(3)), rng.between(3, 6))
+    steps.push(Step { ..step, is_last: at == 2 })
+  }
+
+  cupboard = Cupboard { ..hot_box(1), heats_per_minute: rng.between(5, 50) }
+  expect_best_start(Job { ..job_of(steps), cupboard })
+}
+
 fn expect_best_start(job: Job) {
   var slots = search(job)
   found = merit(job, slots)
@@ -202,6 +220,24 @@ test "on 1,000 small jobs made from a valid schedule, it finds one that starts n
   expect job.kitchen_start(found) >= job.kitchen_start(known)
 }
 
+test "and on 1,000 more, whose batches have no minute of holding to spare in all" {
+  set_time_limit(120s)
+  var rng = random.new(u64(each(0..1000)))
+  (unheld, known) = scheduled_job(edit rng)
+  var job = Job { ..unheld, cupboard: hot_box(12) }, held = 0
+  for at, step in unheld.steps {
+    job.steps[at].may_wait = rng.below(10)
+    if step.may_wait > job.steps[at].may_wait { held += step.may_wait }
+    if not step.is_last { continue }
+    for edit own in job.steps[unheld.first_of_batch(at)..=at] { own.may_hold = held }
+    held = 0
+  }
+
+  found = search(job)
+  expect check.faults(job, known) == [] and check.faults(job, found) == []
+  expect job.kitchen_start(found) >= job.kitchen_start(known)
+}
+
 // Neither can wait for long, so each has to be in the oven for the other's turn.
 test "two dishes share a turn, even in a job that's too large to go through" {
   lamb = staying_in("Lamb", [(10, 220), (50, 180)], may_wait: 10)
@@ -229,4 +265,17 @@ test "a hold is cut short by booking the next step early, even in a job that's t
   jellies = List.filled_by(each(0, max_exhaustive_steps), number => rest("Jelly {number}", 5))
   job = job_with_cupboard(1, [work("Salad", 60)] + ham + jellies)
   expect search(job)[..3].map(slot => slot.start) == [-60, -70, -25]
+}
+
+// The ham has 40 minutes to pass. Only 30 can be in the cupboard, so it has to wait outside for 10.
+test "a dish waits outside to keep its holds within their total, even in a job that's too large to go through" {
+  ham = [
+    first(holding(work("Ham", 10), 15)),
+    first(holding(rest("Ham", 10, may_wait: 10), 30)),
+    holding(rest("Ham", 10), 15),
+  ]
+
+  jellies = List.filled_by(each(0, max_exhaustive_steps), number => rest("Jelly {number}", 5))
+  job = job_with_cupboard(1, [work("Salad", 60)] + ham + jellies)
+  expect search(job)[..4].map(slot => slot.start) == [-60, -70, -45, -25]
 }

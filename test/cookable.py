@@ -60,12 +60,21 @@ def book(menu, diary, stint, trays, due, rng):
 
 
 def make_holds(menu, waits, rng):
-    """Turns most of the allowed waits into holds, in a cupboard with no tray to spare."""
+    """Turns most of the allowed waits into holds, in a cupboard with no tray to spare.
+
+    A recipe's largest may_hold is raised as far as its batches' holds need in all, and no further.
+    """
     for dish in menu["dishes"]:
         for written in dish["recipe"]:
             if written["may_wait"] > 0 and rng.random() < 0.7:
                 written["may_hold"], written["may_wait"] = written["may_wait"], rng.randrange(min(written["may_wait"], 30))
-    holds = [(start, end, trays) for written, start, end, trays in waits if end - start > written["may_wait"]]
+    holds, totals = [], collections.Counter()
+    for batch, recipe, written, start, end in waits:
+        if end - start > written["may_wait"]:
+            holds.append((start, end, batch["trays"]))
+            totals[batch["name"]] += end - start
+            longest = max(recipe, key=lambda step: step.get("may_hold", 0))
+            longest["may_hold"] = max(longest["may_hold"], totals[batch["name"]])
     trays = max((trays_held(holds, start) for start, _, _ in holds), default=1)
     menu["cupboard"] = {"name": "Box", "trays": trays, "celsius": 70, "heats_per_minute": 2, "cools_per_minute": 1}
 
@@ -87,12 +96,13 @@ def cookable_menu(seed, slack, has_stays=False, has_cupboard=False):
             if not batch["steps"]:
                 break
             stint = [batch["steps"].pop()]
-            written = recipes[batch["name"].split(" (")[0]][len(batch["steps"])]
+            recipe = recipes[batch["name"].split(" (")[0]]
+            written = recipe[len(batch["steps"])]
             while stint[0]["stays_in"]:
                 stint.insert(0, batch["steps"].pop())
             start, end = book(menu, diary, stint, batch["trays"], batch["due"], rng)
             written["may_wait"] = max(written["may_wait"], batch["due"] - end + slack)
-            waits.append((written, end, batch["due"], batch["trays"]))
+            waits.append((batch, recipe, written, end, batch["due"]))
             batch["due"] = start
     if has_cupboard:
         make_holds(menu, waits, rng)

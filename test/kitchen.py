@@ -214,12 +214,17 @@ def judge_holds(menu, batches, schedule):
             if "cupboard" in menu and step["may_wait"] < min(step["may_hold"], due - start - step["minutes"]):
                 holds.append((batch["name"], step, (start + step["minutes"], due, batch["trays"])))
     openings, lines, stays = [], [], [stay for _, _, stay in holds]
+    limits = {batch["name"]: largest_hold(batch["steps"]) for batch in batches}
     for name, step, (start, end, _) in holds:
         openings.append(start - minutes_to_reach(menu["cupboard"], ROOM_CELSIUS, menu["cupboard"]["celsius"]))
         if end - start > step["may_hold"]:
             lines.append(f'  {name} is held {end - start} min after "{step["task"]}", and may only be held {step["may_hold"]}.')
         if trays_at(stays, start) > menu["cupboard"]["trays"]:
             lines.append(f'  {name} has no room in the cupboard after "{step["task"]}".')
+        own = [stay for other, _, stay in holds if other == name]
+        total = sum(until - since for since, until, _ in own)
+        if len(own) > 1 and own[-1][0] == start and total > limits[name]:
+            lines.append(f"  {name} is held {total} min in all, and may only be held {limits[name]}.")
     return openings, lines
 
 

@@ -11,7 +11,7 @@ grep -qxF 'The old schedule starts at 14:14, but can'\''t be used:' out
 grep -qxF 'The new schedule starts at 15:11 and keeps every rule.' out
 
 "$PROGRAM" "$examples/big_wedding.json" > out
-grep -qxF 'The new schedule starts at 13:20 and keeps every rule.' out
+grep -qxF 'The new schedule starts at 13:15 and keeps every rule.' out
 
 # Sheets that couldn't be written mustn't look like success.
 if [ -w /dev/full ]; then
