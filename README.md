@@ -124,13 +124,15 @@ and only one that passes can be given sheets:
   its end. Until the turn is over, the oven holds only batches that make that turn in that minute.
 - Each step is over before the next one, and by serving time. No wait is longer than `may_wait`,
   unless it's a hold in a cupboard, of no more than `may_hold`.
+- A batch's holds add up to no more than the largest `may_hold` of its steps.
 - At no minute does the cupboard hold too many trays.
 - Each step has the cook or oven that it needs, and no cook has two jobs at once.
 
 These are proved from there on, with no further check:
 - **Sheets are only made for the menu that was read,** so every portion is served, and no wait is
-  longer than the menu allows (src/main.stet, src/guests.stet). Each wait counts by itself, so a batch
-  that's held twice can be in the cupboard for longer than `may_hold` in all.
+  longer than the menu allows (src/main.stet, src/guests.stet).
+- **No batch spends longer in the cupboard, in all, than its recipe's largest `may_hold`**
+  (src/guests.stet).
 - **If the old or the new schedule is valid, a valid one is chosen.** It starts no earlier than a valid
   old one, counting the time to heat the ovens and the cupboard from cold. Nothing is switched on
   before that start.

@@ -51,6 +51,7 @@ spec fn is_faultless(job: Job, slots: [Slot], at: Int, others: Int) -> Bool {
     and rules.is_left_in(job, slots, at)
     and rules.can_turn(job, slots, at)
     and has_room_to_hold(job, slots, at)
+    and rules.is_within_total_hold(job, slots, at)
     and every other in 0..others { rules.can_coexist(job, slots, other, at) }
 }
 
@@ -137,6 +138,10 @@ pub fn can_go_in_cupboard(job: Job, slots: [Slot], at: Size) -> Bool {
 // A batch is judged at its last step, so that this fault follows any others about its holds.
 fn is_held_too_long_in_all(job: Job, slots: [Slot], at: Size) -> Bool {
   require at < slots.size and slots.size == job.steps.size
+  claim if result { not rules.is_within_total_hold(job, slots, at) }
+  claim if not result and every done in 0..at + 1 { rules.is_on_time(job, slots, done) } {
+    rules.is_within_total_hold(job, slots, at)
+  }
 
   job.steps[at].is_last and job.holding(slots, at).excess() > 0
 }

@@ -2,7 +2,7 @@
 import ./menu { Dish, Menu }
 import ./plan { Plan }
 import ./recipe_rules { is_as_written, is_batch, is_job_for, makes_the_rest }
-import ./rules { due_after, end_of, is_held }
+import ./rules { due_after, end_of, is_held, largest_may_hold, minutes_held, starts_batch }
 import ./schedule { Step }
 
 // Every dish on the menu reaches the table, with a portion for everyone.
@@ -32,7 +32,8 @@ pub proof fn nothing_spoils(menu: Menu, plan: Plan, at: Size) {
     }
   }
 
-  rest_is_written(menu, plan.job.steps, 0, 0, 0, 0, at)
+  spec (number, first) = batch_of(menu, plan.job.steps, 0, 0, 0, 0, at)
+  prove is_as_written(plan.job.steps[at], menu.dishes[number].recipe[at - first])
 }
 
 // From any step of a batch to any later one, the batch spends no longer in the cupboard, in all,
@@ -44,6 +45,11 @@ pub proof fn nothing_dries_out(menu: Menu, plan: Plan, from: Size, to: Size) {
     is_of(dish, plan.job.steps[to])
       and any written in dish.recipe { minutes_in_cupboard(plan, from, to) <= written.may_hold }
   }
+
+  spec (number, first) = batch_of(menu, plan.job.steps, 0, 0, 0, 0, to)
+  spec dish = menu.dishes[number]
+  counted_as_held(plan, from, to, first + dish.recipe.size - 1)
+  limit_is_written(menu, dish, plan.job.steps, first, dish.recipe.size - 1)
 }
 
 // Adds up the waits after some steps that are too long to be spent outside.
@@ -103,7 +109,8 @@ proof fn rest_is_served(
   }
 }
 
-proof fn rest_is_written(
+// The number of the dish that a step belongs to, and the first step of its batch.
+spec fn batch_of(
   menu: Menu,
   steps: [Step],
   at: Int,
@@ -111,23 +118,36 @@ proof fn rest_is_written(
   batches: Int,
   portions: Int,
   wanted: Int,
-) {
-  require 0 <= at <= wanted < steps.size and number >= 0
+) -> (Int, Int) {
+  require 0 <= at <= wanted < steps.size and number >= 0 and starts_batch(steps, at)
   require makes_the_rest(menu, steps, at, number, batches, portions)
-  claim any dish in menu.dishes {
-    any written in dish.recipe {
-      is_of(dish, steps[wanted]) and is_as_written(steps[wanted], written)
-    }
-  }
-
+  claim 0 <= result.0 < menu.dishes.size and is_batch(menu, menu.dishes[result.0], steps, result.1)
+  claim is_of(menu.dishes[result.0], steps[wanted])
+  claim starts_batch(steps, result.1) and 0 <= wanted - result.1 < menu.dishes[result.0].recipe.size
   decreases (menu.dishes.size - number, steps.size - at)
 
   dish = menu.dishes[number]
+  if portions >= dish.portions { return batch_of(menu, steps, at, number + 1, 0, 0, wanted) }
   next = at + dish.recipe.size
-  if portions >= dish.portions {
-    rest_is_written(menu, steps, at, number + 1, 0, 0, wanted)
-  } else if wanted >= next {
-    made = portions + steps[at].trays * dish.portions_per_tray
-    rest_is_written(menu, steps, next, number, batches + 1, made, wanted)
-  }
+  if wanted < next { return (number, at) }
+  made = portions + steps[at].trays * dish.portions_per_tray
+  batch_of(menu, steps, next, number, batches + 1, made, wanted)
+}
+
+proof fn counted_as_held(plan: Plan, from: Int, to: Int, last: Int) {
+  require 0 <= from <= to <= last < plan.slots.size
+  require every at in from..last { not plan.job.steps[at].is_last }
+  claim minutes_in_cupboard(plan, from, to) <= minutes_held(plan.job, plan.slots, last)
+  decreases last
+
+  if from < last { counted_as_held(plan, from, min(to, last - 1), last - 1) }
+}
+
+proof fn limit_is_written(menu: Menu, dish: Dish, steps: [Step], first: Int, stage: Int) {
+  require is_batch(menu, dish, steps, first) and starts_batch(steps, first)
+  require 0 <= stage < dish.recipe.size
+  claim any written in dish.recipe { largest_may_hold(steps, first + stage) == written.may_hold }
+  decreases stage
+
+  if stage > 0 { limit_is_written(menu, dish, steps, first, stage - 1) }
 }

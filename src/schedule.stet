@@ -132,9 +132,25 @@ pub data Holding { count: Int = 0, minutes: Int = 0, limit: Amount = 0 }
 // Adds up the holds of the batch whose last step this is.
 pub fn Job.holding(self, slots: [Slot], last: Size) -> Holding {
   require last < slots.size and slots.size == @steps.size
+  claim result.minutes == rules.minutes_held(self, slots, last)
+  claim result.limit == rules.largest_may_hold(@steps, last)
 
+  // A lone hold can only be over the batch's limit if it's over its own.
+  claim if result.count < 2 and every at in 0..last + 1 { rules.is_on_time(self, slots, at) } {
+    result.minutes <= result.limit
+  }
+
+  first = @first_of_batch(last)
   var holding = Holding {}
-  for at in @first_of_batch(last)..last + 1 {
+  for at in first..last + 1 {
+    invariant holding.minutes
+      == if at == first { 0 } else { rules.minutes_held(self, slots, at - 1) }
+    invariant holding.limit == if at == first { 0 } else { rules.largest_may_hold(@steps, at - 1) }
+    invariant holding.count >= 0 and if holding.count == 0 { holding.minutes == 0 }
+    invariant if holding.count < 2 and every done in 0..at { rules.is_on_time(self, slots, done) } {
+      holding.minutes <= holding.limit
+    }
+
     holding.limit = max(holding.limit, @steps[at].may_hold)
     hold = @hold_after(slots, at) else continue
     holding.count += 1
