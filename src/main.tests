@@ -908,3 +908,143 @@ test "food is held if a valid old schedule would otherwise start later" with sce
       """)
   })
 }
+
+// A menu for one cook, with a big oven and a quicker small one.
+fn menu_with_two_ovens(big: Int, small: Int, dishes: [Text]) -> Text {
+  """
+    \{"serve_at": "18:00", "cooks": ["Ana"], "dishes": [{dishes.join(", ")}], "ovens": [
+      \{"name": "Big oven", "trays": {big}, "heats_per_minute": 10, "cools_per_minute": 4},
+      \{"name": "Small oven", "trays": {small}, "heats_per_minute": 15, "cools_per_minute": 5}]}
+    """
+}
+
+fn with_max_trays(trays: Int, entry: Str) -> Text {
+  entry.replace(`"recipe"`, "\"max_trays\": {trays}, \"recipe\"")
+}
+
+const bake_pie = `{"task": "Bake", "kind": "bake", "minutes": 40, "celsius": 200}`
+
+test "max_trays splits a dish so that the small oven can take some of it" with scenarios {
+  dishes = [
+    dish("Gratin", 30, [bake_pie.replace("40", "45")]),
+    with_max_trays(3, dish("Pie", 50, [bake_pie])),
+  ]
+  expect_output(menu_with_two_ovens(6, 2, dishes), """
+    The old schedule starts at 16:17, but can't be used:
+      Pie (1 of 2) waits 45 min after "Bake", and may only wait 0.
+    The new schedule starts at 16:57 and keeps every rule.
+    These sheets follow the new schedule. Serve at 18:00.
+
+    == Cook: Ana ==
+    Nothing to do.
+
+    == Oven: Big oven, room for 6 trays ==
+    16:57  On   200 °C                 Ready at 17:15
+    17:15  In   Gratin        3 trays  Bake until 18:00
+    17:20  In   Pie (1 of 2)  3 trays  Bake until 18:00
+    18:00  Out  Gratin        3 trays
+    18:00  Out  Pie (1 of 2)  3 trays
+    18:00  Off
+
+    == Oven: Small oven, room for 2 trays ==
+    17:08  On   200 °C                 Ready at 17:20
+    17:20  In   Pie (2 of 2)  2 trays  Bake until 18:00
+    18:00  Out  Pie (2 of 2)  2 trays
+    18:00  Off
+
+    """)
+}
+
+test "or so that it fits the oven that's quick enough for its turn" with scenarios {
+  beef = dish("Beef", 30, [
+    `{"task": "Season", "kind": "work", "minutes": 10, "minutes_per_tray": 5}`,
+    `{"task": "Sear", "kind": "bake", "minutes": 15, "celsius": 220}`,
+    `{"task": "Roast", "kind": "bake", "minutes": 8, "celsius": 180, "may_wait": 30, "stays_in": true}`,
+  ])
+
+  expect_output(menu_with_two_ovens(4, 2, [with_max_trays(2, beef)]), """
+    The old schedule starts at 16:57, but can't be used:
+      "Roast" for Beef (1 of 2) is over before its oven has changed temperature.
+      "Roast" for Beef (2 of 2) doesn't stay in from the bake before it.
+    The new schedule starts at 16:56 and keeps every rule.
+    These sheets follow the new schedule. Serve at 18:00.
+
+    == Cook: Ana ==
+    16:56 to 17:11  Beef (2 of 2)  Season  1 tray
+    17:17 to 17:37  Beef (1 of 2)  Season  2 trays
+
+    == Oven: Big oven, room for 4 trays ==
+    Nothing to do.
+
+    == Oven: Small oven, room for 2 trays ==
+    16:57  On    220 °C                  Ready at 17:11
+    17:11  In    Beef (2 of 2)  1 tray   Sear until 17:26
+    17:26  Set   180 °C                  Ready at 17:34
+    17:26  Stay  Beef (2 of 2)  1 tray   Roast until 17:34
+    17:34  Out   Beef (2 of 2)  1 tray
+    17:34  Set   220 °C                  Ready at 17:37
+    17:37  In    Beef (1 of 2)  2 trays  Sear until 17:52
+    17:52  Set   180 °C                  Ready at 18:00
+    17:52  Stay  Beef (1 of 2)  2 trays  Roast until 18:00
+    18:00  Out   Beef (1 of 2)  2 trays
+    18:00  Off
+
+    """)
+}
+
+test "a dish is still split for the largest oven if its max_trays is larger" with scenarios {
+  expect_output(
+    menu_with_two_ovens(3, 2, [with_max_trays(65_535, dish("Pie", 50, [bake_pie]))]),
+    """
+      The old schedule starts at 17:02 and keeps every rule.
+      The new schedule starts at 17:02 and keeps every rule.
+      These sheets follow the new schedule. Serve at 18:00.
+
+      == Cook: Ana ==
+      Nothing to do.
+
+      == Oven: Big oven, room for 3 trays ==
+      17:02  On   200 °C                 Ready at 17:20
+      17:20  In   Pie (1 of 2)  3 trays  Bake until 18:00
+      18:00  Out  Pie (1 of 2)  3 trays
+      18:00  Off
+
+      == Oven: Small oven, room for 2 trays ==
+      17:08  On   200 °C                 Ready at 17:20
+      17:20  In   Pie (2 of 2)  2 trays  Bake until 18:00
+      18:00  Out  Pie (2 of 2)  2 trays
+      18:00  Off
+
+      """,
+  )
+}
+
+test "max_trays wins back the sheets that a larger oven cost" with scenarios {
+  pies = ["A", "B", "C", "D"].map(name => dish(name, 50, [
+    bake_pie.replace("200", `200, "may_wait": 80`),
+  ]))
+  (source, exit_code) = each(
+    (menu_with_two_ovens(4, 3, pies), 0),
+    (menu_with_two_ovens(5, 3, pies), 1),
+    (menu_with_two_ovens(5, 3, pies.map(pie => with_max_trays(3, pie))), 0),
+  )
+
+  with_menu(source, () => {
+    expect run_command("menu.json --effort 1").exit_code == exit_code
+  })
+}
+
+test "max_trays is refused on a dish with no bake" with scenarios {
+  salad = dish("Salad", 40, [`{"task": "Toss", "kind": "work", "minutes": 10, "may_wait": 60}`])
+  expect_wrong_menu(
+    menu_of([with_max_trays(2, salad)]),
+    `"dishes[0]": can only have max_trays if it has a bake`,
+  )
+}
+
+test "the limit on a dish's batches goes by max_trays" with scenarios {
+  expect_wrong_menu(
+    menu_of([with_max_trays(1, dish("Rolls", 1010, [bake_pie]))]),
+    `"Rolls" needs 101 batches, and the most allowed is 100`,
+  )
+}
