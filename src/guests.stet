@@ -52,6 +52,15 @@ pub proof fn nothing_dries_out(menu: Menu, plan: Plan, from: Size, to: Size) {
   limit_is_written(menu, dish, plan.job.steps, first, dish.recipe.size - 1)
 }
 
+// No step on the sheets is for more trays than its dish's `max_trays`.
+pub proof fn no_batch_is_too_large(menu: Menu, plan: Plan, at: Size) {
+  require is_job_for(menu, plan.job) and at < plan.slots.size
+  claim any dish in menu.dishes {
+    step = plan.job.steps[at]
+    is_of(dish, step) and if dish.max_trays is some(most) { step.trays <= most }
+  }
+}
+
 // Adds up the waits after some steps that are too long to be spent outside.
 spec fn minutes_in_cupboard(plan: Plan, from: Int, to: Int) -> Int {
   if not (0 <= from <= to < plan.slots.size) { return 0 }

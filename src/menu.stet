@@ -45,7 +45,15 @@ pub type Recipe = List<RecipeStep>
     every at in 0..it.size { not it[at].stays_in or can_stay_in(it, at) },
     "can only have stays_in on a bake that follows a bake with no wait"
 
-pub data Dish is Json { name: Name, portions: Count, portions_per_tray: Count, recipe: Recipe }
+pub data Dish is Json {
+  name: Name,
+  portions: Count,
+  portions_per_tray: Count,
+  max_trays: Count? = none,  // the most in one batch, however large the ovens are
+  recipe: Recipe,
+}
+  where max_trays is none or recipe.any(step => step.kind == :bake),
+    "can only have max_trays if it has a bake"
 
 pub data Oven is Json { name: Name, trays: Count, heats_per_minute: Count, cools_per_minute: Count }
 

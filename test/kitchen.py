@@ -78,6 +78,19 @@ def add_cupboard(menu, seed):
     return menu
 
 
+def add_max_trays(menu, seed):
+    """Limits the batches of most baked dishes. Some of the limits are more than any oven holds."""
+    rng = random.Random(seed)
+    for dish in menu["dishes"]:
+        if is_baked(dish["recipe"]) and rng.random() < 0.8:
+            dish["max_trays"] = rng.choice([1, 2, 2, 3, 4, 7])
+    return menu
+
+
+def is_baked(recipe):
+    return any(step["kind"] == "bake" for step in recipe)
+
+
 def longest_wait(menu, step):
     return max(step.get("may_wait", 0), step.get("may_hold", 0) if "cupboard" in menu else 0)
 
@@ -164,9 +177,18 @@ def replay_oven(rows, oven, done):
     assert not inside and last_verb == "Off", "the oven is left on"
 
 
+def check_split(menu, dish, sizes):
+    assert sum(sizes) == -(-dish["portions"] // dish["portions_per_tray"]), "trays are missing"
+    room = max(oven["trays"] for oven in menu["ovens"]) if is_baked(dish["recipe"]) else sum(sizes)
+    most = min(room, dish.get("max_trays", room))
+    assert max(sizes) <= most, "a batch is too large"
+    assert (len(sizes) - 1) * most < sum(sizes), "fewer batches would do"
+    assert max(sizes) - min(sizes) <= 1, "the split isn't even"
+
+
 def check_dish(menu, dish, batches, held):
     """Checks a dish's batches, and takes each hold that they need out of `held`."""
-    assert sum(steps[0][-1] for steps in batches.values()) == -(-dish["portions"] // dish["portions_per_tray"]), "trays are missing"
+    check_split(menu, dish, [steps[0][-1] for steps in batches.values()])
     for batch, steps in batches.items():
         assert sum(end - start for start, end, *_ in held[batch]) <= largest_hold(dish["recipe"]), "a batch is held too long in all"
         due = [step[0] for step in steps[1:]] + times(menu["serve_at"])
@@ -270,8 +292,7 @@ def suits(oven, trays, steps):
 
 def batch_without_oven(menu):
     for batch in planner.expand(menu):
-        is_baked = any(step["kind"] == "bake" for step in batch["steps"])
-        if is_baked and not any(suits(oven, batch["trays"], batch["steps"]) for oven in menu["ovens"]):
+        if is_baked(batch["steps"]) and not any(suits(oven, batch["trays"], batch["steps"]) for oven in menu["ovens"]):
             return batch
     return None
 

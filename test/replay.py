@@ -6,7 +6,7 @@ import random
 import sys
 
 sys.dont_write_bytecode = True
-from kitchen import PROJECT, add_cupboard, add_stays, cook, random_menu
+from kitchen import PROJECT, add_cupboard, add_max_trays, add_stays, cook, random_menu
 
 outcomes, unsearched = collections.Counter(), collections.Counter()
 for seed in range(120):
@@ -43,6 +43,18 @@ for seed in range(120):
     with_cupboard[outcome] += 1
 print(with_cupboard)
 assert with_cupboard["later"] >= 30 and with_cupboard["rescued"] >= 30, "the menus no longer try much"
+
+# Half of these have dishes that stay in, and a third have a cupboard.
+with_max_trays = collections.Counter()
+for seed in range(60):
+    menu = random_menu(seed, dishes=1 + seed % 8, cooks=3 - seed % 5 // 2, ovens=2 - seed % 7 // 5, patience=1440)
+    print("seed", seed, "with max_trays")
+    menu = add_stays(menu, seed) if seed % 2 else menu
+    outcome = cook(add_max_trays(menu if seed % 3 else add_cupboard(menu, seed), seed), effort=3)
+    assert outcome != "missed", "no schedule was found, and nothing shows that there's none"
+    with_max_trays[outcome] += 1
+print(with_max_trays)
+assert with_max_trays["later"] >= 10 and with_max_trays["rescued"] >= 10, "the menus no longer try much"
 
 # The doubled wedding needs its cupboard, and gets sheets however its dishes are listed.
 big_wedding = json.loads((PROJECT / "examples/big_wedding.json").read_text())
