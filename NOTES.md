@@ -24,6 +24,7 @@
 9. Leaving the cupboard off never makes a batch wait for longer than `may_wait`.
 10. A menu that gets sheets without `min_saving` also gets sheets with it.
 11. The line that says that the cupboard stays off only comes with sheets that hold nothing.
+12. No batch has more trays than its dish's `max_trays`.
 
 ## Other rules
 - Times are whole minutes, and heating and cooling are rounded up. Ovens start at 20 °C.
@@ -45,7 +46,7 @@
   - The old planner books it like any other bake, and its schedule is judged by these rules.
 - A menu is refused if `stays_in` is on anything but a bake that follows a bake with no wait, or if a
   batch has no oven that's both large enough for it and quick enough for all of its turns. That's one
-  oven, even if the batch comes out between two turns.
+  oven, even if the batch comes out between two turns. The batches are those that `max_trays` gives.
 - If there's a cupboard, and a step's `may_hold` is more than its `may_wait`, then a wait of more
   than `may_wait` is a hold. A shorter wait is spent outside, and the two allowances aren't added.
   - All of the batch's trays go in as the step ends, and come out as its next step starts, or at

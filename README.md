@@ -54,8 +54,15 @@ examples/big_wedding.json has twice the portions, and a cupboard to hold them in
 ## The menu file
 It's JSON, as in [examples/supper.json](examples/supper.json), with `serve_at`, `cooks`, `ovens` and
 `dishes`. An oven has room for `trays`, and heats and cools by so many degrees Celsius a minute. A
-dish's `portions` and `portions_per_tray` give its trays, and a baked dish that's too large for any
-oven is split into even batches. Each step of its `recipe` has these fields.
+dish's `portions` and `portions_per_tray` give its trays.
+
+A baked dish is split evenly, into as few batches as the largest oven allows. So **a larger oven can
+make things worse:** the batches may then fit no other oven, and the kitchen starts earlier or gets no
+sheets. The cure is to give the dish `max_trays`, from 1 to 65,535. It's then split into as few batches
+as both that number and the largest oven allow. That also helps a dish whose turn of the dial only a
+smaller oven is quick enough for. A dish with no bake is one batch, and can't have `max_trays`.
+
+Each step of a dish's `recipe` has these fields.
 
 | Field | Meaning |
 |-|-|
@@ -115,6 +122,7 @@ when all of this holds, and otherwise there's no verdict and no sheets:
 - Each batch has every step of its recipe in order, with the task, kind, length, temperature,
   allowed wait and hold, and `stays_in` that the menu gives. A baked batch has an oven that's both
   large enough for it and quick enough for its turns.
+- No batch has more trays than its dish's `max_trays`.
 
 **The schedule keeps the rules** (src/rules.stet). A schedule passes exactly when it keeps these,
 and only one that passes can be given sheets:
@@ -129,8 +137,8 @@ and only one that passes can be given sheets:
 - Each step has the cook or oven that it needs, and no cook has two jobs at once.
 
 These are proved from there on, with no further check:
-- **Sheets are only made for the menu that was read,** so every portion is served, and no wait is
-  longer than the menu allows (src/main.stet, src/guests.stet).
+- **Sheets are only made for the menu that was read,** so every portion is served, no batch is over
+  its `max_trays`, and no wait is longer than the menu allows (src/main.stet, src/guests.stet).
 - **No batch spends longer in the cupboard, in all, than its recipe's largest `may_hold`**
   (src/guests.stet).
 - **If the old or the new schedule is valid, a valid one is chosen.** It starts no earlier than a valid
@@ -175,13 +183,14 @@ sheets, before they become text. They cover runs that finish, and don't rule out
 ## What's only tested
 - **Reading the menu, and the printing,** which includes which menus are refused, the clock times,
   the words and order of an oven's or the cupboard's lines, and the verdicts. test/replay.py cooks
-  360 random menus from the printed sheets alone, half of them with dishes that may stay in and a
+  420 random menus from the printed sheets alone, half of them with dishes that may stay in and a
   third with a cupboard, and compares them with the recipes. The stated start has to be the first
   time on the sheets.
 - **The old schedule is the one that the old planner books.** The proofs take it as the Python hands
   it over. The replay books it separately, judges it, and compares that with the program's verdict.
 - **How a dish is split.** The check accepts any split that fits, and doesn't read the 2 in
-  "(1 of 2)". test/old_planner.py tests that the split is even, and that number.
+  "(1 of 2)". test/old_planner.py tests that number. The replay tests that each split is even, and
+  into as few batches as the largest oven and `max_trays` allow.
 - **The search.** It reorders the steps, and then, if there are at most 64, goes through all the
   other schedules for as long as `--effort` allows. So it can miss the latest start, or miss a valid
   schedule when the old one is invalid. Above 64 steps, a higher effort may never find one.

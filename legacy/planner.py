@@ -12,11 +12,12 @@ def divide_up(amount, size):
 
 
 def split_into_batches(dish, ovens):
-    """Returns the trays in each batch. A baked dish is split evenly until it fits the largest oven."""
+    """Returns the trays in each batch. A baked dish is split evenly until it fits the largest oven, and any max_trays."""
     trays = divide_up(dish["portions"], dish["portions_per_tray"])
     if not any(step["kind"] == "bake" for step in dish["recipe"]):
         return [trays]
-    count = divide_up(trays, max(oven["trays"] for oven in ovens))
+    room = max(oven["trays"] for oven in ovens)
+    count = divide_up(trays, min(room, dish.get("max_trays") or room))
     return [trays // count + (number < trays % count) for number in range(count)]
 
 

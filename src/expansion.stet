@@ -8,6 +8,7 @@ import ./schedule { Step }
 pub type Mismatch =
   | too_little(Text)
   | too_much(Text)
+  | over_max_trays(Text)
   | misnamed(Text)
   | off_recipe(Text)  // a step is wrong, missing or out of order, or a bake fits no oven
   | extra_steps
@@ -17,6 +18,7 @@ Mismatch is Shown {
     match self {
       :too_little(dish) => "there isn't enough {dish}"
       :too_much(dish) => "there's a tray too many of {dish}"
+      :over_max_trays(dish) => "a batch of {dish} has more trays than its max_trays"
       :misnamed(dish) => "a batch of {dish} has the wrong name"
       :off_recipe(dish) => "a batch of {dish} doesn't follow its recipe, or fits no oven"
       :extra_steps => "there are steps after the last dish"
@@ -37,6 +39,7 @@ pub fn mismatch(menu: Menu, steps: [Step]) -> Mismatch? {
 
       first = steps.get(at) else return :too_little(dish.name)
       if not follows_recipe(menu, dish, steps, at) { return :off_recipe(dish.name) }
+      if dish.max_trays is some(most) and first.trays > most { return :over_max_trays(dish.name) }
       batches += 1
       portions += first.trays * dish.portions_per_tray
       if portions - dish.portions >= dish.portions_per_tray { return :too_much(dish.name) }

@@ -1,7 +1,7 @@
 // The harm that the menu's rules are there to prevent, as the guests would see it.
 import ./menu { Dish, Menu }
 import ./plan { Plan }
-import ./recipe_rules { is_as_written, is_batch, is_job_for, makes_the_rest }
+import ./recipe_rules { is_as_written, is_batch, is_job_for, is_within_max_trays, makes_the_rest }
 import ./rules { due_after, end_of, is_held, largest_may_hold, minutes_held, starts_batch }
 import ./schedule { Step }
 
@@ -59,6 +59,9 @@ pub proof fn no_batch_is_too_large(menu: Menu, plan: Plan, at: Size) {
     step = plan.job.steps[at]
     is_of(dish, step) and if dish.max_trays is some(most) { step.trays <= most }
   }
+
+  spec (number, _) = batch_of(menu, plan.job.steps, 0, 0, 0, 0, at)
+  prove is_within_max_trays(menu.dishes[number], plan.job.steps[at])
 }
 
 // Adds up the waits after some steps that are too long to be spent outside.
@@ -132,6 +135,7 @@ spec fn batch_of(
   require makes_the_rest(menu, steps, at, number, batches, portions)
   claim 0 <= result.0 < menu.dishes.size and is_batch(menu, menu.dishes[result.0], steps, result.1)
   claim is_of(menu.dishes[result.0], steps[wanted])
+  claim is_within_max_trays(menu.dishes[result.0], steps[wanted])
   claim starts_batch(steps, result.1) and 0 <= wanted - result.1 < menu.dishes[result.0].recipe.size
   decreases (menu.dishes.size - number, steps.size - at)
 

@@ -163,13 +163,14 @@ fn is_held_bake(step: RecipeStep) -> Bool { step.kind == :bake and step.may_hold
 
 fn is_baked(dish: Dish) -> Bool { dish.recipe.any(step => step.kind == :bake) }
 
-// The old planner splits a baked dish evenly, into as few batches as the largest oven allows.
+// The old planner splits a baked dish evenly, into as few batches as the largest oven and its
+// `max_trays` allow.
 fn refuse_unbakeable(dish: Dish, ovens: [Oven]) {
   claim if succeeds { is_few_loads(dish, ovens) }
 
   largest = ovens.max_by(oven => oven.trays) else fail MenuError.no_oven_for(dish.name)
   trays = dish.portions.ceil_div(dish.portions_per_tray)
-  batches = trays.ceil_div(largest.trays)
+  batches = trays.ceil_div(min(largest.trays, dish.max_trays else largest.trays))
   if batches > max_batches { fail MenuError.too_many_batches(dish.name, batches) }
 
   // Both sizes count, since a batch with a tray less can have less time for its turns.

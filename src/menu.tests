@@ -105,6 +105,19 @@ test "that goes for both sizes of batch" {
   expect complaint_about_turn(7, hurried, other_trays: 3, other_heats: 14) == no_oven
 }
 
+test "max_trays is a whole number from 1 to 65,535" {
+  expect complaint(`"recipe"`, "\"max_trays\": {each("1", "65535")}, \"recipe\"") == "accepted"
+
+  wrong = each("0", "-1", "65536", "2.5", "1e30", "99999999999999999999", `"2"`)
+  expect complaint(`"recipe"`, "\"max_trays\": {wrong}, \"recipe\"").contains("dishes[0].max_trays")
+}
+
+test "a batch that max_trays makes too brief for its turn is refused" {
+  by_the_tray = brown.replace(`"minutes": 4`, `"minutes": 0, "minutes_per_tray": 2`)
+  expect complaint("{bake}]", "{bake}, {by_the_tray}], \"max_trays\": 2") == "accepted"
+  expect complaint("{bake}]", "{bake}, {by_the_tray}], \"max_trays\": 1") == no_oven
+}
+
 const hot_box =
   `{"name": "Box", "trays": 6, "celsius": 63, "heats_per_minute": 2, "cools_per_minute": 1}`
 

@@ -12,7 +12,7 @@ def old_step(step):
 
 
 def old_dish(dish):
-    return {**fields(dish, "name", "portions", "portions_per_tray"), "recipe": [old_step(step) for step in dish.recipe]}
+    return {**fields(dish, "name", "portions", "portions_per_tray", "max_trays"), "recipe": [old_step(step) for step in dish.recipe]}
 
 
 def old_menu(menu):

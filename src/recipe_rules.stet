@@ -12,7 +12,8 @@ pub spec fn is_job_for(menu: Menu, job: Job) -> Bool {
     and makes_menu(menu, job.steps)
 }
 
-// No baked dish is more than 100 loads of the largest oven. Other dishes aren't split.
+// No baked dish is more than 100 loads of the largest oven, or of its `max_trays`. Other dishes
+// aren't split.
 pub spec fn has_few_batches(menu: Menu) -> Bool {
   every dish in menu.dishes {
     if any written in dish.recipe { written.kind == :bake } { is_few_loads(dish, menu.ovens) }
@@ -21,10 +22,11 @@ pub spec fn has_few_batches(menu: Menu) -> Bool {
 
 pub spec fn is_few_loads(dish: Dish, ovens: [Oven]) -> Bool {
   any oven in ovens { dish.portions <= 100 * oven.trays * dish.portions_per_tray }
+    and if dish.max_trays is some(most) { dish.portions <= 100 * most * dish.portions_per_tray }
 }
 
 // The steps make every portion of each dish in turn, and nothing else. How a dish is split into
-// batches is left to the old planner.
+// batches is left to the old planner, within `max_trays`.
 pub spec fn makes_menu(menu: Menu, steps: [Step]) -> Bool {
   makes_the_rest(menu, steps, 0, 0, 0, 0)
 }
@@ -49,8 +51,13 @@ pub spec fn makes_the_rest(
   made = portions + steps[at].trays * dish.portions_per_tray
   has_no_spare_tray = made - dish.portions_per_tray < dish.portions
   has_no_spare_tray
+    and is_within_max_trays(dish, steps[at])
     and is_named(steps[at], dish, batches + 1, made >= dish.portions)
     and makes_the_rest(menu, steps, at + dish.recipe.size, number, batches + 1, made)
+}
+
+pub spec fn is_within_max_trays(dish: Dish, step: Step) -> Bool {
+  if dish.max_trays is some(most) { step.trays <= most } else { true }
 }
 
 // The steps from `first` on take one batch through the whole of a dish's recipe.

@@ -9,7 +9,7 @@ pub type Minute = Int where -(1 << 60) <= it <= 1 << 60
 
 pub type Need = hands | heat(Celsius) | nothing
 
-// One timed step of a batch, which is a dish or as much of one as fits in an oven.
+// One timed step of a batch, which is a dish or as much of one as is baked together.
 pub data Step {
   batch: Name,
   task: Name,

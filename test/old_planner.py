@@ -35,6 +35,11 @@ class Expanding(unittest.TestCase):
         batches = planner.expand(menu(dish(step("bake", 30, celsius=180), portions=50)))
         self.assertEqual([(b["name"], b["trays"]) for b in batches], [("Pie (1 of 2)", 3), ("Pie (2 of 2)", 2)])
 
+    def test_a_dish_is_split_for_the_smaller_of_max_trays_and_the_oven(self):
+        for most, sizes in [(2, [2, 2, 2, 1]), (3, [3, 2, 2]), (7, [4, 3])]:
+            pie = {**dish(step("bake", 30, celsius=180), portions=70), "max_trays": most}
+            self.assertEqual([b["trays"] for b in planner.expand(menu(pie))], sizes)
+
     def test_a_cold_dish_is_never_split(self):
         self.assertEqual([b["trays"] for b in planner.expand(menu(dish(step("work", 5), portions=90)))], [9])
 
