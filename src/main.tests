@@ -176,6 +176,22 @@ test "a dish in 101 batches is refused, before the old planner is asked" with sc
   expect old_planner.OldPlanner.plan never called
 }
 
+test "so is a menu of 201 batches in all" with scenarios {
+  bake = `{"task": "Bake", "kind": "bake", "minutes": 10, "celsius": 200, "may_wait": 3000}`
+  toss = `{"task": "Toss", "kind": "work", "minutes": 10, "may_wait": 60}`
+  dishes = [dish("Rolls", 4000, [bake]), dish("Buns", 3970, [bake]), dish("Salad", 90, [toss])]
+  (source, complaint) = each(
+    (menu_of(dishes), "the menu needs 201 batches in all, and the most allowed is 200"),
+    (
+      menu_of(dishes + [dish("Baps", 4010, [bake])]),
+      `"Baps" needs 101 batches, and the most allowed is 100`,
+    ),
+  )
+
+  expect_wrong_menu(source, complaint)
+  expect old_planner.OldPlanner.plan never called
+}
+
 fn expect_output(source: Str, stdout: Str) {
   with_menu(source, () => {
     expect run_command("menu.json --effort 1") == CommandResult { stdout }
