@@ -1,5 +1,6 @@
 // These tests call the real Python, in its sandbox.
 import json
+import random
 import ./menu { Dish, Oven, RecipeStep }
 
 fn pie_menu() -> Menu {
@@ -62,4 +63,36 @@ test "a menu is refused exactly when the old planner would make over 100 batches
   } else {
     expect menu.read(json.encode(lunch)) == lunch
   }
+}
+
+// Each recipe has one step, so the old planner's steps count its batches.
+test "or over 200 in all, however they're made up" (seed: u64) {
+  var rng = random.new(seed), lunch = pie_menu()
+  pie = lunch.dishes.remove(0)
+  lunch.ovens.push(Oven { ..lunch.ovens[0], name: "Other", trays: rng.between(1, 5) })
+  for number in 0..rng.between(1, 8) {
+    is_baked = rng.chance(0.8)
+    lunch.dishes.push(Dish {
+      ..pie,
+      name: "Pie {number}",
+      portions: rng.between(1, 1000),
+      max_trays: if is_baked and rng.chance(0.5) { rng.between(1, 4) } else { none },
+      recipe: [RecipeStep { ..pie.recipe[if is_baked { 1 } else { 2 }], may_wait: 0 }],
+    })
+  }
+
+  // Dishes of one batch bring a small menu up to the limit, or just past it.
+  :ok(plan) = OldPlanner.plan(lunch) else panic("the old planner answers")
+  batches = max(plan.steps.size, each(200, 201))
+  for number in plan.steps.size..batches {
+    lunch.dishes.push(Dish { ..pie, name: "Tart {number}", portions: 1 })
+  }
+
+  _ = menu.read(json.encode(lunch)) catch e {
+    expect batches > 200
+    expect "{e}" == "the menu needs {batches} batches in all, and the most allowed is 200"
+    return
+  }
+
+  expect batches <= 200
 }
