@@ -106,7 +106,8 @@ Food is still held if no valid schedule is found that holds nothing, or if a val
 start later than the best of those.
 
 ## Limits
-- A menu is refused with 2 if one dish needs more than 100 batches.
+- A menu is refused with 2 if one dish needs more than 100 batches, or if it needs more than 200 in
+  all. A dish with no bake counts as one.
 - Clock changes are ignored. On such a night, the times before the change are printed an hour out.
 - The search may miss a valid schedule, the latest start or the least holding. "What's only tested"
   says how often.
@@ -181,7 +182,7 @@ All the proofs start from the menu once it's been read, and stop at the lists an
 sheets, before they become text. They cover runs that finish, and don't rule out a crash or a hang.
 
 ## What's only tested
-- **Reading the menu, and the printing,** which includes which menus are refused, the clock times,
+- **Reading the menu, and the printing,** which includes which menus are refused (such as those of over 200 batches), the clock times,
   the words and order of an oven's or the cupboard's lines, and the verdicts. test/replay.py cooks
   420 random menus from the printed sheets alone, half of them with dishes that may stay in and a
   third with a cupboard, and compares them with the recipes. The stated start has to be the first

@@ -10,6 +10,10 @@ pub const room_celsius = 20
 // More than this of one dish is taken for a slip in its portions.
 const max_batches = 100
 
+// More than this is taken for a slip in several dishes, which would keep the old planner for
+// minutes.
+const max_batches_in_all = 200
+
 // Food isn't safe if it's held any cooler.
 const min_holding_celsius = 63
 
@@ -80,6 +84,7 @@ pub type MenuError =
   | no_dishes
   | no_oven_for(Text)
   | too_many_batches(Text, Int)
+  | too_many_batches_in_all(Int)
   | turns_too_fast(Text)
   | repeated_name(Text)
   | named_like_a_batch(Text)
@@ -92,6 +97,8 @@ MenuError is Shown {
       :no_oven_for(dish) => "there's no oven to bake {dish} in"
       :too_many_batches(dish, count) =>
         "{dish} needs {count} batches, and the most allowed is {max_batches}"
+      :too_many_batches_in_all(count) =>
+        "the menu needs {count} batches in all, and the most allowed is {max_batches_in_all}"
       :turns_too_fast(dish) =>
         "a batch of {dish} has no oven that's both large enough and quick enough for its turns"
       :repeated_name(name) => "the name {name} is used twice"
@@ -106,8 +113,9 @@ pub fn read(source: [u8]) -> Menu {
   menu = json.decode_strict<Menu>(source)
   if menu.cooks.is_empty() { fail MenuError.no_cooks }
   if menu.dishes.is_empty() { fail MenuError.no_dishes }
+  var batches = 0
   for dish in menu.dishes {
-    if is_baked(dish) { refuse_unbakeable(dish, menu.ovens) }
+    batches += if is_baked(dish) { batches_to_bake(dish, menu.ovens) } else { 1 }
   }
 
   refuse_repeats(menu.cooks)
@@ -117,6 +125,7 @@ pub fn read(source: [u8]) -> Menu {
   dish_names = menu.dishes.map(dish => dish.name)
   refuse_repeats(dish_names)
   refuse_batch_names(dish_names)
+  if batches > max_batches_in_all { fail MenuError.too_many_batches_in_all(batches) }
 
   menu
 }
@@ -164,8 +173,8 @@ fn is_held_bake(step: RecipeStep) -> Bool { step.kind == :bake and step.may_hold
 fn is_baked(dish: Dish) -> Bool { dish.recipe.any(step => step.kind == :bake) }
 
 // The old planner splits a baked dish evenly, into as few batches as the largest oven and its
-// `max_trays` allow.
-fn refuse_unbakeable(dish: Dish, ovens: [Oven]) {
+// `max_trays` allow. This fails if there are too many of those, or one has no oven.
+fn batches_to_bake(dish: Dish, ovens: [Oven]) -> Int {
   claim if succeeds { is_few_loads(dish, ovens) }
 
   largest = ovens.max_by(oven => oven.trays) else fail MenuError.no_oven_for(dish.name)
@@ -179,6 +188,8 @@ fn refuse_unbakeable(dish: Dish, ovens: [Oven]) {
       fail MenuError.turns_too_fast(dish.name)
     }
   }
+
+  batches
 }
 
 fn refuse_repeats(names: [Name]) {

@@ -91,6 +91,9 @@ rolls = one_dish(100, {"task": "Shape", "kind": "work", "minutes": 10}, {**bake,
 rolls["ovens"][0]["trays"] = 1
 assert cook(rolls, effort=1) == "same"
 
+# Two such dishes are the most that a menu can have.
+assert cook({**rolls, "dishes": [{**rolls["dishes"][0], "name": name} for name in ("Rolls", "Buns")]}, effort=1) == "same"
+
 # The same rolls are all held instead, in a cupboard that's as hot and slow as can be, with no tray to spare.
 rolls["dishes"][0]["recipe"][1].update(may_wait=0, may_hold=MOST)
 rolls["cupboard"] = {"name": "Box", "trays": 99, "celsius": MOST, "heats_per_minute": 1, "cools_per_minute": 1}
