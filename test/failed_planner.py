@@ -3,6 +3,7 @@
 import json
 import os
 import pathlib
+import shutil
 import signal
 import subprocess
 import time
@@ -49,3 +50,23 @@ pathlib.Path("menu.json").write_text(json.dumps(menu))
 run = start(PROGRAM, "menu.json")
 kill_planner_at_work(run)
 expect_failed_planner(run)
+
+# The rest run a copy of the program, whose planner.py is replaced.
+copy = pathlib.Path(shutil.copy(PROGRAM, ".")).resolve()
+folder = pathlib.Path(shutil.copytree(f"{PROGRAM}.foreign", f"{copy}.foreign", symlinks=True))
+[planner] = folder.glob("*/project/planner.py")
+shutil.rmtree(planner.parent / "__pycache__")
+
+ENDINGS = [
+    "raise MemoryError",
+    "raise KeyboardInterrupt",
+    "sys.exit(0)",
+    "os._exit(0)",
+    "os._exit(2)",
+    "os.abort()",
+    "signal.raise_signal(signal.SIGKILL)",
+]
+for ending in ENDINGS:
+    print(ending)
+    planner.write_text(f"import os, signal, sys\ndef expand(menu): {ending}\n")
+    expect_failed_planner(start(copy, EXAMPLES / "supper.json"))
