@@ -51,6 +51,9 @@ examples/big_wedding.json has twice the portions, and a cupboard to hold them in
 | 2 | The command line or the menu is wrong. |
 | 3 | The old planner failed, its steps don't match the menu, or the output couldn't be written. |
 
+If the old planner's process dies, Stet's runtime logs that with a stack trace. The last line then
+says that the old planner failed, and the code is 3.
+
 ## The menu file
 It's JSON, as in [examples/supper.json](examples/supper.json), with `serve_at`, `cooks`, `ovens` and
 `dishes`. An oven has room for `trays`, and heats and cools by so many degrees Celsius a minute. A
@@ -116,8 +119,8 @@ start later than the best of those.
 The Python and the search aren't proved. What they hand back is **checked on every run**, and it's
 the checks that are proved.
 
-**The steps are the menu's** (src/recipe_rules.stet). The old planner's steps are accepted exactly
-when all of this holds, and otherwise there's no verdict and no sheets:
+**The steps are the menu's** (src/recipe_rules.stet). If the call of the old planner finishes, its
+steps are accepted exactly when all of this holds, and otherwise there's no verdict and no sheets:
 - Every dish is there, in order, with enough trays for its portions and none to spare, and nothing
   else is. A batch has its dish's name, and a number if there's more than one.
 - Each batch has every step of its recipe in order, with the task, kind, length, temperature,

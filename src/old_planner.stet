@@ -1,5 +1,6 @@
 // Calls the old planner in legacy/planner.py. old_planner.py answers the port.
 import glue
+import tasks
 import ./expansion { Mismatch }
 import ./menu { Menu }
 import ./recipe_rules { has_few_batches, is_job_for, makes_menu }
@@ -13,12 +14,13 @@ pub port OldPlanner {
   plan(menu: Menu) readonly within forever -> ok(OldPlan) | failed(glue.LibraryError)
 }
 
-pub type OldPlannerError = raised(glue.LibraryError) | no_answer | not_the_menu(Mismatch)
+pub type OldPlannerError = raised(glue.LibraryError) | crashed | no_answer | not_the_menu(Mismatch)
 
 OldPlannerError is Shown {
   fn text(self) -> LogLine {
     match self {
       :raised(error) => "the old planner failed: {error}"
+      :crashed => "the old planner failed: it stopped without an answer"
       :no_answer => "the old planner gave no usable answer"
       :not_the_menu(mismatch) => "the old planner's steps don't match the menu: {mismatch}"
     }
@@ -40,14 +42,19 @@ pub fn expand_and_book(menu: Menu) -> (Job, List<Slot>) {
     }
   }
 
-  // An answer is only refused if its steps are wrong.
-  claim if fails {
+  // Unless the call itself is stopped, an answer is only refused if its steps are wrong.
+  claim if fails and not (fails :crashed) {
     every OldPlanner.plan(_) returned answer {
       not (answer is :ok(plan) and makes_menu(menu, plan.steps))
     }
   }
 
-  plan = match OldPlanner.plan(menu) {
+  // The call panics if the Python's process dies.
+  reply = tasks.isolated(() => OldPlanner.plan(menu)) catch tasks.StopReport(_) {
+    fail OldPlannerError.crashed
+  }
+
+  plan = match reply {
     :ok(answer) => answer
     :failed(error) => fail OldPlannerError.raised(error)
     :timed_out | :canceled | :malformed => fail OldPlannerError.no_answer
