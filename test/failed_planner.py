@@ -57,6 +57,9 @@ folder = pathlib.Path(shutil.copytree(f"{PROGRAM}.foreign", f"{copy}.foreign", s
 [planner] = folder.glob("*/project/planner.py")
 shutil.rmtree(planner.parent / "__pycache__")
 
+planner.write_bytes(planner.read_bytes()[:900])
+expect_failed_planner(start(copy, EXAMPLES / "supper.json"))
+
 ENDINGS = [
     "raise MemoryError",
     "raise KeyboardInterrupt",
