@@ -69,7 +69,12 @@ ENDINGS = [
     "os.abort()",
     "signal.raise_signal(signal.SIGKILL)",
 ]
-for ending in ENDINGS:
-    print(ending)
-    planner.write_text(f"import os, signal, sys\ndef expand(menu): {ending}\n")
+
+# Each comes as the planner is loaded, and then as it plans.
+for line in ENDINGS + [f"def expand(menu): {ending}" for ending in ENDINGS]:
+    print(line)
+    planner.write_text(f"import os, signal, sys\n{line}\n")
     expect_failed_planner(start(copy, EXAMPLES / "supper.json"))
+
+planner.unlink()
+expect_failed_planner(start(copy, EXAMPLES / "supper.json"))
