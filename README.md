@@ -48,8 +48,13 @@ examples/big_wedding.json has twice the portions, and a cupboard to hold them in
 |-|-|
 | 0 | The sheets were printed. |
 | 1 | No valid schedule was found. It prints what's wrong with the closest one, and no sheets. |
-| 2 | The command line or the menu is wrong. |
+| 2 | The command line or the menu is wrong, or the old planner's Python can't start. |
 | 3 | The old planner failed, its steps don't match the menu, or the output couldn't be written. |
+
+The Python can't start if the folder main.foreign isn't beside the program, or is damaged. Stet's
+runtime then ends the run with 2 before any of this program's code runs, so the program has no say in
+that code. The message has `the foreign module src/old_planner can't start`. If only planner.py is
+missing or damaged, the code is 3.
 
 If the old planner's process dies, Stet's runtime logs that with a stack trace. The last line then
 says that the old planner failed, and the code is 3.

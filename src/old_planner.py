@@ -1,5 +1,4 @@
 """The Python side of old_planner.stet. It only converts values to and from the old planner's dicts."""
-import planner
 from stet import Need, OldPlan, Place, Slot, Step
 
 
@@ -32,6 +31,9 @@ def need_and_place(step, number):
 
 
 def plan(menu):
+    # This file is loaded before main starts, when a failure would end the run with a wrong menu's code.
+    import planner
+
     menu = old_menu(menu)
     batches = planner.expand(menu)
     steps, slots = [], []

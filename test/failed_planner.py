@@ -78,3 +78,9 @@ for line in ENDINGS + [f"def expand(menu): {ending}" for ending in ENDINGS]:
 
 planner.unlink()
 expect_failed_planner(start(copy, EXAMPLES / "supper.json"))
+
+# Without the folder, the runtime ends the run before main starts, with the code that README.md gives.
+shutil.rmtree(folder)
+run = start(copy, EXAMPLES / "supper.json")
+stdout, stderr = run.communicate(timeout=60)
+assert (run.returncode, stdout) == (2, "") and stderr.startswith("stopped: the foreign module src/old_planner can't start"), stderr
