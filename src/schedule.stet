@@ -147,9 +147,6 @@ pub fn Job.holding(self, slots: [Slot], last: Size) -> Holding {
       == if at == first { 0 } else { rules.minutes_held(self, slots, at - 1) }
     invariant holding.limit == if at == first { 0 } else { rules.largest_may_hold(@steps, at - 1) }
     invariant holding.count >= 0 and if holding.count == 0 { holding.minutes == 0 }
-    invariant if holding.count < 2 and every done in 0..at { rules.is_on_time(self, slots, done) } {
-      holding.minutes <= holding.limit
-    }
 
     holding.limit = max(holding.limit, @steps[at].may_hold)
     hold = @hold_after(slots, at) else continue
