@@ -214,11 +214,11 @@ sheets, before they become text. They cover runs that finish, and don't rule out
   - test/finds_schedules.py builds menus of 4 to 12 dishes around a valid schedule. All 90 that have
     15 minutes to spare on every wait get sheets. So do 89 of the 90 that have none to spare, and
     the other does at `--effort 2000` (slow/hard_menus.py, which is run by hand). With dishes that
-    stay in, all 180 get sheets. With a cupboard that has no tray to spare, 178 of 180 do, and the
-    other two at `--effort 2000`.
+    stay in, all 180 get sheets. So do all 180 with a cupboard that has no tray to spare.
   - Misses are commoner on the largest of those. Of 300 menus with 10 to 12 dishes and no minute to
     spare, measured once, 7 got no sheets at the usual effort. Nor did 5 of 600 such menus of 4 to
-    12 dishes in which some stay in, or 8 of 900 with a cupboard.
+    12 dishes in which some stay in, or 5 of 900 with a cupboard, which were also tried at two lower
+    efforts.
 - **That the cupboard is left off whenever it should be,** and that the two searches find what they
   would for the same menu without `min_saving`, and without a cupboard. test/min_saving.py runs 180
   random menus in all three ways, with a `min_saving` on each side of the saving, and cooks each from

@@ -1,5 +1,5 @@
 #!/usr/bin/env python3
-"""Checks that a higher --effort finds the schedules that test/finds_schedules.py may miss.
+"""Checks that a higher --effort finds schedules that the usual one misses.
 
 Run it from an empty folder, with the built program's path in PROGRAM.
 """

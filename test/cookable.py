@@ -111,4 +111,4 @@ def cookable_menu(seed, slack, has_stays=False, has_cupboard=False):
 
 # With no slack, the search misses these at its usual effort. slow/hard_menus.py gives them more.
 HARD_SEEDS = (8,)
-HARD_SEEDS_WITH_CUPBOARD = (8, 75)
+HARD_SEEDS_WITH_CUPBOARD = (132, 197)

@@ -4,7 +4,7 @@ import collections
 import sys
 
 sys.dont_write_bytecode = True
-from cookable import HARD_SEEDS, HARD_SEEDS_WITH_CUPBOARD, cookable_menu
+from cookable import HARD_SEEDS, cookable_menu
 from kitchen import cook
 
 
@@ -24,7 +24,7 @@ for slack, has_stays, has_cupboard, efforts, may_miss in [
     (15, True, False, (3, 20), ()),
     (0, True, False, (3, 20, 100), ()),
     (15, True, True, (3, 20), ()),
-    (0, False, True, (3, 20, 100), HARD_SEEDS_WITH_CUPBOARD),
+    (0, False, True, (3, 20, 100), ()),
 ]:
     outcomes = collections.Counter()
     for seed in range(90):
