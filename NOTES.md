@@ -1,11 +1,5 @@
 # Notes
 
-## Open questions
-- Should `min_saving` be able to start the kitchen earlier than a valid old schedule? The old schedule
-  can hold food, and so start later than any that holds nothing. Then leaving the cupboard off would
-  break rule 6, which SPEC.md also gives. For now that rule wins, however small the saving: the menu
-  gets what it would without `min_saving`, and food is held.
-
 ## Rules that must always hold
 1. An oven never holds more trays than it has room for.
 2. An oven never holds two temperatures at once, and has time to reach each one before food goes in.
@@ -63,10 +57,13 @@
   that holds nothing. The saving is how much later the first starts, counting the cupboard's warming.
   - The one that holds nothing is the best of the search's, the old one and the one that the menu
     would get without a cupboard, at the same effort. If it starts latest of all, the saving is 0.
-  - If the saving is less than `min_saving`, it's taken as the new schedule, unless a valid old one
-    starts later. If it's the old schedule itself, its cooks are chosen afresh.
+  - If the saving is less than `min_saving`, it's taken as the new schedule. If it's the old schedule
+    itself, its cooks are chosen afresh.
+  - A valid old schedule outranks `min_saving`. If it starts later, the one that holds nothing isn't
+    taken, however small the saving.
   - If it's taken and the saving is above 0, a line before "These sheets follow" gives the saving.
   - If it isn't taken, or none is found, the output is what it would be without `min_saving`.
+- A menu is only refused for having over 200 batches if nothing else is wrong with it.
 - A menu is refused if its cupboard is below 63 °C or has an oven's name, or if a bake has a
   `may_hold` above 0 and its next step stays in, with or without a cupboard.
 - Trays can come out of an oven or the cupboard, and others go in, in the same minute.

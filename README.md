@@ -181,7 +181,7 @@ A menu that gets sheets without `min_saving` also gets them with it. That follow
 only if `min_saving` doesn't change what the search with the cupboard finds, which is only tested.
 
 It's also proved that the old planner is never given a baked dish of more than 100 loads of the
-largest oven (src/old_planner.stet).
+largest oven, or of its `max_trays` (src/old_planner.stet).
 
 The proofs about heat assume that each oven and the cupboard is run by its On, Set and Off times,
 starts at 20 °C, and heats and cools at the menu's rates whatever is in it.
@@ -190,11 +190,13 @@ All the proofs start from the menu once it's been read, and stop at the lists an
 sheets, before they become text. They cover runs that finish, and don't rule out a crash or a hang.
 
 ## What's only tested
-- **Reading the menu, and the printing,** which includes which menus are refused (such as those of over 200 batches), the clock times,
-  the words and order of an oven's or the cupboard's lines, and the verdicts. test/replay.py cooks
-  420 random menus from the printed sheets alone, half of them with dishes that may stay in and a
-  third with a cupboard, and compares them with the recipes. The stated start has to be the first
-  time on the sheets.
+- **Reading the menu, and the printing,** which includes which menus are refused (such as those of
+  over 200 batches), the clock times, the words and order of an oven's or the cupboard's lines, and
+  the verdicts. test/replay.py cooks 420 random menus from the printed sheets alone, half of them
+  with dishes that may stay in and a third with a cupboard, and compares them with the recipes. The
+  stated start has to be the first time on the sheets.
+- **The exit code when the old planner dies or can't start.** test/failed_planner.py kills it, ends
+  it in other ways, and takes its files away.
 - **The old schedule is the one that the old planner books.** The proofs take it as the Python hands
   it over. The replay books it separately, judges it, and compares that with the program's verdict.
 - **How a dish is split.** The check accepts any split that fits, and doesn't read the 2 in
@@ -226,3 +228,4 @@ sheets, before they become text. They cover runs that finish, and don't rule out
 - **Speed.** 120 dishes take about five seconds. One dish in 100 batches takes about three, or ten
   if it stays in for a turn. The doubled wedding takes about two, and 64 dishes that all compete for
   the cupboard about seven. With `min_saving`, 36 menus took from 1.2 to 2 times as long.
+  A menu of 200 batches takes from 12 to 18 seconds.
