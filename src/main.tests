@@ -1,25 +1,48 @@
 // These tests run the real main on a simulated machine.
+import json
 import server/scenarios { CommandResult, run_command }
-import ./samples { job_of, slots_at }
+import ./end_to_end/menus { bake_step, dish, menu_of, range, rest_step, work_step }
+import ./menu { Amount, Count, Cupboard, Dish, Menu, Oven, RecipeStep }
+import ./samples { hot_box, job_of, slots_at }
 import ./schedule { Place, Slot, Step }
 
 const supper: [u8] = embed "../examples/supper.json"
 const supper_sheets: [u8] = embed "../examples/supper.txt"
 const wedding: [u8] = embed "../examples/wedding.json"
 
-fn with_menu(source: [u8], scene: fn()) {
+fn with_file(source: [u8], scene: fn()) {
   scenarios.run(main, autostart: false, files: [("menu.json", source)], scene)
 }
 
+fn with_menu(dinner: Menu, scene: fn()) { with_file(json.encode(dinner), scene) }
+
+fn expect_output(dinner: Menu, stdout: Str) {
+  with_menu(dinner, () => {
+    expect run_command("menu.json --effort 1") == CommandResult { stdout }
+  })
+}
+
+fn expect_wrong_menu(dinner: Menu, complaint: Str) {
+  expect_wrong_file(json.encode(dinner), complaint)
+}
+
+// This is for the mistakes that a Menu's types can't hold.
+fn expect_wrong_file(source: Str, complaint: Str) {
+  with_file(source, () => {
+    expect run_command("menu.json --effort 1")
+      == CommandResult { exit_code: 2, stderr: "ovens: menu.json: {complaint}\n" }
+  })
+}
+
 test "two roasts share the oven, and supper starts 40 minutes later" with scenarios {
-  with_menu(supper, () => {
+  with_file(supper, () => {
     expect run_command("menu.json --effort 1")
       == CommandResult { stdout: supper_sheets.utf8_lossy() }
   })
 }
 
 test "a dozen dishes get a valid schedule where the old planner had none" with scenarios {
-  with_menu(wedding, () => {
+  with_file(wedding, () => {
     run = run_command("menu.json --effort 2")
     lines = run.stdout.lines()
     expect run.exit_code == 0 and lines[0] == "The old schedule starts at 14:14, but can't be used:"
@@ -28,15 +51,12 @@ test "a dozen dishes get a valid schedule where the old planner had none" with s
 }
 
 test "a menu that can't be cooked gets no sheets, and ends with 1" with scenarios {
-  omelettes = """
-    \{"serve_at": "09:00", "cooks": ["Ana"], "ovens": [], "dishes": [
-      \{"name": "Omelette", "portions": 1, "portions_per_tray": 1,
-        "recipe": [\{"task": "Fry", "kind": "work", "minutes": 5}]},
-      \{"name": "Pancakes", "portions": 1, "portions_per_tray": 1,
-        "recipe": [\{"task": "Fry", "kind": "work", "minutes": 20, "may_wait": 4}]}]}
-    """
+  dishes = [
+    dish("Omelette", 1, [work_step("Fry", 5)]),
+    dish("Pancakes", 1, [work_step("Fry", 20, may_wait: 4)]),
+  ]
 
-  with_menu(omelettes, () => {
+  with_menu(Menu { ..menu_of(dishes, ovens: []), serve_at: "09:00" }, () => {
     expect run_command("menu.json --effort 1") == CommandResult {
       exit_code: 1,
       stdout: """
@@ -53,23 +73,21 @@ test "a menu that can't be cooked gets no sheets, and ends with 1" with scenario
 
 // Ana has to go back and forth between these two, and each has to wait to let the other by.
 test "two dishes that only fit by taking turns get sheets" with scenarios {
-  turns = """
-    \{"serve_at": "18:00", "cooks": ["Ana"],
-     "ovens": [\{"name": "Range", "trays": 4, "heats_per_minute": 10, "cools_per_minute": 5}],
-     "dishes": [
-      \{"name": "Fish", "portions": 1, "portions_per_tray": 1, "recipe": [
-        \{"task": "Stuff", "kind": "work", "minutes": 25, "may_wait": 10},
-        \{"task": "Bake", "kind": "bake", "minutes": 25, "celsius": 180, "may_wait": 5},
-        \{"task": "Skin", "kind": "work", "minutes": 5, "may_wait": 5},
-        \{"task": "Plate", "kind": "work", "minutes": 15, "may_wait": 15}]},
-      \{"name": "Mousse", "portions": 1, "portions_per_tray": 1, "recipe": [
-        \{"task": "Melt", "kind": "work", "minutes": 20, "may_wait": 5},
-        \{"task": "Whisk", "kind": "work", "minutes": 20, "may_wait": 10},
-        \{"task": "Pour", "kind": "work", "minutes": 5},
-        \{"task": "Set", "kind": "rest", "minutes": 25, "may_wait": 20}]}]}
-    """
+  fish = dish("Fish", 1, [
+    work_step("Stuff", 25, may_wait: 10),
+    bake_step("Bake", 25, 180, may_wait: 5),
+    work_step("Skin", 5, may_wait: 5),
+    work_step("Plate", 15, may_wait: 15),
+  ])
 
-  with_menu(turns, () => {
+  mousse = dish("Mousse", 1, [
+    work_step("Melt", 20, may_wait: 5),
+    work_step("Whisk", 20, may_wait: 10),
+    work_step("Pour", 5),
+    rest_step("Set", 25, may_wait: 20),
+  ])
+
+  with_menu(menu_of([fish, mousse], [range(4, cools_per_minute: 5)]), () => {
     run = run_command("menu.json --effort 1")
     expect run.exit_code == 0
     expect run.stdout.contains("The new schedule starts at 16:20 and keeps every rule.\n")
@@ -78,7 +96,7 @@ test "two dishes that only fit by taking turns get sheets" with scenarios {
 
 test "a failure of the old planner ends with 3" with scenarios {
   old_planner.OldPlanner.plan.answer_next(:malformed)
-  with_menu(supper, () => {
+  with_file(supper, () => {
     expect run_command("menu.json")
       == CommandResult { exit_code: 3, stderr: "ovens: the old planner gave no usable answer\n" }
   })
@@ -88,7 +106,7 @@ test "a failure of the old planner ends with 3" with scenarios {
 fn expect_refusal(steps: [Step], complaint: Str) {
   slots = slots_at(job_of(steps), List.filled(steps.size, -60))
   old_planner.OldPlanner.plan.answer_next(:ok(old_planner.OldPlan { steps, slots }))
-  with_menu(supper, () => {
+  with_file(supper, () => {
     expect run_command("menu.json") == CommandResult {
       exit_code: 3,
       stderr: "ovens: the old planner's steps don't match the menu: {complaint}\n",
@@ -117,7 +135,7 @@ test "an old schedule with cooks and ovens that don't exist is reported, and rep
   steps = supper_steps()
   slots = List.filled(steps.size, Slot { start: -60, place: each(Place.cook(1), Place.oven(1)) })
   old_planner.OldPlanner.plan.answer_next(:ok(old_planner.OldPlan { steps, slots }))
-  with_menu(supper, () => {
+  with_file(supper, () => {
     run = run_command("menu.json --effort 1")
     expect run.exit_code == 0 and run.stdout.starts_with("""
       The old schedule starts at 17:00, but can't be used:
@@ -128,14 +146,14 @@ test "an old schedule with cooks and ovens that don't exist is reported, and rep
 }
 
 test "a wrong command line ends with 2" with scenarios {
-  with_menu(supper, () => {
+  with_file(supper, () => {
     run = run_command(each("", "menu.json --effort -1", "menu.json --effort 65536"))
     expect run.exit_code == 2 and run.stdout.is_empty()
   })
 }
 
 test "a menu that's missing or wrong ends with 2" with scenarios {
-  with_menu(`{"serve_at": "six"}`, () => {
+  with_file(`{"serve_at": "six"}`, () => {
     expect run_command("x")
       == CommandResult { exit_code: 2, stderr: "ovens: \"x\": no such file or folder\n" }
     expect run_command("menu.json") == CommandResult {
@@ -145,67 +163,47 @@ test "a menu that's missing or wrong ends with 2" with scenarios {
   })
 }
 
-// A menu for one cook, and one oven with room for four trays.
-fn menu_of(dishes: [Text], cools_per_minute: Int = 4) -> Text {
-  """
-    \{"serve_at": "18:00", "cooks": ["Ana"], "dishes": [{dishes.join(", ")}], "ovens": [
-      \{"name": "Range", "trays": 4, "heats_per_minute": 10, "cools_per_minute": {cools_per_minute}}]}
-    """
-}
-
-fn dish(name: Str, portions: Int, recipe: [Str]) -> Text {
-  """
-    \{"name": "{name}", "portions": {portions}, "portions_per_tray": 10,
-      "recipe": [{recipe.join(", ")}]}
-    """
-}
-
-fn expect_wrong_menu(source: Str, complaint: Str) {
-  with_menu(source, () => {
-    expect run_command("menu.json --effort 1")
-      == CommandResult { exit_code: 2, stderr: "ovens: menu.json: {complaint}\n" }
-  })
-}
-
 test "a dish in 101 batches is refused, before the old planner is asked" with scenarios {
-  bake = `{"task": "Bake", "kind": "bake", "minutes": 10, "celsius": 200, "may_wait": 2000}`
+  bake = bake_step("Bake", 10, 200, may_wait: 2000)
   expect_wrong_menu(
-    menu_of([dish("Rolls", 4010, [bake])]),
+    menu_of([dish("Rolls", 4010, [bake])], [range(4)]),
     `"Rolls" needs 101 batches, and the most allowed is 100`,
   )
   expect old_planner.OldPlanner.plan never called
 }
 
 test "so is a menu of 201 batches in all" with scenarios {
-  bake = `{"task": "Bake", "kind": "bake", "minutes": 10, "celsius": 200, "may_wait": 3000}`
-  toss = `{"task": "Toss", "kind": "work", "minutes": 10, "may_wait": 60}`
+  bake = bake_step("Bake", 10, 200, may_wait: 3000)
+  toss = work_step("Toss", 10, may_wait: 60)
   dishes = [dish("Rolls", 4000, [bake]), dish("Buns", 3970, [bake]), dish("Salad", 90, [toss])]
-  (source, complaint) = each(
-    (menu_of(dishes), "the menu needs 201 batches in all, and the most allowed is 200"),
-    (
-      menu_of(dishes + [dish("Baps", 4010, [bake])]),
-      `"Baps" needs 101 batches, and the most allowed is 100`,
-    ),
+  expect_wrong_menu(
+    menu_of(dishes, [range(4)]),
+    "the menu needs 201 batches in all, and the most allowed is 200",
   )
-
-  expect_wrong_menu(source, complaint)
   expect old_planner.OldPlanner.plan never called
 }
 
-fn expect_output(source: Str, stdout: Str) {
-  with_menu(source, () => {
-    expect run_command("menu.json --effort 1") == CommandResult { stdout }
-  })
+test "a dish in 101 batches is reported ahead of a menu's 201" with scenarios {
+  bake = bake_step("Bake", 10, 200, may_wait: 3000)
+  dishes = [
+    dish("Rolls", 4000, [bake]),
+    dish("Buns", 3970, [bake]),
+    dish("Salad", 90, [work_step("Toss", 10, may_wait: 60)]),
+    dish("Baps", 4010, [bake]),
+  ]
+
+  expect_wrong_menu(
+    menu_of(dishes, [range(4)]),
+    `"Baps" needs 101 batches, and the most allowed is 100`,
+  )
+  expect old_planner.OldPlanner.plan never called
 }
 
 test "an oven that's empty overnight is switched off" with scenarios {
-  cheesecake = dish("Cheesecake", 10, [
-    `{"task": "Bake", "kind": "bake", "minutes": 60, "celsius": 160}`,
-    `{"task": "Chill", "kind": "rest", "minutes": 1200}`,
-  ])
+  cheesecake = dish("Cheesecake", 10, [bake_step("Bake", 60, 160), rest_step("Chill", 1200)])
 
-  beef = dish("Beef", 20, [`{"task": "Roast", "kind": "bake", "minutes": 60, "celsius": 200}`])
-  expect_output(menu_of([cheesecake, beef]), """
+  beef = dish("Beef", 20, [bake_step("Roast", 60, 200)])
+  expect_output(menu_of([cheesecake, beef], [range(4)]), """
     The old schedule starts at 20:46 (1 day before) and keeps every rule.
     The new schedule starts at 20:46 (1 day before) and keeps every rule.
     These sheets follow the new schedule. Serve at 18:00.
@@ -233,16 +231,16 @@ test "an oven that's empty overnight is switched off" with scenarios {
 // oven is a minute short of going cold.
 test "an oven is only switched off for an hour or more, and if it can go cold" with scenarios {
   pie = dish("Pie", 10, [
-    `{"task": "Bake the base", "kind": "bake", "minutes": 10, "celsius": 200}`,
-    `{"task": "Cool", "kind": "rest", "minutes": 78}`,
-    `{"task": "Bake the filling", "kind": "bake", "minutes": 10, "celsius": 200}`,
-    `{"task": "Set", "kind": "rest", "minutes": 80}`,
-    `{"task": "Bake the lid", "kind": "bake", "minutes": 10, "celsius": 230}`,
-    `{"task": "Stand", "kind": "rest", "minutes": 87}`,
-    `{"task": "Warm", "kind": "bake", "minutes": 10, "celsius": 200}`,
+    bake_step("Bake the base", 10, 200),
+    rest_step("Cool", 78),
+    bake_step("Bake the filling", 10, 200),
+    rest_step("Set", 80),
+    bake_step("Bake the lid", 10, 230),
+    rest_step("Stand", 87),
+    bake_step("Warm", 10, 200),
   ])
 
-  expect_output(menu_of([pie], cools_per_minute: 3), """
+  expect_output(menu_of([pie], [range(4, cools_per_minute: 3)]), """
     The old schedule starts at 12:57 and keeps every rule.
     The new schedule starts at 12:57 and keeps every rule.
     These sheets follow the new schedule. Serve at 18:00.
@@ -274,18 +272,18 @@ test "an oven is only switched off for an hour or more, and if it can go cold" w
     """)
 }
 
-const sear = `{"task": "Sear", "kind": "bake", "minutes": 20, "celsius": 220}`
-const roast = `{"task": "Roast", "kind": "bake", "minutes": 60, "celsius": 180, "stays_in": true}`
-const potatoes = `{"task": "Roast", "kind": "bake", "minutes": 50, "celsius": 180, "may_wait": 120}`
+const sear = bake_step("Sear", 20, 220)
+const roast = bake_step("Roast", 60, 180, stays_in: true)
+const potatoes = bake_step("Roast", 50, 180, may_wait: 120)
 
 test "pork stays in while the oven is turned down, and shares it before and after" with scenarios {
-  puddings = `{"task": "Bake", "kind": "bake", "minutes": 20, "celsius": 220, "may_wait": 180}`
+  puddings = bake_step("Bake", 20, 220, may_wait: 180)
   dishes = [
     dish("Pork", 20, [sear, roast]),
     dish("Potatoes", 20, [potatoes]),
     dish("Puddings", 10, [puddings]),
   ]
-  expect_output(menu_of(dishes), """
+  expect_output(menu_of(dishes, [range(4)]), """
     The old schedule starts at 14:56 and keeps every rule.
     The new schedule starts at 16:20 and keeps every rule.
     These sheets follow the new schedule. Serve at 18:00.
@@ -309,8 +307,9 @@ test "pork stays in while the oven is turned down, and shares it before and afte
 }
 
 test "potatoes that take a minute longer can't go in before the oven is ready" with scenarios {
-  dishes = [dish("Pork", 20, [sear, roast]), dish("Potatoes", 20, [potatoes.replace("50", "51")])]
-  expect_output(menu_of(dishes), """
+  slower = RecipeStep { ..potatoes, minutes: 51 }
+  dishes = [dish("Pork", 20, [sear, roast]), dish("Potatoes", 20, [slower])]
+  expect_output(menu_of(dishes, [range(4)]), """
     The old schedule starts at 15:29 and keeps every rule.
     The new schedule starts at 15:29 and keeps every rule.
     These sheets follow the new schedule. Serve at 18:00.
@@ -334,17 +333,17 @@ test "potatoes that take a minute longer can't go in before the oven is ready" w
 
 test "two dishes make one turn together" with scenarios {
   gratin = dish("Gratin", 20, [
-    `{"task": "Bake covered", "kind": "bake", "minutes": 30, "celsius": 180}`,
-    `{"task": "Bake uncovered", "kind": "bake", "minutes": 26, "celsius": 180, "stays_in": true}`,
-    `{"task": "Brown", "kind": "bake", "minutes": 4, "celsius": 220, "stays_in": true}`,
+    bake_step("Bake covered", 30, 180),
+    bake_step("Bake uncovered", 26, 180, stays_in: true),
+    bake_step("Brown", 4, 220, stays_in: true),
   ])
 
   ham = dish("Ham", 10, [
-    `{"task": "Bake", "kind": "bake", "minutes": 40, "celsius": 180}`,
-    `{"task": "Crisp", "kind": "bake", "minutes": 4, "celsius": 220, "stays_in": true, "may_wait": 90}`,
+    bake_step("Bake", 40, 180),
+    bake_step("Crisp", 4, 220, may_wait: 90, stays_in: true),
   ])
 
-  expect_output(menu_of([gratin, ham]), """
+  expect_output(menu_of([gratin, ham], [range(4)]), """
     The old schedule starts at 15:50 and keeps every rule.
     The new schedule starts at 16:44 and keeps every rule.
     These sheets follow the new schedule. Serve at 18:00.
@@ -368,44 +367,39 @@ test "two dishes make one turn together" with scenarios {
 }
 
 test "pork that doesn't stay in still can't be cooked in one oven" with scenarios {
-  with_menu(menu_of([dish("Pork", 20, [sear, roast.replace("true", "false")])]), () => {
+  pork = dish("Pork", 20, [sear, RecipeStep { ..roast, stays_in: false }])
+  with_menu(menu_of([pork], [range(4)]), () => {
     expect run_command("menu.json --effort 1").exit_code == 1
   })
 }
 
 test "a dish can't stay in after a bake that allows a wait" with scenarios {
-  expect_wrong_menu(
-    menu_of([dish("Pork", 20, [sear.replace("220", `220, "may_wait": 5`), roast])]),
+  source = """
+    \{"serve_at": "18:00", "cooks": ["Ana"],
+     "ovens": [\{"name": "Range", "trays": 4, "heats_per_minute": 10, "cools_per_minute": 4}],
+     "dishes": [\{"name": "Pork", "portions": 20, "portions_per_tray": 10, "recipe": [
+       \{"task": "Sear", "kind": "bake", "minutes": 20, "celsius": 220, "may_wait": 5},
+       \{"task": "Roast", "kind": "bake", "minutes": 60, "celsius": 180, "stays_in": true}]}]}
+    """
+
+  expect_wrong_file(
+    source,
     `"dishes[0].recipe": can only have stays_in on a bake that follows a bake with no wait`,
   )
 }
 
 test "or for a bake that's shorter than its turn" with scenarios {
+  pork = dish("Pork", 20, [sear, RecipeStep { ..roast, minutes: 9 }])
   expect_wrong_menu(
-    menu_of([dish("Pork", 20, [sear, roast.replace("60", "9")])]),
+    menu_of([pork], [range(4)]),
     "a batch of Pork has no oven that's both large enough and quick enough for its turns",
   )
 }
 
-// A menu for one cook, with a cupboard, and with an oven for two trays if anything is baked.
-fn menu_with_cupboard(trays: Int, dishes: [Text], celsius: Int = 70) -> Text {
-  range = `{"name": "Range", "trays": 2, "heats_per_minute": 10, "cools_per_minute": 4}`
-  ovens = if dishes.any(entry => entry.contains(`"bake"`)) { range } else { "" }
-  """
-    \{"serve_at": "18:00", "cooks": ["Ana"], "ovens": [{ovens}], "dishes": [{dishes.join(", ")}],
-      "cupboard": \{"name": "Hot box", "trays": {trays}, "celsius": {celsius},
-        "heats_per_minute": 2, "cools_per_minute": 1}}
-    """
-}
-
 test "the batch that fits in the cupboard is roasted first, and held" with scenarios {
-  dishes = [
-    dish("Potatoes", 30, [
-      `{"task": "Roast", "kind": "bake", "minutes": 45, "celsius": 200, "may_wait": 10, "may_hold": 60}`,
-    ]),
-  ]
+  dishes = [dish("Potatoes", 30, [bake_step("Roast", 45, 200, may_wait: 10, may_hold: 60)])]
 
-  expect_output(menu_with_cupboard(1, dishes), """
+  expect_output(menu_of(dishes, [range(2)], hot_box(1)), """
     The old schedule starts at 16:12 and keeps every rule.
     The new schedule starts at 16:12 and keeps every rule.
     These sheets follow the new schedule. Serve at 18:00.
@@ -432,17 +426,12 @@ test "the batch that fits in the cupboard is roasted first, and held" with scena
 
 test "an old schedule that holds a dish for too long is replaced" with scenarios {
   dishes = [
-    dish("Rolls", 20, [`{"task": "Bake", "kind": "bake", "minutes": 15, "celsius": 200}`]),
-    dish("Chicken", 20, [
-      `{"task": "Roast", "kind": "bake", "minutes": 50, "celsius": 200, "may_hold": 40}`,
-      `{"task": "Carve", "kind": "work", "minutes": 15}`,
-    ]),
-    dish("Potatoes", 20, [
-      `{"task": "Roast", "kind": "bake", "minutes": 40, "celsius": 200, "may_wait": 10, "may_hold": 60}`,
-    ]),
+    dish("Rolls", 20, [bake_step("Bake", 15, 200)]),
+    dish("Chicken", 20, [bake_step("Roast", 50, 200, may_hold: 40), work_step("Carve", 15)]),
+    dish("Potatoes", 20, [bake_step("Roast", 40, 200, may_wait: 10, may_hold: 60)]),
   ]
 
-  expect_output(menu_with_cupboard(2, dishes), """
+  expect_output(menu_of(dishes, [range(2)], hot_box(2)), """
     The old schedule starts at 15:57, but can't be used:
       Potatoes is held 65 min after "Roast", and may only be held 60.
     The new schedule starts at 15:57 and keeps every rule.
@@ -474,15 +463,11 @@ test "an old schedule that holds a dish for too long is replaced" with scenarios
 
 test "so is one that holds a dish without room" with scenarios {
   dishes = [
-    dish("Peppers", 10, [
-      `{"task": "Bake", "kind": "bake", "minutes": 30, "celsius": 180, "may_hold": 90}`,
-    ]),
-    dish("Lasagne", 20, [
-      `{"task": "Bake", "kind": "bake", "minutes": 45, "celsius": 180, "may_wait": 15, "may_hold": 90}`,
-    ]),
+    dish("Peppers", 10, [bake_step("Bake", 30, 180, may_hold: 90)]),
+    dish("Lasagne", 20, [bake_step("Bake", 45, 180, may_wait: 15, may_hold: 90)]),
   ]
 
-  expect_output(menu_with_cupboard(1, dishes), """
+  expect_output(menu_of(dishes, [range(2)], hot_box(1)), """
     The old schedule starts at 16:29, but can't be used:
       Lasagne has no room in the cupboard after "Bake".
     The new schedule starts at 16:29 and keeps every rule.
@@ -511,13 +496,11 @@ test "so is one that holds a dish without room" with scenarios {
 test "a minute more than may_wait is a hold, and heating the cupboard starts the kitchen"
     with scenarios {
   dishes = [
-    dish("Salad", 10, [`{"task": "Toss", "kind": "work", "minutes": 20}`]),
-    dish("Gravy", 10, [
-      `{"task": "Thicken", "kind": "work", "minutes": 10, "may_wait": 19, "may_hold": 60}`,
-    ]),
+    dish("Salad", 10, [work_step("Toss", 20)]),
+    dish("Gravy", 10, [work_step("Thicken", 10, may_wait: 19, may_hold: 60)]),
   ]
 
-  expect_output(menu_with_cupboard(4, dishes, celsius: 63), """
+  expect_output(menu_of(dishes, [], Cupboard { ..hot_box(4), celsius: 63 }), """
     The old schedule starts at 17:18 and keeps every rule.
     The new schedule starts at 17:18 and keeps every rule.
     These sheets follow the new schedule. Serve at 18:00.
@@ -537,15 +520,11 @@ test "a minute more than may_wait is a hold, and heating the cupboard starts the
 
 test "nothing is held if the kitchen can start later without" with scenarios {
   dishes = [
-    dish("Salad", 10, [
-      `{"task": "Toss", "kind": "work", "minutes": 20, "may_wait": 10, "may_hold": 30}`,
-    ]),
-    dish("Gravy", 10, [
-      `{"task": "Thicken", "kind": "work", "minutes": 10, "may_wait": 5, "may_hold": 60}`,
-    ]),
+    dish("Salad", 10, [work_step("Toss", 20, may_wait: 10, may_hold: 30)]),
+    dish("Gravy", 10, [work_step("Thicken", 10, may_wait: 5, may_hold: 60)]),
   ]
 
-  expect_output(menu_with_cupboard(4, dishes), """
+  expect_output(menu_of(dishes, [], hot_box(4)), """
     The old schedule starts at 17:15 and keeps every rule.
     The new schedule starts at 17:30 and keeps every rule.
     These sheets follow the new schedule. Serve at 18:00.
@@ -561,25 +540,17 @@ test "nothing is held if the kitchen can start later without" with scenarios {
 }
 
 // The dumplings can't wait, so the stew has to be held for 25 minutes, and then for 15.
-fn stew_held_twice() -> Text {
+fn stew_held_twice(first_step: RecipeStep) -> Menu {
   dishes = [
-    dish("Dumplings", 20, [
-      `{"task": "Mix", "kind": "work", "minutes": 20}`,
-      `{"task": "Chill", "kind": "rest", "minutes": 90}`,
-      `{"task": "Shape", "kind": "work", "minutes": 15}`,
-    ]),
-    dish("Stew", 30, [
-      `{"task": "Brown", "kind": "work", "minutes": 10, "may_hold": 40}`,
-      `{"task": "Simmer", "kind": "rest", "minutes": 75}`,
-      `{"task": "Thicken", "kind": "work", "minutes": 10, "may_hold": 15}`,
-    ]),
+    dish("Dumplings", 20, [work_step("Mix", 20), rest_step("Chill", 90), work_step("Shape", 15)]),
+    dish("Stew", 30, [first_step, rest_step("Simmer", 75), work_step("Thicken", 10, may_hold: 15)]),
   ]
 
-  menu_with_cupboard(3, dishes)
+  menu_of(dishes, [], hot_box(3))
 }
 
 test "a cupboard that's empty for long enough is switched off" with scenarios {
-  expect_output(stew_held_twice(), """
+  expect_output(stew_held_twice(work_step("Brown", 10, may_hold: 40)), """
     The old schedule starts at 15:30 and keeps every rule.
     The new schedule starts at 15:30 and keeps every rule.
     These sheets follow the new schedule. Serve at 18:00.
@@ -609,7 +580,7 @@ test "a cupboard that's empty for long enough is switched off" with scenarios {
 
 test "a stew that would be held for too long in all gets no sheets" with scenarios {
   limit = each(30, 39)
-  with_menu(stew_held_twice().replace(`"may_hold": 40`, "\"may_hold\": {limit}"), () => {
+  with_menu(stew_held_twice(work_step("Brown", 10, may_hold: limit)), () => {
     run = run_command("menu.json --effort 1")
     expect run.exit_code == 1 and not run.stdout.contains("==") and run.stdout.starts_with("""
       The old schedule starts at 15:30, but can't be used:
@@ -620,26 +591,21 @@ test "a stew that would be held for too long in all gets no sheets" with scenari
 }
 
 // These dumplings can wait once they're mixed, and this cupboard is quick to heat.
-fn stew_that_may_wait(minutes: Int) -> Text {
+fn stew_with_patient_dumplings(first_step: RecipeStep) -> Menu {
   dishes = [
     dish("Dumplings", 20, [
-      `{"task": "Mix", "kind": "work", "minutes": 20, "may_wait": 15}`,
-      `{"task": "Chill", "kind": "rest", "minutes": 80}`,
-      `{"task": "Shape", "kind": "work", "minutes": 15}`,
+      work_step("Mix", 20, may_wait: 15),
+      rest_step("Chill", 80),
+      work_step("Shape", 15),
     ]),
-    dish("Stew", 30, [
-      `{"task": "Brown", "kind": "work", "minutes": 10, "may_hold": 29, "may_wait": `
-        + "{minutes}}",
-      `{"task": "Simmer", "kind": "rest", "minutes": 75}`,
-      `{"task": "Thicken", "kind": "work", "minutes": 10, "may_hold": 15}`,
-    ]),
+    dish("Stew", 30, [first_step, rest_step("Simmer", 75), work_step("Thicken", 10, may_hold: 15)]),
   ]
 
-  menu_with_cupboard(3, dishes).replace(`"heats_per_minute": 2`, `"heats_per_minute": 10`)
+  menu_of(dishes, [], Cupboard { ..hot_box(3), heats_per_minute: 10 })
 }
 
 test "an old schedule whose holds add up to too much is replaced" with scenarios {
-  expect_output(stew_that_may_wait(0), """
+  expect_output(stew_with_patient_dumplings(work_step("Brown", 10, may_hold: 29)), """
     The old schedule starts at 15:55, but can't be used:
       Stew is held 30 min in all, and may only be held 29.
     The new schedule starts at 15:50 and keeps every rule.
@@ -665,7 +631,8 @@ test "an old schedule whose holds add up to too much is replaced" with scenarios
 }
 
 test "a wait outside the cupboard isn't added to the holds" with scenarios {
-  expect_output(stew_that_may_wait(15), """
+  brown = work_step("Brown", 10, may_wait: 15, may_hold: 29)
+  expect_output(stew_with_patient_dumplings(brown), """
     The old schedule starts at 15:55 and keeps every rule.
     The new schedule starts at 15:55 and keeps every rule.
     These sheets follow the new schedule. Serve at 18:00.
@@ -690,56 +657,61 @@ test "a wait outside the cupboard isn't added to the holds" with scenarios {
 }
 
 test "without a cupboard, may_hold changes nothing" with scenarios {
-  source = supper.utf8_lossy().replace(`"task"`, `"may_hold": 500, "task"`)
-  expect_output(source, supper_sheets.utf8_lossy())
+  var dinner = menu.read(supper)
+  for edit course in dinner.dishes {
+    for edit step in course.recipe { step.may_hold = 500 }
+  }
+
+  expect_output(dinner, supper_sheets.utf8_lossy())
 }
 
 test "a dish can't be held before it stays in" with scenarios {
-  expect_wrong_menu(
-    menu_with_cupboard(4, [dish("Pork", 20, [sear.replace("220", `220, "may_hold": 30`), roast])]),
+  source = """
+    \{"serve_at": "18:00", "cooks": ["Ana"],
+     "ovens": [\{"name": "Range", "trays": 2, "heats_per_minute": 10, "cools_per_minute": 4}],
+     "cupboard": \{"name": "Hot box", "trays": 4, "heats_per_minute": 2, "cools_per_minute": 1,
+       "celsius": 70},
+     "dishes": [\{"name": "Pork", "portions": 20, "portions_per_tray": 10, "recipe": [
+       \{"task": "Sear", "kind": "bake", "minutes": 20, "celsius": 220, "may_hold": 30},
+       \{"task": "Roast", "kind": "bake", "minutes": 60, "celsius": 180, "stays_in": true}]}]}
+    """
+
+  expect_wrong_file(
+    source,
     `"dishes[0].recipe": can't have may_hold on a bake whose next step has stays_in`,
   )
 }
 
 test "a cupboard that's too cool to be safe is refused" with scenarios {
-  held = `{"task": "Roast", "kind": "bake", "minutes": 45, "celsius": 200, "may_hold": 60}`
-  expect_wrong_menu(
-    menu_with_cupboard(4, [dish("Potatoes", 20, [held])], celsius: 62),
-    `"cupboard.celsius": must be 63 to 65535`,
-  )
-}
-
-const hot_box = `"celsius": 70, "heats_per_minute": 2`
-
-// A menu for one cook, with an oven and a cupboard for two trays each.
-fn menu_with_saving(min_saving: Int?, dishes: [Text], cupboard: Str = hot_box) -> Text {
-  field = if min_saving is some(minutes) { ", \"min_saving\": {minutes}" } else { "" }
-  """
+  source = """
     \{"serve_at": "18:00", "cooks": ["Ana"],
-      "ovens": [\{"name": "Range", "trays": 2, "heats_per_minute": 10, "cools_per_minute": 10}],
-      "cupboard": \{"name": "Hot box", "trays": 2, "cools_per_minute": 1, {cupboard}{field}},
-      "dishes": [{dishes.join(", ")}]}
+     "ovens": [\{"name": "Range", "trays": 2, "heats_per_minute": 10, "cools_per_minute": 4}],
+     "cupboard": \{"name": "Hot box", "trays": 4, "heats_per_minute": 2, "cools_per_minute": 1,
+       "celsius": 62},
+     "dishes": [\{"name": "Potatoes", "portions": 20, "portions_per_tray": 10, "recipe": [
+       \{"task": "Roast", "kind": "bake", "minutes": 45, "celsius": 200, "may_hold": 60}]}]}
     """
+
+  expect_wrong_file(source, `"cupboard.celsius": must be 63 to 65535`)
 }
 
-fn roast_potatoes() -> Text {
-  dish("Potatoes", 20, [
-    `{"task": "Roast", "kind": "bake", "minutes": 40, "celsius": 200, "may_hold": 60}`,
-  ])
+const quick_range = range(2, cools_per_minute: 10)
+
+fn sparing_hot_box(min_saving: Count) -> Cupboard { Cupboard { ..hot_box(2), min_saving } }
+
+fn roast_potatoes() -> Dish {
+  dish("Potatoes", 20, [bake_step("Roast", 40, 200, may_hold: 60)])
 }
 
-fn crumble(mixing_minutes: Int) -> Text {
-  dish("Crumble", 10, [
-    "\{\"task\": \"Mix\", \"kind\": \"work\", \"minutes\": {mixing_minutes}}",
-    `{"task": "Bake", "kind": "bake", "minutes": 30, "celsius": 180, "may_wait": 60}`,
-  ])
+fn crumble(mixing_minutes: Amount) -> Dish {
+  dish("Crumble", 10, [work_step("Mix", mixing_minutes), bake_step("Bake", 30, 180, may_wait: 60)])
 }
 
 // The second cupboard is so slow to warm that switching it on would start the kitchen.
 test "the cupboard stays off if holding would save less than min_saving" with scenarios {
-  (min_saving, cupboard, saved) =
-    each((8, hot_box, 7), (7, `"celsius": 82, "heats_per_minute": 1`, 3))
-  expect_output(menu_with_saving(min_saving, [roast_potatoes(), crumble(25)], cupboard), """
+  slow = Cupboard { ..sparing_hot_box(7), celsius: 82, heats_per_minute: 1 }
+  (cupboard, saved) = each((sparing_hot_box(8), 7), (slow, 3))
+  expect_output(menu_of([roast_potatoes(), crumble(25)], [quick_range], cupboard), """
     The old schedule starts at 16:23 and keeps every rule.
     The new schedule starts at 16:23 and keeps every rule.
     Holding food would save only {saved} min, so the cupboard stays off.
@@ -764,7 +736,7 @@ test "the cupboard stays off if holding would save less than min_saving" with sc
 }
 
 test "food is held if that saves just min_saving" with scenarios {
-  expect_output(menu_with_saving(7, [roast_potatoes(), crumble(25)]), """
+  expect_output(menu_of([roast_potatoes(), crumble(25)], [quick_range], sparing_hot_box(7)), """
     The old schedule starts at 16:23 and keeps every rule.
     The new schedule starts at 16:30 and keeps every rule.
     These sheets follow the new schedule. Serve at 18:00.
@@ -794,11 +766,11 @@ test "the schedule that holds nothing needn't be the old one" with scenarios {
   dishes = [
     roast_potatoes(),
     crumble(25),
-    dish("Gravy", 10, [`{"task": "Thicken", "kind": "work", "minutes": 10, "may_wait": 12}`]),
-    dish("Salad", 10, [`{"task": "Dress", "kind": "work", "minutes": 10}`]),
+    dish("Gravy", 10, [work_step("Thicken", 10, may_wait: 12)]),
+    dish("Salad", 10, [work_step("Dress", 10)]),
   ]
 
-  expect_output(menu_with_saving(15, dishes), """
+  expect_output(menu_of(dishes, [quick_range], sparing_hot_box(15)), """
     The old schedule starts at 16:23, but can't be used:
       Salad waits 10 min after "Dress", and may only wait 0.
     The new schedule starts at 16:23 and keeps every rule.
@@ -826,8 +798,8 @@ test "the schedule that holds nothing needn't be the old one" with scenarios {
 }
 
 test "food is held if there's no other way, whatever min_saving is" with scenarios {
-  souffle = dish("Souffle", 10, [`{"task": "Bake", "kind": "bake", "minutes": 20, "celsius": 180}`])
-  expect_output(menu_with_saving(65_535, [roast_potatoes(), souffle]), """
+  souffle = dish("Souffle", 10, [bake_step("Bake", 20, 180)])
+  expect_output(menu_of([roast_potatoes(), souffle], [quick_range], sparing_hot_box(65_535)), """
     The old schedule starts at 16:42, but can't be used:
       Souffle waits 42 min after "Bake", and may only wait 0.
     The new schedule starts at 16:40 and keeps every rule.
@@ -855,7 +827,7 @@ test "food is held if there's no other way, whatever min_saving is" with scenari
 }
 
 test "there's no line about the saving if holding saves nothing" with scenarios {
-  expect_output(menu_with_saving(15, [roast_potatoes(), crumble(10)]), """
+  expect_output(menu_of([roast_potatoes(), crumble(10)], [quick_range], sparing_hot_box(15)), """
     The old schedule starts at 16:32 and keeps every rule.
     The new schedule starts at 16:32 and keeps every rule.
     These sheets follow the new schedule. Serve at 18:00.
@@ -879,7 +851,7 @@ test "there's no line about the saving if holding saves nothing" with scenarios 
 }
 
 test "without min_saving, food is held to save a minute" with scenarios {
-  expect_output(menu_with_saving(none, [roast_potatoes(), crumble(19)]), """
+  expect_output(menu_of([roast_potatoes(), crumble(19)], [quick_range], hot_box(2)), """
     The old schedule starts at 16:29 and keeps every rule.
     The new schedule starts at 16:30 and keeps every rule.
     These sheets follow the new schedule. Serve at 18:00.
@@ -906,15 +878,21 @@ test "without min_saving, food is held to save a minute" with scenarios {
 }
 
 test "a min_saving of 0 is refused" with scenarios {
-  expect_wrong_menu(
-    menu_with_saving(0, [roast_potatoes(), crumble(25)]),
-    `"cupboard.min_saving": must be 1 to 65535`,
-  )
+  source = """
+    \{"serve_at": "18:00", "cooks": ["Ana"],
+     "ovens": [\{"name": "Range", "trays": 2, "heats_per_minute": 10, "cools_per_minute": 10}],
+     "cupboard": \{"name": "Hot box", "trays": 2, "heats_per_minute": 2, "cools_per_minute": 1,
+       "celsius": 70, "min_saving": 0},
+     "dishes": [\{"name": "Potatoes", "portions": 20, "portions_per_tray": 10, "recipe": [
+       \{"task": "Roast", "kind": "bake", "minutes": 40, "celsius": 200, "may_hold": 60}]}]}
+    """
+
+  expect_wrong_file(source, `"cupboard.min_saving": must be 1 to 65535`)
 }
 
 // With the crumble first on the menu, the old planner bakes it last, and so the potatoes are held.
 test "food is held if a valid old schedule would otherwise start later" with scenarios {
-  with_menu(menu_with_saving(8, [crumble(25), roast_potatoes()]), () => {
+  with_menu(menu_of([crumble(25), roast_potatoes()], [quick_range], sparing_hot_box(8)), () => {
     run = run_command("menu.json --effort 1")
     expect run.exit_code == 0 and run.stdout.contains("Hold until 18:00")
     expect run.stdout.starts_with("""
@@ -925,27 +903,22 @@ test "food is held if a valid old schedule would otherwise start later" with sce
   })
 }
 
-// A menu for one cook, with a big oven and a quicker small one.
-fn menu_with_two_ovens(big: Int, small: Int, dishes: [Text]) -> Text {
-  """
-    \{"serve_at": "18:00", "cooks": ["Ana"], "dishes": [{dishes.join(", ")}], "ovens": [
-      \{"name": "Big oven", "trays": {big}, "heats_per_minute": 10, "cools_per_minute": 4},
-      \{"name": "Small oven", "trays": {small}, "heats_per_minute": 15, "cools_per_minute": 5}]}
-    """
+// The small one is quicker.
+fn two_ovens(big: Count, small: Count) -> List<Oven> {
+  [
+    Oven { name: "Big oven", trays: big, heats_per_minute: 10, cools_per_minute: 4 },
+    Oven { name: "Small oven", trays: small, heats_per_minute: 15, cools_per_minute: 5 },
+  ]
 }
 
-fn with_max_trays(trays: Int, entry: Str) -> Text {
-  entry.replace(`"recipe"`, "\"max_trays\": {trays}, \"recipe\"")
-}
-
-const bake_pie = `{"task": "Bake", "kind": "bake", "minutes": 40, "celsius": 200}`
+const bake_pie = bake_step("Bake", 40, 200)
 
 test "max_trays splits a dish so that the small oven can take some of it" with scenarios {
   dishes = [
-    dish("Gratin", 30, [bake_pie.replace("40", "45")]),
-    with_max_trays(3, dish("Pie", 50, [bake_pie])),
+    dish("Gratin", 30, [bake_step("Bake", 45, 200)]),
+    dish("Pie", 50, [bake_pie], max_trays: 3),
   ]
-  expect_output(menu_with_two_ovens(6, 2, dishes), """
+  expect_output(menu_of(dishes, two_ovens(6, 2)), """
     The old schedule starts at 16:17, but can't be used:
       Pie (1 of 2) waits 45 min after "Bake", and may only wait 0.
     The new schedule starts at 16:57 and keeps every rule.
@@ -973,12 +946,12 @@ test "max_trays splits a dish so that the small oven can take some of it" with s
 
 test "or so that it fits the oven that's quick enough for its turn" with scenarios {
   beef = dish("Beef", 30, [
-    `{"task": "Season", "kind": "work", "minutes": 10, "minutes_per_tray": 5}`,
-    `{"task": "Sear", "kind": "bake", "minutes": 15, "celsius": 220}`,
-    `{"task": "Roast", "kind": "bake", "minutes": 8, "celsius": 180, "may_wait": 30, "stays_in": true}`,
+    RecipeStep { ..work_step("Season", 10), minutes_per_tray: 5 },
+    bake_step("Sear", 15, 220),
+    bake_step("Roast", 8, 180, may_wait: 30, stays_in: true),
   ])
 
-  expect_output(menu_with_two_ovens(4, 2, [with_max_trays(2, beef)]), """
+  expect_output(menu_of([Dish { ..beef, max_trays: 2 }], two_ovens(4, 2)), """
     The old schedule starts at 16:57, but can't be used:
       "Roast" for Beef (1 of 2) is over before its oven has changed temperature.
       "Roast" for Beef (2 of 2) doesn't stay in from the bake before it.
@@ -1009,58 +982,59 @@ test "or so that it fits the oven that's quick enough for its turn" with scenari
 }
 
 test "a dish is still split for the largest oven if its max_trays is larger" with scenarios {
-  expect_output(
-    menu_with_two_ovens(3, 2, [with_max_trays(65_535, dish("Pie", 50, [bake_pie]))]),
-    """
-      The old schedule starts at 17:02 and keeps every rule.
-      The new schedule starts at 17:02 and keeps every rule.
-      These sheets follow the new schedule. Serve at 18:00.
+  pie = dish("Pie", 50, [bake_pie], max_trays: 65_535)
+  expect_output(menu_of([pie], two_ovens(3, 2)), """
+    The old schedule starts at 17:02 and keeps every rule.
+    The new schedule starts at 17:02 and keeps every rule.
+    These sheets follow the new schedule. Serve at 18:00.
 
-      == Cook: Ana ==
-      Nothing to do.
+    == Cook: Ana ==
+    Nothing to do.
 
-      == Oven: Big oven, room for 3 trays ==
-      17:02  On   200 °C                 Ready at 17:20
-      17:20  In   Pie (1 of 2)  3 trays  Bake until 18:00
-      18:00  Out  Pie (1 of 2)  3 trays
-      18:00  Off
+    == Oven: Big oven, room for 3 trays ==
+    17:02  On   200 °C                 Ready at 17:20
+    17:20  In   Pie (1 of 2)  3 trays  Bake until 18:00
+    18:00  Out  Pie (1 of 2)  3 trays
+    18:00  Off
 
-      == Oven: Small oven, room for 2 trays ==
-      17:08  On   200 °C                 Ready at 17:20
-      17:20  In   Pie (2 of 2)  2 trays  Bake until 18:00
-      18:00  Out  Pie (2 of 2)  2 trays
-      18:00  Off
+    == Oven: Small oven, room for 2 trays ==
+    17:08  On   200 °C                 Ready at 17:20
+    17:20  In   Pie (2 of 2)  2 trays  Bake until 18:00
+    18:00  Out  Pie (2 of 2)  2 trays
+    18:00  Off
 
-      """,
-  )
+    """)
 }
 
 test "max_trays wins back the sheets that a larger oven cost" with scenarios {
-  pies = ["A", "B", "C", "D"].map(name => dish(name, 50, [
-    bake_pie.replace("200", `200, "may_wait": 80`),
-  ]))
-  (source, exit_code) = each(
-    (menu_with_two_ovens(4, 3, pies), 0),
-    (menu_with_two_ovens(5, 3, pies), 1),
-    (menu_with_two_ovens(5, 3, pies.map(pie => with_max_trays(3, pie))), 0),
+  bake = RecipeStep { ..bake_pie, may_wait: 80 }
+  pies = ["A", "B", "C", "D"].map(name => dish(name, 50, [bake]))
+  (dinner, exit_code) = each(
+    (menu_of(pies, two_ovens(4, 3)), 0),
+    (menu_of(pies, two_ovens(5, 3)), 1),
+    (menu_of(pies.map(pie => Dish { ..pie, max_trays: 3 }), two_ovens(5, 3)), 0),
   )
 
-  with_menu(source, () => {
+  with_menu(dinner, () => {
     expect run_command("menu.json --effort 1").exit_code == exit_code
   })
 }
 
 test "max_trays is refused on a dish with no bake" with scenarios {
-  salad = dish("Salad", 40, [`{"task": "Toss", "kind": "work", "minutes": 10, "may_wait": 60}`])
-  expect_wrong_menu(
-    menu_of([with_max_trays(2, salad)]),
-    `"dishes[0]": can only have max_trays if it has a bake`,
-  )
+  source = """
+    \{"serve_at": "18:00", "cooks": ["Ana"],
+     "ovens": [\{"name": "Range", "trays": 4, "heats_per_minute": 10, "cools_per_minute": 4}],
+     "dishes": [
+      \{"name": "Salad", "portions": 40, "portions_per_tray": 10, "max_trays": 2,
+        "recipe": [\{"task": "Toss", "kind": "work", "minutes": 10, "may_wait": 60}]}]}
+    """
+
+  expect_wrong_file(source, `"dishes[0]": can only have max_trays if it has a bake`)
 }
 
 test "the limit on a dish's batches goes by max_trays" with scenarios {
   expect_wrong_menu(
-    menu_of([with_max_trays(1, dish("Rolls", 1010, [bake_pie]))]),
+    menu_of([dish("Rolls", 1010, [bake_pie], max_trays: 1)], [range(4)]),
     `"Rolls" needs 101 batches, and the most allowed is 100`,
   )
 }

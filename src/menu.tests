@@ -12,11 +12,21 @@ fn complaint(piece: Str, replacement: Str) -> Text {
   "accepted"
 }
 
-test "a menu is read, and a step may not wait unless it says so" {
+test "a menu is read, and a step may not wait, be held or stay in unless it says so" {
   menu = read(sample())
   expect menu.serving_minute() == 18 * 60 + 30
-  expect menu.dishes[0].recipe
-    == [RecipeStep { task: "Bake", kind: :bake, minutes: 30, celsius: 180, may_wait: 0 }]
+  expect menu.dishes[0].recipe == [
+    RecipeStep {
+      task: "Bake",
+      kind: :bake,
+      minutes: 30,
+      minutes_per_tray: 0,
+      celsius: 180,
+      may_wait: 0,
+      may_hold: 0,
+      stays_in: false,
+    },
+  ]
 }
 
 test "serving time is on the 24-hour clock" {
@@ -118,11 +128,11 @@ test "a batch that max_trays makes too brief for its turn is refused" {
   expect complaint("{bake}]", "{bake}, {by_the_tray}], \"max_trays\": 1") == no_oven
 }
 
-const hot_box =
+const cupboard =
   `{"name": "Box", "trays": 6, "celsius": 63, "heats_per_minute": 2, "cools_per_minute": 1}`
 
 fn complaint_about_cupboard(piece: Str, replacement: Str) -> Text {
-  complaint(`"dishes"`, "\"cupboard\": {hot_box.replace(piece, replacement)}, \"dishes\"")
+  complaint(`"dishes"`, "\"cupboard\": {cupboard.replace(piece, replacement)}, \"dishes\"")
 }
 
 test "a cupboard has an oven's fields, and a temperature that's safe for food" {
