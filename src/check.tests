@@ -16,7 +16,7 @@ test "a dish is ready by serving time, and no sooner than it may wait" {
   expect faults_at(salad, [-16]) == [:waits_too_long(0)]
 }
 
-test "the same holds between two steps" {
+test "a step is over by the next one, and no sooner than its dish may wait" {
   jelly = [first(work("Jelly", 10, may_wait: 5)), rest("Jelly", 20)]
   expect faults_at(jelly, [-29, -20]) == [:unfinished(0)]
   expect faults_at(jelly, [each(-30, -35), -20]).is_empty()

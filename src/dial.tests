@@ -53,7 +53,7 @@ fn cupboard_hours(simmer: Length, cupboard: Cupboard) -> List<(Int, Int)> {
   cupboard_settings(valid, cupboard).map(setting => (setting.from, setting.until))
 }
 
-test "the cupboard is switched off too, for an hour or more in which it can go cold" {
+test "the cupboard is switched off for an hour or more in which it can go cold" {
   expect cupboard_hours(74, hot_box(1)) == [(-129, 0)]
   expect cupboard_hours(75, hot_box(1)) == [(-130, -95), (-35, 0)]
 

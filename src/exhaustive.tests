@@ -35,7 +35,7 @@ test "there's no answer if nothing is valid, nothing is better, or the drafts ru
   expect latest_schedule(job, none, 1) is none
 }
 
-test "whenever it's stopped, its answer keeps every rule and beats the start that it was given" (
+test "whenever the search is stopped, its answer keeps every rule and beats the given start" (
   sketch: JobSketch,
   lead: u8?,
   max_drafts: u8,

@@ -41,7 +41,7 @@ test "a dish may be split in any way that makes its portions and fits an oven" {
   expect mismatch(lunch(), lunch_steps([3])) == :off_recipe("Pie")
 }
 
-test "but no batch may have more trays than its dish's max_trays" {
+test "no batch may have more trays than its dish's max_trays" {
   var limited = lunch()
   limited.dishes[0].max_trays = 1
   expect mismatch(limited, lunch_steps([1, 1, 1])) is none

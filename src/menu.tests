@@ -93,7 +93,7 @@ test "one oven has to be both large enough for a batch and quick enough for its 
 }
 
 // Only the other oven is quick enough to turn up, and only the big one to turn down.
-test "that's one oven for all of its turns, even if it comes out between them" {
+test "one oven has to make all of a batch's turns, even if it comes out between them" {
   up = brown.replace(`"minutes": 4`, `"minutes": 3`)
   down = brown.replace("220", "160")
   other = `{"name": "Other", "trays": 4, "heats_per_minute": 14, "cools_per_minute": 4}`
@@ -104,7 +104,7 @@ test "that's one oven for all of its turns, even if it comes out between them" {
   ) fails MenuError.turns_too_fast("Pie")
 }
 
-test "that goes for both sizes of batch" {
+test "both sizes of batch in an uneven split need an oven for their turns" {
   by_the_tray = brown.replace(`"minutes": 4`, `"minutes": 0, "minutes_per_tray": 1`)
   expect complaint_about_turn(8, by_the_tray, other_trays: 2, other_heats: 14) == "accepted"
   expect complaint_about_turn(7, by_the_tray, other_trays: 2, other_heats: 14) == no_oven
@@ -145,7 +145,7 @@ test "a cupboard has an oven's fields, and a temperature that's safe for food" {
     .contains("isn't allowed here")
 }
 
-test "its min_saving is a whole number of minutes from 1 to 65,535" {
+test "a cupboard's min_saving is a whole number of minutes from 1 to 65,535" {
   expect complaint_about_cupboard("63", "63, \"min_saving\": {each("1", "65535")}") == "accepted"
 
   wrong = each("0", "-1", "65536", "7.5", "1e30", "99999999999999999999", `"7"`)
@@ -153,7 +153,7 @@ test "its min_saving is a whole number of minutes from 1 to 65,535" {
     .contains("cupboard.min_saving")
 }
 
-test "it can't have an oven's name, though it may have a cook's or a dish's" {
+test "a cupboard can't have an oven's name, though it may have a cook's or a dish's" {
   expect complaint_about_cupboard("Box", each("Big", " BIG ", "B\u{ad}ig"))
     .ends_with("is used twice")
   expect complaint_about_cupboard("Box", each("Ana", "Pie")) == "accepted"

@@ -66,7 +66,9 @@ test "a menu is refused exactly when the old planner would make over 100 batches
 }
 
 // Each recipe has one step, so the old planner's steps count its batches.
-test "or over 200 in all, however they're made up" (seed: u64) {
+test "a menu is refused exactly when the old planner would make over 200 batches in all" (
+  seed: u64,
+) {
   var rng = random.new(seed), lunch = pie_menu()
   pie = lunch.dishes.remove(0)
   lunch.ovens.push(Oven { ..lunch.ovens[0], name: "Other", trays: rng.between(1, 5) })

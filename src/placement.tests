@@ -53,17 +53,17 @@ test "a dish that stays in is booked as a whole, whichever of its bakes has its 
   expect starts_for(steps, [2, 0, 1]) == [-94, -80, -60]
 }
 
-test "it moves earlier to make its turn with another dish" {
+test "a dish that stays in moves earlier to make its turn with another dish" {
   steps = pork() + staying_in("Lamb", [(10, 220), (30, 180)], may_wait: 99)
   expect starts_for(steps, [1, 0, 3, 2]) == [-80, -60, -70, -60]
 }
 
-test "it moves earlier as a whole, so that it doesn't wait for the oven" {
+test "a dish that stays in moves earlier as a whole, so that it doesn't wait for the oven" {
   steps = [work("Salad", 100), first(work("Pork", 10))] + pork(may_wait: 99)
   expect starts_for(steps, [0, 3, 2, 1]) == [-100, -110, -100, -80]
 }
 
-test "it only goes in an oven that's quick enough for its turn" {
+test "a dish that stays in only goes in an oven that's quick enough for its turn" {
   slow = Oven { ..big_oven(), cools_per_minute: 1 }
   job = Job { ..job_of(staying_in("Ham", [(20, 220), (8, 180)])), ovens: [slow, big_oven()] }
   var placer = Placer.new(job)
@@ -87,7 +87,7 @@ test "a dish is held between two steps, for no longer than the order allows" {
   expect stew_starts([], Map.of_pairs([(1, 5)])) == [-60, -45]
 }
 
-test "its next step is moved earlier, so that it's out before the cupboard is full" {
+test "a held dish's next step is moved earlier, so that it's out before the cupboard is full" {
   pies = [bake("Pie", 30, 180, 4), holding(bake("Tart", 10, 180), 60)]
   expect stew_starts(pies) == [-60, -30]
 }

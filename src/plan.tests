@@ -27,7 +27,7 @@ test "heating the oven counts toward the start" {
   expect choose(job, slots_at(job, [-45, -10]), slots_at(job, [-10, -40]))?.source == :old_planner
 }
 
-test "so does heating the cupboard, if anything is held" {
+test "heating the cupboard counts toward the start, if anything is held" {
   job = job_with_cupboard(1, [holding(work("Soup", 10), 60), work("Salad", 20, may_wait: 60)])
 
   // The new one's first step is later, but its cupboard goes on at -45.

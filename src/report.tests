@@ -26,7 +26,7 @@ test "each fault has a line" {
     """
 }
 
-test "so does each fault of a dish that stays in" {
+test "each fault of a dish that stays in has a line" {
   job = job_of(staying_in("Pork", [(20, 220), (7, 180), (10, 180)]))
   expect verdict("It", job, slots_at(job, [-38, -18, -10]), six) == """
     It starts at 17:02, but can't be used:

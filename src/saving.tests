@@ -38,7 +38,7 @@ test "nothing is given up if the schedule that holds nothing starts as late, or 
   expect weighed(1, clashing, (-50, -10), [(-30, -45)]) == ((-30, -45), 0)
 }
 
-test "or if no valid schedule was found that holds food" {
+test "nothing is given up if no valid schedule was found that holds food" {
   expect weighed(1, clashing, clashing, [(-30, -90)]) == ((-30, -90), 0)
 }
 

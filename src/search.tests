@@ -3,7 +3,7 @@ import ./samples {
   JobSketch, bake, big_oven, first, holding, hot_box, is_about_waiting, job_of, job_with_cupboard,
   keep_in_if_baked, pork, rest, slots_at, staying_in, work,
 }
-import ./schedule { Need, Place, Step }
+import ./schedule { Minute, Need, Place, Step }
 
 // Searches from an old schedule that has everything at once.
 fn search(job: Job) -> List<Slot> {
@@ -103,16 +103,18 @@ fn best_merit(job: Job, edit slots: [Slot], count: Size) -> (Int, Int, Int)? {
 }
 
 // The search doesn't promise the best schedule, so these jobs are fixed and not generated.
-test "on 300 tiny jobs, it starts as late as trying every schedule does" {
+test "300 tiny jobs start as late as trying every schedule allows" {
   set_time_limit(120s)
   var rng = random.new(u64(each(0..300)))
   expect_best_start(tiny_job(edit rng, [:hands, :hands, :heat(30), :heat(30), :heat(40), :nothing]))
 }
 
-test "and on 600 whose bakes stay in wherever the big oven is quick enough" {
+test "600 tiny jobs whose bakes stay in start as late as trying every schedule allows" {
   set_time_limit(120s)
   var rng = random.new(u64(each(0..600)))
   var job = tiny_job(edit rng, [:hands, :heat(30), :heat(30), :heat(45), :heat(45), :heat(50)])
+
+  // A bake stays in wherever the big oven is quick enough.
   for at in 1..job.steps.size {
     var changed = copy job
     keep_in_if_baked(edit changed.steps, at)
@@ -134,14 +136,14 @@ fn tiny_job_with_cupboard(edit rng: Rng) -> Job {
   job
 }
 
-test "and on 600 with a cupboard, where it also holds and waits as little" {
+test "600 tiny jobs with a cupboard get the best start, holds and waits of every schedule" {
   set_time_limit(120s)
   var rng = random.new(u64(each(0..600)))
   expect_best_start(tiny_job_with_cupboard(edit rng))
 }
 
 // The dumplings take the cook now and then, and the stew has to be held while they do.
-test "and on 300 in which a dish may be held after each of its steps" {
+test "300 stews that may be held after each step get the best start, holds and waits" {
   set_time_limit(120s)
   var rng = random.new(u64(each(0..300))), steps = List<Step>()
   for at in 0..5 {
@@ -211,7 +213,7 @@ fn scheduled_job(edit rng: Rng) -> (Job, List<Slot>) {
   (job, slots)
 }
 
-test "on 1,000 small jobs made from a valid schedule, it finds one that starts no earlier" {
+test "1,000 small jobs made from a valid schedule each get one that starts no earlier" {
   set_time_limit(120s)
   var rng = random.new(u64(each(0..1000)))
   (job, known) = scheduled_job(edit rng)
@@ -220,7 +222,7 @@ test "on 1,000 small jobs made from a valid schedule, it finds one that starts n
   expect job.kitchen_start(found) >= job.kitchen_start(known)
 }
 
-test "and on 1,000 more, whose batches have no minute of holding to spare in all" {
+test "1,000 small jobs with no minute of holding to spare each start as late as their known schedule" {
   set_time_limit(120s)
   var rng = random.new(u64(each(0..1000)))
   (unheld, known) = scheduled_job(edit rng)
@@ -238,20 +240,6 @@ test "and on 1,000 more, whose batches have no minute of holding to spare in all
   expect job.kitchen_start(found) >= job.kitchen_start(known)
 }
 
-// Neither can wait for long, so each has to be in the oven for the other's turn.
-test "two dishes share a turn, even in a job that's too large to go through" {
-  lamb = staying_in("Lamb", [(10, 220), (50, 180)], may_wait: 10)
-  jellies = List.filled_by(each(0, max_exhaustive_steps), number => rest("Jelly {number}", 5))
-  job = job_of(lamb + pork() + jellies)
-  expect search(job)[..4].map(slot => slot.start) == [-70, -60, -80, -60]
-}
-
-test "the dish that fits in the cupboard is held, even in a job that's too large to go through" {
-  pies = [holding(bake("Pie", 30, 180, 2), 90), holding(bake("Tart", 30, 180, 3), 90)]
-  jellies = List.filled_by(each(0, max_exhaustive_steps), number => rest("Jelly {number}", 5))
-  expect search(job_with_cupboard(2, pies + jellies))[..2].map(slot => slot.start) == [-60, -30]
-}
-
 // With no effort, the search only books the old order again, which cools the ham as late as it can.
 test "an old schedule that starts as late and holds less isn't passed over" {
   ham = [first(holding(work("Ham", 10), 90)), rest("Ham", 10, may_wait: 15)]
@@ -260,22 +248,39 @@ test "an old schedule that starts as late and holds less isn't passed over" {
   expect propose(job, old_slots, 0) == old_slots
 }
 
-test "a hold is cut short by booking the next step early, even in a job that's too large to go through" {
-  ham = [first(holding(work("Ham", 10), 90)), rest("Ham", 10, may_wait: 15)]
+// Searches a job as it is, and then with so many jellies added that the exhaustive search is left
+// out. Returns when the job's own steps start.
+fn starts_at_either_size(job: Job) -> List<Minute> {
   jellies = List.filled_by(each(0, max_exhaustive_steps), number => rest("Jelly {number}", 5))
-  job = job_with_cupboard(1, [work("Salad", 60)] + ham + jellies)
-  expect search(job)[..3].map(slot => slot.start) == [-60, -70, -25]
+  search(Job { ..job, steps: job.steps + jellies })[..job.steps.size].map(slot => slot.start)
+}
+
+// Neither can wait for long, so each has to be in the oven for the other's turn.
+test "two dishes share a turn, in a small job or a large one" {
+  lamb = staying_in("Lamb", [(10, 220), (50, 180)], may_wait: 10)
+  job = job_of(lamb + pork())
+  expect starts_at_either_size(job) == [-70, -60, -80, -60]
+}
+
+test "the dish that fits in the cupboard is held, in a small job or a large one" {
+  pies = [holding(bake("Pie", 30, 180, 2), 90), holding(bake("Tart", 30, 180, 3), 90)]
+  expect starts_at_either_size(job_with_cupboard(2, pies)) == [-60, -30]
+}
+
+test "a hold is cut short by booking the next step early, in a small job or a large one" {
+  ham = [first(holding(work("Ham", 10), 90)), rest("Ham", 10, may_wait: 15)]
+  job = job_with_cupboard(1, [work("Salad", 60)] + ham)
+  expect starts_at_either_size(job) == [-60, -70, -25]
 }
 
 // The ham has 40 minutes to pass. Only 30 can be in the cupboard, so it has to wait outside for 10.
-test "a dish waits outside to keep its holds within their total, even in a job that's too large to go through" {
+test "a dish waits outside to keep its holds within their total, in a small job or a large one" {
   ham = [
     first(holding(work("Ham", 10), 15)),
     first(holding(rest("Ham", 10, may_wait: 10), 30)),
     holding(rest("Ham", 10), 15),
   ]
 
-  jellies = List.filled_by(each(0, max_exhaustive_steps), number => rest("Jelly {number}", 5))
-  job = job_with_cupboard(1, [work("Salad", 60)] + ham + jellies)
-  expect search(job)[..4].map(slot => slot.start) == [-60, -70, -45, -25]
+  job = job_with_cupboard(1, [work("Salad", 60)] + ham)
+  expect starts_at_either_size(job) == [-60, -70, -45, -25]
 }
