@@ -70,6 +70,27 @@ test "a menu that can't be cooked gets no sheets, and ends with 1" with scenario
   })
 }
 
+test "the closest schedule has the least extra waiting, though it starts earlier" with scenarios {
+  dishes = [
+    dish("Chips", 10, [bake_step("Roast", 30, 200, may_wait: 15)]),
+    dish("Souffle", 10, [bake_step("Bake", 20, 180)]),
+  ]
+
+  with_menu(menu_of(dishes, [range(2, cools_per_minute: 10)]), () => {
+    expect run_command("menu.json --effort 1") == CommandResult {
+      exit_code: 1,
+      stdout: """
+        The old schedule starts at 16:52, but can't be used:
+          Souffle waits 32 min after "Bake", and may only wait 0.
+        The new schedule starts at 16:50, but can't be used:
+          Chips waits 22 min after "Roast", and may only wait 15.
+
+        """,
+      stderr: "ovens: no valid schedule was found. Ease the menu, or try a higher --effort\n",
+    }
+  })
+}
+
 // Ana has to go back and forth between these two, and each has to wait to let the other by.
 test "two dishes that only fit by taking turns get sheets" with scenarios {
   fish = dish("Fish", 1, [
@@ -91,6 +112,61 @@ test "two dishes that only fit by taking turns get sheets" with scenarios {
     expect run.exit_code == 0
     expect run.stdout.contains("The new schedule starts at 16:20 and keeps every rule.\n")
   })
+}
+
+test "a time before the day of serving says so" with scenarios {
+  dishes = [
+    dish("Trifle", 20, [work_step("Whisk", 20), rest_step("Chill", 30), work_step("Decorate", 10)]),
+    dish("Salad", 10, [work_step("Wash", 5), rest_step("Drain", 35)]),
+  ]
+
+  expect_output(
+    Menu { ..menu_of(dishes, ovens: []), cooks: ["Ana", "Ben"], serve_at: "00:30" },
+    """
+      The old schedule starts at 23:30 (1 day before) and keeps every rule.
+      The new schedule starts at 23:30 (1 day before) and keeps every rule.
+      These sheets follow the new schedule. Serve at 00:30.
+
+      == Cook: Ana ==
+      23:30 (1 day before) to 23:50 (1 day before)  Trifle  Whisk     2 trays
+      00:20 to 00:30                                Trifle  Decorate  2 trays
+
+      == Cook: Ben ==
+      23:50 (1 day before) to 23:55 (1 day before)  Salad  Wash  1 tray
+
+      == Left to itself ==
+      23:50 (1 day before) to 00:20  Trifle  Chill  2 trays
+      23:55 (1 day before) to 00:30  Salad   Drain  1 tray
+
+      """,
+  )
+}
+
+test "a dish goes to another cook if its own is busy" with scenarios {
+  dishes = [
+    dish("Tart", 10, [work_step("Fill", 5), rest_step("Set", 45), work_step("Glaze", 10)]),
+    dish("Soup", 10, [work_step("Chop", 10), rest_step("Simmer", 40)]),
+    dish("Salad", 10, [work_step("Toss", 20)]),
+  ]
+
+  expect_output(Menu { ..menu_of(dishes, ovens: []), cooks: ["Ana", "Ben"] }, """
+    The old schedule starts at 17:00 and keeps every rule.
+    The new schedule starts at 17:00 and keeps every rule.
+    These sheets follow the new schedule. Serve at 18:00.
+
+    == Cook: Ana ==
+    17:00 to 17:05  Tart   Fill  1 tray
+    17:40 to 18:00  Salad  Toss  1 tray
+
+    == Cook: Ben ==
+    17:10 to 17:20  Soup  Chop   1 tray
+    17:50 to 18:00  Tart  Glaze  1 tray
+
+    == Left to itself ==
+    17:05 to 17:50  Tart  Set     1 tray
+    17:20 to 18:00  Soup  Simmer  1 tray
+
+    """)
 }
 
 test "a wrong command line ends with 2" with scenarios {

@@ -177,3 +177,17 @@ test "a dish in 101 batches is reported ahead of a menu's 201" with scenarios {
   )
   expect old_planner.OldPlanner.plan never called
 }
+
+test "a dish that's named like a batch is reported ahead of a menu's 201" with scenarios {
+  bake = bake_step("Bake", 10, 200, may_wait: 3000)
+  dishes = [
+    dish("Rolls", 2000, [bake]),
+    dish("Buns", 2000, [bake]),
+    dish("Rolls (1 of 2)", 10, [work_step("Prepare", 10, may_wait: 60)]),
+  ]
+
+  expect_wrong_menu(
+    menu_of(dishes, [range(2, cools_per_minute: 10)]),
+    `the name "Rolls (1 of 2)" could be taken for a batch of another dish`,
+  )
+}

@@ -1,7 +1,9 @@
 // Food that is held in the cupboard.
 import server/scenarios { run_command }
-import ../main { expect_output, expect_wrong_file, supper, supper_sheets, with_menu }
-import ../menu { Cupboard, Menu, RecipeStep }
+import ../main {
+  expect_output, expect_wrong_file, expect_wrong_menu, supper, supper_sheets, with_menu,
+}
+import ../menu { Cupboard, Dish, Menu, RecipeStep }
 import ../samples { hot_box }
 import ./menus { bake_step, dish, menu_of, range, rest_step, work_step }
 
@@ -148,18 +150,23 @@ test "nothing is held if the kitchen can start later without" with scenarios {
     """)
 }
 
+fn stew(before_simmering: [RecipeStep]) -> Dish {
+  finish = [rest_step("Simmer", 75), work_step("Thicken", 10, may_hold: 15)]
+  dish("Stew", 30, before_simmering + finish)
+}
+
 // The dumplings can't wait, so the stew has to be held for 25 minutes, and then for 15.
-fn stew_held_twice(first_step: RecipeStep) -> Menu {
+fn stew_held_twice(before_simmering: [RecipeStep]) -> Menu {
   dishes = [
     dish("Dumplings", 20, [work_step("Mix", 20), rest_step("Chill", 90), work_step("Shape", 15)]),
-    dish("Stew", 30, [first_step, rest_step("Simmer", 75), work_step("Thicken", 10, may_hold: 15)]),
+    stew(before_simmering),
   ]
 
   menu_of(dishes, [], hot_box(3))
 }
 
 test "a cupboard that's empty for long enough is switched off" with scenarios {
-  expect_output(stew_held_twice(work_step("Brown", 10, may_hold: 40)), """
+  expect_output(stew_held_twice([work_step("Brown", 10, may_hold: 40)]), """
     The old schedule starts at 15:30 and keeps every rule.
     The new schedule starts at 15:30 and keeps every rule.
     These sheets follow the new schedule. Serve at 18:00.
@@ -189,7 +196,7 @@ test "a cupboard that's empty for long enough is switched off" with scenarios {
 
 test "a stew that would be held for too long in all gets no sheets" with scenarios {
   limit = each(30, 39)
-  with_menu(stew_held_twice(work_step("Brown", 10, may_hold: limit)), () => {
+  with_menu(stew_held_twice([work_step("Brown", 10, may_hold: limit)]), () => {
     run = run_command("menu.json --effort 1")
     expect run.exit_code == 1 and not run.stdout.contains("==") and run.stdout.starts_with("""
       The old schedule starts at 15:30, but can't be used:
@@ -199,22 +206,53 @@ test "a stew that would be held for too long in all gets no sheets" with scenari
   })
 }
 
+test "a step that's never held can set the limit on a batch's holds" with scenarios {
+  soak = rest_step("Soak", 10, may_wait: 40, may_hold: 40)
+  expect_output(stew_held_twice([soak, work_step("Brown", 10, may_hold: 25)]), """
+    The old schedule starts at 15:30 and keeps every rule.
+    The new schedule starts at 15:30 and keeps every rule.
+    These sheets follow the new schedule. Serve at 18:00.
+
+    == Cook: Ana ==
+    15:45 to 15:55  Stew       Brown    3 trays
+    15:55 to 16:15  Dumplings  Mix      2 trays
+    17:35 to 17:45  Stew       Thicken  3 trays
+    17:45 to 18:00  Dumplings  Shape    2 trays
+
+    == Cupboard: Hot box, room for 3 trays ==
+    15:30  On   70 °C           Ready at 15:55
+    15:55  In   Stew   3 trays  Hold until 16:20
+    16:20  Out  Stew   3 trays
+    16:20  Off
+    17:20  On   70 °C           Ready at 17:45
+    17:45  In   Stew   3 trays  Hold until 18:00
+    18:00  Out  Stew   3 trays
+    18:00  Off
+
+    == Left to itself ==
+    15:35 to 15:45  Stew       Soak    3 trays
+    16:15 to 17:45  Dumplings  Chill   2 trays
+    16:20 to 17:35  Stew       Simmer  3 trays
+
+    """)
+}
+
 // These dumplings can wait once they're mixed, and this cupboard is quick to heat.
-fn stew_with_patient_dumplings(first_step: RecipeStep) -> Menu {
+fn stew_with_patient_dumplings(before_simmering: [RecipeStep]) -> Menu {
   dishes = [
     dish("Dumplings", 20, [
       work_step("Mix", 20, may_wait: 15),
       rest_step("Chill", 80),
       work_step("Shape", 15),
     ]),
-    dish("Stew", 30, [first_step, rest_step("Simmer", 75), work_step("Thicken", 10, may_hold: 15)]),
+    stew(before_simmering),
   ]
 
   menu_of(dishes, [], Cupboard { ..hot_box(3), heats_per_minute: 10 })
 }
 
 test "an old schedule whose holds add up to too much is replaced" with scenarios {
-  expect_output(stew_with_patient_dumplings(work_step("Brown", 10, may_hold: 29)), """
+  expect_output(stew_with_patient_dumplings([work_step("Brown", 10, may_hold: 29)]), """
     The old schedule starts at 15:55, but can't be used:
       Stew is held 30 min in all, and may only be held 29.
     The new schedule starts at 15:50 and keeps every rule.
@@ -239,9 +277,36 @@ test "an old schedule whose holds add up to too much is replaced" with scenarios
     """)
 }
 
+test "a hold that's too long also counts in full toward its batch's holds" with scenarios {
+  expect_output(stew_with_patient_dumplings([work_step("Brown", 10, may_hold: 14)]), """
+    The old schedule starts at 15:55, but can't be used:
+      Stew is held 15 min after "Brown", and may only be held 14.
+      Stew is held 30 min in all, and may only be held 15.
+    The new schedule starts at 15:50 and keeps every rule.
+    These sheets follow the new schedule. Serve at 18:00.
+
+    == Cook: Ana ==
+    15:50 to 16:10  Dumplings  Mix      2 trays
+    16:10 to 16:20  Stew       Brown    3 trays
+    17:35 to 17:45  Stew       Thicken  3 trays
+    17:45 to 18:00  Dumplings  Shape    2 trays
+
+    == Cupboard: Hot box, room for 3 trays ==
+    17:40  On   70 °C           Ready at 17:45
+    17:45  In   Stew   3 trays  Hold until 18:00
+    18:00  Out  Stew   3 trays
+    18:00  Off
+
+    == Left to itself ==
+    16:20 to 17:35  Stew       Simmer  3 trays
+    16:25 to 17:45  Dumplings  Chill   2 trays
+
+    """)
+}
+
 test "a wait outside the cupboard isn't added to the holds" with scenarios {
   brown = work_step("Brown", 10, may_wait: 15, may_hold: 29)
-  expect_output(stew_with_patient_dumplings(brown), """
+  expect_output(stew_with_patient_dumplings([brown]), """
     The old schedule starts at 15:55 and keeps every rule.
     The new schedule starts at 15:55 and keeps every rule.
     These sheets follow the new schedule. Serve at 18:00.
@@ -285,4 +350,13 @@ test "a cupboard that's too cool to be safe is refused" with scenarios {
     """
 
   expect_wrong_file(source, `"cupboard.celsius": must be 63 to 65535`)
+}
+
+test "a cupboard whose name reads like an oven's is refused" with scenarios {
+  pie = dish("Pie", 10, [bake_step("Bake", 30, 180)])
+  cupboard = Cupboard { ..hot_box(2), name: " RANGE" }
+  expect_wrong_menu(
+    menu_of([pie], [range(2, cools_per_minute: 10)], cupboard),
+    `the name " RANGE" is used twice`,
+  )
 }

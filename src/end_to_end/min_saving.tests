@@ -1,6 +1,6 @@
 // When the cupboard is left off, because holding food would save too little.
-import server/scenarios { run_command }
-import ../main { expect_output, expect_wrong_file, with_menu }
+import server/scenarios
+import ../main { expect_output, expect_wrong_file }
 import ../menu { Amount, Count, Cupboard, Dish }
 import ../samples { hot_box }
 import ./menus { bake_step, dish, menu_of, range, work_step }
@@ -202,13 +202,29 @@ test "a min_saving of 0 is refused" with scenarios {
 
 // With the crumble first on the menu, the old planner bakes it last, and so the potatoes are held.
 test "food is held if a valid old schedule would otherwise start later" with scenarios {
-  with_menu(menu_of([crumble(25), roast_potatoes()], [quick_range], sparing_hot_box(8)), () => {
-    run = run_command("menu.json --effort 1")
-    expect run.exit_code == 0 and run.stdout.contains("Hold until 18:00")
-    expect run.stdout.starts_with("""
-      The old schedule starts at 16:30 and keeps every rule.
-      The new schedule starts at 16:30 and keeps every rule.
-      These sheets follow the new schedule.
-      """)
-  })
+  cupboard = sparing_hot_box(each(8, 65_535))
+  expect_output(menu_of([crumble(25), roast_potatoes()], [quick_range], cupboard), """
+    The old schedule starts at 16:30 and keeps every rule.
+    The new schedule starts at 16:30 and keeps every rule.
+    These sheets follow the new schedule. Serve at 18:00.
+
+    == Cook: Ana ==
+    17:05 to 17:30  Crumble  Mix  1 tray
+
+    == Oven: Range, room for 2 trays ==
+    16:30  On   200 °C             Ready at 16:48
+    16:48  In   Potatoes  2 trays  Roast until 17:28
+    17:28  Out  Potatoes  2 trays
+    17:28  Set  180 °C             Ready at 17:30
+    17:30  In   Crumble   1 tray   Bake until 18:00
+    18:00  Out  Crumble   1 tray
+    18:00  Off
+
+    == Cupboard: Hot box, room for 2 trays ==
+    17:03  On   70 °C              Ready at 17:28
+    17:28  In   Potatoes  2 trays  Hold until 18:00
+    18:00  Out  Potatoes  2 trays
+    18:00  Off
+
+    """)
 }
