@@ -107,7 +107,7 @@ fn stay_fault(job: Job, slots: [Slot], at: Size) -> Fault? {
 
 fn trays_in(steps: [Step], slots: [Slot], oven: Size, minute: Int) -> Int {
   require slots.size == steps.size
-  claim result == rules.trays_held(steps, slots, oven, minute, slots.size)
+  claim result == rules.trays_in_oven(steps, slots, oven, minute, slots.size)
 
   var trays = 0
   for at, slot in slots {
@@ -143,7 +143,7 @@ fn is_held_too_long_in_all(job: Job, slots: [Slot], at: Size) -> Bool {
     rules.is_within_total_hold(job, slots, at)
   }
 
-  job.steps[at].is_last and job.holding(slots, at).excess() > 0
+  job.steps[at].is_last and job.hold_total(slots, at).excess() > 0
 }
 
 fn clash(job: Job, slots: [Slot], a: Size, b: Size) -> Fault? {

@@ -1,6 +1,6 @@
 import ./menu { Count }
 import ./samples {
-  bake, big_oven, first, holding, job_of, job_with_cupboard, pork, rest, slots_at, staying_in, work,
+  bake, big_oven, first, job_of, job_with_cupboard, pork, rest, slots_at, staying_in, work,
 }
 import ./schedule { Minute, Place }
 
@@ -102,7 +102,7 @@ fn faults_with_cupboard(trays: Count, steps: [Step], starts: [Minute]) -> List<F
 }
 
 test "a hold is counted from the step's end, and isn't added to the wait" {
-  gravy = [holding(work("Gravy", 10, may_wait: 5), 30)]
+  gravy = [work("Gravy", 10, may_wait: 5, may_hold: 30)]
   expect faults_with_cupboard(1, gravy, [each(-10, -15, -16, -40)]).is_empty()
   expect faults_with_cupboard(1, gravy, [-41]) == [:held_too_long(0)]
 
@@ -112,23 +112,23 @@ test "a hold is counted from the step's end, and isn't added to the wait" {
 }
 
 test "may_hold allows nothing without a cupboard, or unless it's more than may_wait" {
-  expect faults_at([holding(work("Gravy", 10, may_wait: 5), 30)], [-16]) == [:waits_too_long(0)]
+  expect faults_at([work("Gravy", 10, may_wait: 5, may_hold: 30)], [-16]) == [:waits_too_long(0)]
 
-  gravy = [holding(work("Gravy", 10, may_wait: 5), each(0, 4, 5))]
+  gravy = [work("Gravy", 10, may_wait: 5, may_hold: each(0, 4, 5))]
   expect faults_with_cupboard(1, gravy, [-15]).is_empty()
   expect faults_with_cupboard(1, gravy, [-16]) == [:waits_too_long(0)]
 }
 
 test "a batch only takes room in the cupboard if it waits for longer than may_wait" {
-  pie = [holding(bake("Pie", 10, 180, trays: 2, may_wait: 5), 30)]
+  pie = [bake("Pie", 10, 180, trays: 2, may_wait: 5, may_hold: 30)]
   expect faults_with_cupboard(1, pie, [-15]).is_empty()
   expect faults_with_cupboard(1, pie, [-16]) == [:no_room_to_hold(0)]
   expect faults_with_cupboard(1, pie, [-41]) == [:held_too_long(0), :no_room_to_hold(0)]
 }
 
 test "dishes share the cupboard until it's full, and can change places in one minute" {
-  soup = holding(rest("Soup", 10), 60)
-  steps = [first(holding(rest("Stew", 10), 60)), rest("Stew", 20), soup, soup]
+  soup = rest("Soup", 10, may_hold: 60)
+  steps = [first(rest("Stew", 10, may_hold: 60)), rest("Stew", 20), soup, soup]
   expect faults_with_cupboard(2, steps, [-60, -20, -40, -30]).is_empty()
   expect faults_with_cupboard(2, steps, [-60, -20, -40, -31]) == [:no_room_to_hold(3)]
   expect faults_with_cupboard(2, steps, [-60, -20, -40, -40])
@@ -137,21 +137,21 @@ test "dishes share the cupboard until it's full, and can change places in one mi
 
 test "a batch's holds together last no longer than its largest may_hold, wherever that is" {
   var stew = [
-    first(holding(rest("Stew", 10), 20)),
+    first(rest("Stew", 10, may_hold: 20)),
     first(rest("Stew", 10)),
-    holding(rest("Stew", 10), 20),
+    rest("Stew", 10, may_hold: 20),
   ]
   stew[each(0..3)].may_hold = 30
   expect faults_with_cupboard(1, stew, [-60, -30, -20]).is_empty()
   expect faults_with_cupboard(1, stew, [-61, -31, -21]) == [:held_too_long_in_all(2)]
 
   // Even a step that's never held can set the limit.
-  stew[1] = holding(first(rest("Stew", 10, may_wait: 99)), 31)
+  stew[1] = first(rest("Stew", 10, may_wait: 99, may_hold: 31))
   expect faults_with_cupboard(1, stew, [-61, -31, -21]).is_empty()
 }
 
 test "each hold still keeps its own limit, and a wait outside doesn't count" {
-  stew = [first(holding(rest("Stew", 10), 30)), holding(rest("Stew", 10, may_wait: 5), 10)]
+  stew = [first(rest("Stew", 10, may_hold: 30)), rest("Stew", 10, may_wait: 5, may_hold: 10)]
   expect faults_with_cupboard(1, stew, [-32, -21]) == [:held_too_long(1)]
   expect faults_with_cupboard(1, stew, [-55, -15]).is_empty()
   expect faults_with_cupboard(1, stew, [-56, -16]) == [:held_too_long_in_all(1)]
@@ -159,9 +159,9 @@ test "each hold still keeps its own limit, and a wait outside doesn't count" {
 
 test "another batch's holds and limits don't count" {
   steps = [
-    holding(rest("Soup", 10), 99),
-    first(holding(rest("Stew", 10), 20)),
-    holding(rest("Stew", 10), 20),
+    rest("Soup", 10, may_hold: 99),
+    first(rest("Stew", 10, may_hold: 20)),
+    rest("Stew", 10, may_hold: 20),
   ]
   expect faults_with_cupboard(2, steps, [-60, -40, -20]).is_empty()
   expect faults_with_cupboard(2, steps, [-10, -41, -20]) == [:held_too_long_in_all(2)]

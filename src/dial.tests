@@ -1,4 +1,4 @@
-import ./samples { bake, first, holding, hot_box, job_of, rest, slots_at, work }
+import ./samples { bake, first, hot_box, job_of, rest, slots_at, work }
 import ./schedule { Job, Length, Minute }
 
 fn settings_at(steps: [Step], starts: [Minute]) -> List<Setting> {
@@ -46,7 +46,7 @@ test "an oven isn't idle while a long bake is still in" {
 
 // The stew is held for 10 minutes on either side of its simmer.
 fn cupboard_hours(simmer: Length, cupboard: Cupboard) -> List<(Int, Int)> {
-  step = holding(work("Stew", 10), 20)
+  step = work("Stew", 10, may_hold: 20)
   job = Job { ..job_of([first(step), first(rest("Stew", simmer)), step]), cupboard }
   slots = slots_at(job, [-40 - simmer, -20 - simmer, -20])
   valid = plan.choose(job, slots, slots) else panic("the test's schedule is valid")

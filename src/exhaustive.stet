@@ -165,13 +165,13 @@ fn Draft.needless_holding(self, job: Job, at: Size) -> Int {
 
 // No later decision can lower these. Moving a step earlier never shortens its batch's waits in all.
 fn Draft.least_holding_and_waiting(self, job: Job) -> (Int, Int) {
-  var holding = 0, waiting = 0
+  var total_held = 0, total_wait = 0
   for at in 0..job.steps.size {
-    holding += @shortest_hold(job, at)
-    waiting += @wait(job, at)
+    total_held += @shortest_hold(job, at)
+    total_wait += @wait(job, at)
   }
 
-  (holding, waiting)
+  (total_held, total_wait)
 }
 
 // Finds a hold that could be shorter, and returns the way that takes it halfway there.
@@ -227,7 +227,7 @@ fn Draft.way_out_of_tightest_clash(self, job: Job) -> Way? {
       :counter => continue
     }
 
-    // A step that's still holding the place when this one starts is either in its way, or sharing.
+    // A step that's still in the place when this one starts is either in its way, or sharing.
     crowd.clear()
     var load = 0
     for other in rivals {
@@ -283,7 +283,7 @@ fn Draft.way_to_cut_holds_if_tighter(self, job: Job, known: Way?) -> Way? {
   held = @held(job)
   for holds in held.chunks_by(at => job.last_of_batch(at)) {
     if holds.size < 2 { continue }
-    excess = job.holding(@slots(), job.last_of_batch(holds[0])).excess()
+    excess = job.hold_total(@slots(), job.last_of_batch(holds[0])).excess()
     if excess == 0 { continue }
     slack = holds.sum(at => @needless_holding(job, at)) - excess
     if tightest is some(tighter) and tighter.slack <= slack { continue }

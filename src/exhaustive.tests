@@ -2,8 +2,8 @@ import ./check
 import ./crew
 import ./menu { Oven }
 import ./samples {
-  JobSketch, bake, big_oven, first, holding, job_of, job_with_cupboard, rest, slots_at, pork,
-  staying_in, work,
+  JobSketch, bake, big_oven, first, job_of, job_with_cupboard, rest, slots_at, pork, staying_in,
+  work,
 }
 import ./schedule { Minute, Step }
 
@@ -53,18 +53,18 @@ fn starts_with_cupboard(steps: [Step]) -> List<Minute>? {
 }
 
 test "a dish is kept out of the cupboard, if heating that would open the kitchen sooner" {
-  stew = [first(holding(work("Stew", 5), 60)), rest("Stew", 10, may_wait: 30)]
+  stew = [first(work("Stew", 5, may_hold: 60)), rest("Stew", 10, may_wait: 30)]
   expect starts_with_cupboard([work("Salad", 20)] + stew) == [-20, -25, -20]
 }
 
 test "one dish leaves the cupboard as another goes in" {
-  stew = [first(holding(work("Stew", 10), 60)), rest("Stew", 20, may_wait: 10)]
-  pies = [bake("Pie", 30, 180, 4), holding(bake("Tart", 10, 180), 60)]
+  stew = [first(work("Stew", 10, may_hold: 60)), rest("Stew", 20, may_wait: 10)]
+  pies = [bake("Pie", 30, 180, 4), bake("Tart", 10, 180, may_hold: 60)]
   expect starts_with_cupboard([work("Salad", 50)] + stew + pies) == [-50, -60, -30, -30, -40]
 }
 
 test "a step is moved earlier to shorten a hold, even though its dish then waits outside" {
-  ham = [first(holding(work("Ham", 10), 90)), rest("Ham", 10, may_wait: 15)]
+  ham = [first(work("Ham", 10, may_hold: 90)), rest("Ham", 10, may_wait: 15)]
   job = job_with_cupboard(1, [work("Salad", 60)] + ham)
   best = slots_at(job, [-60, -70, -25])
   expect least_held(job, slots_at(job, [-60, -70, -10]), 100) == best

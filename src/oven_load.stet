@@ -6,7 +6,7 @@ import ./schedule { Job, Slot, Step }
 pub spec fn has_room(job: Job, slots: [Slot], at: Int) -> Bool {
   :oven(oven) = slots[at].place else return true
   oven >= job.ovens.size
-    or rules.trays_held(job.steps, slots, oven, slots[at].start, slots.size)
+    or rules.trays_in_oven(job.steps, slots, oven, slots[at].start, slots.size)
       <= job.ovens[oven].trays
 }
 
@@ -19,7 +19,7 @@ pub proof fn fullest_at_a_start(job: Job, slots: [Slot]) {
   if every at in 0..slots.size { has_room(job, slots, at) } {
     prove every oven in 0..job.ovens.size {
       every minute: Int {
-        rules.trays_held(job.steps, slots, oven, minute, slots.size) <= job.ovens[oven].trays
+        rules.trays_in_oven(job.steps, slots, oven, minute, slots.size) <= job.ovens[oven].trays
       }
     } by {
       last = last_in(slots, oven, minute, slots.size)
@@ -72,10 +72,10 @@ proof fn no_fuller_since(
     if has_gone_in(slots[at], oven, minute) { slots[at].start <= since }
   }
 
-  claim rules.trays_held(steps, slots, oven, minute, count)
-    <= rules.trays_held(steps, slots, oven, since, count)
+  claim rules.trays_in_oven(steps, slots, oven, minute, count)
+    <= rules.trays_in_oven(steps, slots, oven, since, count)
   claim if every at in 0..count { not has_gone_in(slots[at], oven, minute) } {
-    rules.trays_held(steps, slots, oven, minute, count) == 0
+    rules.trays_in_oven(steps, slots, oven, minute, count) == 0
   }
 
   if count > 0 {

@@ -1,9 +1,9 @@
 // Turns an order of steps into a schedule, by booking each in its turn as late as it fits. The
 // steps of a stint are booked together.
 //
-// The result keeps every rule but those on waiting: a dish may wait too long, or be held without
-// room. Every job for a cook is given to cook 0, which stands for whoever is free. crew.stet picks
-// the names.
+// The result keeps every rule but those on waiting: a dish may wait or be held for too long, be
+// held without room, or have holds that are too long in all. Every job for a cook is given to cook
+// 0, which stands for whoever is free. crew.stet picks the names.
 import ./menu { room_celsius }
 import ./schedule { Heat, Hold, Job, Place, Slot, Step }
 import ./timeline { Demand, Timeline }
@@ -14,7 +14,7 @@ pub data Order {
   wait_limits: Map<Size, Int> = Map(),  // for some steps, a shorter hold than the recipe allows
 }
 
-// Holds the timelines between orders, so that trying another allocates next to nothing.
+// Keeps the timelines between orders, so that trying another allocates next to nothing.
 pub type Placer {
   job: read Job,
   cooks: Timeline,
@@ -145,19 +145,19 @@ fn Placer.book(edit self, first: Size, last: Size, slot: Slot) {
     start += demand.minutes
   }
 
-  if @hold_after(last) is some(hold) { @cupboard.book(hold, start) }
+  if @cupboard_demand(last) is some(demand) { @cupboard.book(demand, start) }
 }
 
 fn Placer.release(edit self, at: Size) {
   slot = @slots[at]
   @is_booked[at] = false
-  demand = @demands[at]
-  if edit @timeline_of(slot.place) is some(timeline) { timeline.release(demand, slot.start) }
-  if @hold_after(at) is some(hold) { @cupboard.release(hold, slot.start + demand.minutes) }
+  own = @demands[at]
+  if edit @timeline_of(slot.place) is some(timeline) { timeline.release(own, slot.start) }
+  if @cupboard_demand(at) is some(demand) { @cupboard.release(demand, slot.start + own.minutes) }
 }
 
 // What a step that's booked takes from the cupboard once it's over.
-fn Placer.hold_after(self, at: Size) -> Demand? {
+fn Placer.cupboard_demand(self, at: Size) -> Demand? {
   Hold { from, until } = try @job.hold_after(@slots, at)
   Demand { minutes: until - from, load: @job.steps[at].trays, heat: Heat.steady(room_celsius) }
 }

@@ -3,8 +3,8 @@ import ./check
 import ./crew
 import ./menu { Oven }
 import ./samples {
-  JobSketch, bake, big_oven, first, holding, is_about_waiting, job_of, job_with_cupboard, pork,
-  rest, staying_in, work,
+  JobSketch, bake, big_oven, first, is_about_waiting, job_of, job_with_cupboard, pork, rest,
+  staying_in, work,
 }
 
 fn starts_for(steps: [Step], turns: [Size]) -> List<Int> {
@@ -73,7 +73,7 @@ test "a dish that stays in only goes in an oven that's quick enough for its turn
 
 // The salad keeps the cook busy, so the stew is browned 30 minutes before it could simmer.
 fn stew_starts(others: [Step], wait_limits: Map<Size, Int> = Map()) -> List<Int> {
-  stew = [first(holding(work("Stew", 10, may_wait: 5), 60)), rest("Stew", 20, may_wait: 60)]
+  stew = [first(work("Stew", 10, may_wait: 5, may_hold: 60)), rest("Stew", 20, may_wait: 60)]
   job = job_with_cupboard(1, [work("Salad", 50)] + others + stew)
   var placer = Placer.new(job)
   turns: List<Size> = List.filled_by(job.steps.size, at => at)
@@ -88,7 +88,7 @@ test "a dish is held between two steps, for no longer than the order allows" {
 }
 
 test "a held dish's next step is moved earlier, so that it's out before the cupboard is full" {
-  pies = [bake("Pie", 30, 180, 4), holding(bake("Tart", 10, 180), 60)]
+  pies = [bake("Pie", 30, 180, 4), bake("Tart", 10, 180, may_hold: 60)]
   expect stew_starts(pies) == [-60, -30]
 }
 

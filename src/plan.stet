@@ -1,7 +1,7 @@
 // Decides which schedule the kitchen gets. The Python and the search only propose schedules, and
 // nothing reaches the sheets without passing the check here.
 import ./check
-import ./rules { can_open_at, is_under_way, is_valid, trays_held }
+import ./rules { can_open_at, is_under_way, is_valid, trays_in_oven }
 import ./schedule { Job, Slot }
 
 pub type Source = old_planner | search
@@ -60,7 +60,7 @@ pub proof fn never_leaves_its_oven(plan: Plan, at: Size, minute: Int) {
   claim plan.slots[now].place == plan.slots[at].place
   claim plan.slots[at].place is :oven(oven)
     and steps[now].trays
-      <= trays_held(steps, plan.slots, oven, minute, plan.slots.size)
+      <= trays_in_oven(steps, plan.slots, oven, minute, plan.slots.size)
       <= plan.job.ovens[oven].trays
 }
 

@@ -1,4 +1,4 @@
-import ./samples { bake, holding, job_of, job_with_cupboard, slots_at, work }
+import ./samples { bake, job_of, job_with_cupboard, slots_at, work }
 import ./schedule { Minute }
 
 // The salad may start from -30 to -10.
@@ -28,7 +28,7 @@ test "heating the oven counts toward the start" {
 }
 
 test "heating the cupboard counts toward the start, if anything is held" {
-  job = job_with_cupboard(1, [holding(work("Soup", 10), 60), work("Salad", 20, may_wait: 60)])
+  job = job_with_cupboard(1, [work("Soup", 10, may_hold: 60), work("Salad", 20, may_wait: 60)])
 
   // The new one's first step is later, but its cupboard goes on at -45.
   expect choose(job, slots_at(job, [-10, -44]), slots_at(job, [-30, -20]))?.source == :old_planner

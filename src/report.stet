@@ -3,7 +3,7 @@ import ./check { Fault }
 import ./clock { WallClock }
 import ./plan { Plan }
 import ./rules { holds_nothing }
-import ./schedule { Holding, Job, Slot, Step, wait_after }
+import ./schedule { HoldTotal, Job, Slot, Step, wait_after }
 
 // A line such as "The old schedule starts at 14:14 and keeps every rule.", and one for each fault.
 pub fn verdict(title: Str, job: Job, slots: [Slot], wall: WallClock) -> Text {
@@ -49,7 +49,7 @@ fn describe(fault: Fault, job: Job, slots: [Slot]) -> Text {
     :no_room_to_hold(at) =>
       "{steps[at].batch} has no room in the cupboard after \"{steps[at].task}\"."
     :held_too_long_in_all(at) => {
-      Holding { minutes, limit, .. } = job.holding(slots, at)
+      HoldTotal { minutes, limit, .. } = job.hold_total(slots, at)
       "{steps[at].batch} is held {minutes} min in all, and may only be held {limit}."
     }
     :overfull(at) => "{label(steps[at])} goes into an oven that has no room for it."

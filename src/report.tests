@@ -1,4 +1,4 @@
-import ./samples { bake, first, holding, job_of, job_with_cupboard, slots_at, staying_in, work }
+import ./samples { bake, first, job_of, job_with_cupboard, slots_at, staying_in, work }
 
 const six = WallClock { serving_minute: 18 * 60 }
 
@@ -52,7 +52,7 @@ test "the reader is told when the old schedule is kept" {
 }
 
 test "a hold that's too long or has no room has a line, and still counts toward the start" {
-  job = job_with_cupboard(1, [holding(work("Soup", 10), 15), holding(work("Gravy", 10), 15)])
+  job = job_with_cupboard(1, [work("Soup", 10, may_hold: 15), work("Gravy", 10, may_hold: 15)])
   expect verdict("It", job, slots_at(job, [-30, -20]), six) == """
     It starts at 17:15, but can't be used:
       Soup is held 20 min after "Chop", and may only be held 15.
@@ -62,7 +62,7 @@ test "a hold that's too long or has no room has a line, and still counts toward 
 }
 
 test "holds that add up to too much have one line, after the others about them" {
-  step = holding(bake("Pie", 10, 180, trays: 2), 15)
+  step = bake("Pie", 10, 180, trays: 2, may_hold: 15)
   job = job_with_cupboard(1, [first(step), first(step), step])
   expect verdict("It", job, slots_at(job, [-66, -46, -26]), six) == """
     It starts at 16:38, but can't be used:

@@ -142,13 +142,13 @@ pub spec fn can_reach(oven: Oven, current: Int, wanted: Int, minutes: Int) -> Bo
 pub spec fn is_never_overfull(job: Job, slots: [Slot]) -> Bool {
   every oven in 0..job.ovens.size {
     every minute: Int {
-      trays_held(job.steps, slots, oven, minute, slots.size) <= job.ovens[oven].trays
+      trays_in_oven(job.steps, slots, oven, minute, slots.size) <= job.ovens[oven].trays
     }
   }
 }
 
 // The trays that the first `count` steps have in an oven during one minute.
-pub spec fn trays_held(steps: [Step], slots: [Slot], oven: Int, minute: Int, count: Int) -> Int {
+pub spec fn trays_in_oven(steps: [Step], slots: [Slot], oven: Int, minute: Int, count: Int) -> Int {
   claim result >= 0
 
   if count <= 0 or count > slots.size or count > steps.size { return 0 }
@@ -156,7 +156,7 @@ pub spec fn trays_held(steps: [Step], slots: [Slot], oven: Int, minute: Int, cou
   is_inside = slots[at].place is :oven(number)
     and number == oven
     and is_under_way(steps[at], slots[at], minute)
-  trays_held(steps, slots, oven, minute, at) + if is_inside { steps[at].trays } else { 0 }
+  trays_in_oven(steps, slots, oven, minute, at) + if is_inside { steps[at].trays } else { 0 }
 }
 
 pub spec fn is_under_way(step: Step, slot: Slot, minute: Int) -> Bool {

@@ -23,12 +23,12 @@ pub fn job_with_cupboard(trays: Count, steps: [Step]) -> Job {
 }
 
 // Each of these three is a whole dish, unless `first` makes it lead to the step after it.
-pub fn work(batch: Str, minutes: Length, may_wait: Amount = 0) -> Step {
-  Step { batch, task: "Chop", trays: 1, minutes, need: :hands, may_wait, is_last: true }
+pub fn work(batch: Str, minutes: Length, may_wait: Amount = 0, may_hold: Amount = 0) -> Step {
+  Step { batch, task: "Chop", trays: 1, minutes, need: :hands, may_wait, may_hold, is_last: true }
 }
 
-pub fn rest(batch: Str, minutes: Length, may_wait: Amount = 0) -> Step {
-  Step { ..work(batch, minutes, may_wait), task: "Cool", need: :nothing }
+pub fn rest(batch: Str, minutes: Length, may_wait: Amount = 0, may_hold: Amount = 0) -> Step {
+  Step { ..work(batch, minutes, may_wait, may_hold), task: "Cool", need: :nothing }
 }
 
 pub fn bake(
@@ -37,13 +37,12 @@ pub fn bake(
   celsius: Celsius,
   trays: Count = 1,
   may_wait: Amount = 0,
+  may_hold: Amount = 0,
 ) -> Step {
-  Step { ..work(batch, minutes, may_wait), task: "Bake", need: :heat(celsius), trays }
+  Step { ..work(batch, minutes, may_wait, may_hold), task: "Bake", need: :heat(celsius), trays }
 }
 
 pub fn first(step: Step) -> Step { Step { ..step, is_last: false } }
-
-pub fn holding(step: Step, may_hold: Amount) -> Step { Step { ..step, may_hold } }
 
 // A whole dish that stays in from each of these bakes to the next.
 pub fn staying_in(
@@ -100,8 +99,8 @@ pub data StepSketch {
   kind: Kind,
   length: Few,
   heat: Few,
-  patience: Patience,
-  holding: Patience,
+  may_wait: Patience,
+  may_hold: Patience,
   stays_in: Bool,
 }
 
@@ -121,8 +120,8 @@ pub fn JobSketch.job(self) -> Job {
       heat = Need.heat(160 + 17 * sketch.heat)
       needs: List<Need> = [:hands, heat, :nothing, heat]
       steps.push(Step {
-        ..work("Dish {number}", 7 * sketch.length, 3 * sketch.patience * sketch.patience),
-        may_hold: 15 * sketch.holding,
+        ..work("Dish {number}", 7 * sketch.length, 3 * sketch.may_wait * sketch.may_wait),
+        may_hold: 15 * sketch.may_hold,
         trays: batch.trays,
         need: needs[sketch.kind - 1],
         is_last: at == batch.steps.size - 1,

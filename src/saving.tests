@@ -1,11 +1,11 @@
 import ./menu { Cupboard, Oven }
-import ./samples { bake, big_oven, holding, job_with_cupboard, slots_at, work }
+import ./samples { bake, big_oven, job_with_cupboard, slots_at, work }
 import ./schedule { Minute }
 
 // The stew is held if it starts before -40, and the cupboard then goes on 25 minutes before it's
 // over. The salad can't be held, and may start from -110 to -10.
 fn stew_and_salad() -> Job {
-  job_with_cupboard(1, [holding(work("Stew", 30, may_wait: 10), 60), work("Salad", 10, 100)])
+  job_with_cupboard(1, [work("Stew", 30, may_wait: 10, may_hold: 60), work("Salad", 10, 100)])
 }
 
 // Each schedule is given by when its stew and its salad start.
@@ -60,7 +60,7 @@ test "the cupboard isn't left off if a valid old schedule would then start later
 }
 
 test "the saving counts the time that the cupboard takes to warm" {
-  job = job_with_cupboard(1, [holding(work("Soup", 10), 60), work("Salad", 20, may_wait: 60)])
+  job = job_with_cupboard(1, [work("Soup", 10, may_hold: 60), work("Salad", 20, may_wait: 60)])
 
   // The soup is started at -30, but its cupboard goes on at -45.
   held = slots_at(job, [-30, -20])

@@ -127,10 +127,10 @@ pub fn Job.hold_after(self, slots: [Slot], at: Size) -> Hold? {
 }
 
 // All of a batch's holds, and the most minutes that its recipe allows them together.
-pub data Holding { count: Int = 0, minutes: Int = 0, limit: Amount = 0 }
+pub data HoldTotal { count: Int = 0, minutes: Int = 0, limit: Amount = 0 }
 
 // Adds up the holds of the batch whose last step this is.
-pub fn Job.holding(self, slots: [Slot], last: Size) -> Holding {
+pub fn Job.hold_total(self, slots: [Slot], last: Size) -> HoldTotal {
   require last < slots.size and slots.size == @steps.size
   claim result.minutes == rules.minutes_held(self, slots, last)
   claim result.limit == rules.largest_may_hold(@steps, last)
@@ -141,24 +141,23 @@ pub fn Job.holding(self, slots: [Slot], last: Size) -> Holding {
   }
 
   first = @first_of_batch(last)
-  var holding = Holding {}
+  var total = HoldTotal {}
   for at in first..last + 1 {
-    invariant holding.minutes
-      == if at == first { 0 } else { rules.minutes_held(self, slots, at - 1) }
-    invariant holding.limit == if at == first { 0 } else { rules.largest_may_hold(@steps, at - 1) }
-    invariant holding.count >= 0 and if holding.count == 0 { holding.minutes == 0 }
+    invariant total.minutes == if at == first { 0 } else { rules.minutes_held(self, slots, at - 1) }
+    invariant total.limit == if at == first { 0 } else { rules.largest_may_hold(@steps, at - 1) }
+    invariant total.count >= 0 and if total.count == 0 { total.minutes == 0 }
 
-    holding.limit = max(holding.limit, @steps[at].may_hold)
+    total.limit = max(total.limit, @steps[at].may_hold)
     hold = @hold_after(slots, at) else continue
-    holding.count += 1
-    holding.minutes += hold.until - hold.from
+    total.count += 1
+    total.minutes += hold.until - hold.from
   }
 
-  holding
+  total
 }
 
 // The minutes by which the holds are too long together. A lone hold is judged by its own step.
-pub fn Holding.excess(self) -> Int {
+pub fn HoldTotal.excess(self) -> Int {
   if @count < 2 { 0 } else { max(@minutes - @limit, 0) }
 }
 

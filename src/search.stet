@@ -14,7 +14,7 @@ import ./score { Score, score_of }
 const rounds = 4             // fresh starts, since one run can settle on a poor order
 const forcing_share = 0.6    // how many changes are made to a step that forces the start
 const first_tolerance = 0.2  // the typical setback that's accepted at first, in steps
-const excess_wait_weight = 3.0
+const excess_weight = 3.0
 const mean_wait_weight = 0.5
 const mean_hold_weight = 0.5
 
@@ -23,9 +23,11 @@ const max_exhaustive_steps = 64
 
 data Found { score: Score, order: Order, slots: List<Slot> }
 
-// Returns the best schedule that was found, in which a dish may still wait too long, or be held
-// without room. `lookups` limits how often a step looks for room, in each part of the search. It's
-// used in place of a time limit, so that a menu always gets the same schedule.
+// Returns the best schedule that was found. It may still break the rules on waiting: a dish may
+// wait or be held for too long, be held without room, or have holds that are too long in all.
+//
+// `lookups` limits how often a step looks for room, in each part of the search. It's used in place
+// of a time limit, so that a menu always gets the same schedule.
 pub fn propose(job: Job, old_slots: [Slot], lookups: Int) -> List<Slot> {
   var rng = random.new(1)
   old_order = order_of(job, old_slots)
@@ -63,7 +65,7 @@ fn least_held(job: Job, new_slots: [Slot], old_slots: [Slot], lookups: Int) -> L
 // Looks among all schedules for a valid one that beats what annealing found.
 fn improved(job: Job, found: Found, lookups: Int) -> List<Slot>? {
   if job.steps.size > max_exhaustive_steps { return none }
-  to_beat: Int? = if found.score.excess_wait == 0 { -found.score.lead } else { none }
+  to_beat: Int? = if found.score.excess == 0 { -found.score.lead } else { none }
   exhaustive.latest_schedule(job, to_beat, lookups / job.steps.size)
 }
 
@@ -131,13 +133,13 @@ fn placed_score(job: Job, placer: Placer) -> Score {
   score_of(job, placer.slots, placer.overload())
 }
 
-// A score as one number, in minutes. An excess wait is costly but allowed, since the way from one
+// A score as one number, in minutes. Any excess is costly but allowed, since the way from one
 // valid schedule to a better one often passes through others.
 fn cost(job: Job, score: Score) -> F64 {
   mean_wait = F64(score.total_wait) / F64(job.steps.size)
   mean_hold = F64(score.total_held) / F64(job.steps.size)
   F64(score.lead)
-    + excess_wait_weight * F64(score.excess_wait)
+    + excess_weight * F64(score.excess)
     + mean_wait_weight * mean_wait
     + mean_hold_weight * mean_hold
 }

@@ -1,6 +1,6 @@
 import ./menu { Cupboard, Oven }
 import ./samples {
-  JobSketch, bake, big_oven, first, holding, hot_box, is_about_waiting, job_of, job_with_cupboard,
+  JobSketch, bake, big_oven, first, hot_box, is_about_waiting, job_of, job_with_cupboard,
   keep_in_if_baked, pork, rest, slots_at, staying_in, work,
 }
 import ./schedule { Minute, Need, Place, Step }
@@ -69,14 +69,14 @@ fn tiny_job(edit rng: Rng, needs: [Need]) -> Job {
 // A valid schedule's minutes from its start to serving, of holding and of waiting. Less is better.
 fn merit(job: Job, slots: [Slot]) -> (Int, Int, Int)? {
   if not check.faults(job, slots).is_empty() { return none }
-  var holding = 0, waiting = 0
+  var held = 0, waiting = 0
   for at, step in job.steps {
     wait = (if step.is_last { 0 } else { slots[at + 1].start }) - slots[at].start - step.minutes
     waiting += wait
-    if wait > step.may_wait { holding += wait }
+    if wait > step.may_wait { held += wait }
   }
 
-  (-job.kitchen_start(slots), holding, waiting)
+  (-job.kitchen_start(slots), held, waiting)
 }
 
 // Tries every wait and every place for the first `count` steps.
@@ -152,7 +152,7 @@ test "300 stews that may be held after each step get the best start, holds and w
   }
 
   for at in 0..3 {
-    step = holding(work("Stew", rng.between(1, 2), rng.below(3)), rng.between(3, 6))
+    step = work("Stew", rng.between(1, 2), rng.below(3), may_hold: rng.between(3, 6))
     steps.push(Step { ..step, is_last: at == 2 })
   }
 
@@ -242,7 +242,7 @@ test "1,000 small jobs with no minute of holding to spare each start as late as 
 
 // With no effort, the search only books the old order again, which cools the ham as late as it can.
 test "an old schedule that starts as late and holds less isn't passed over" {
-  ham = [first(holding(work("Ham", 10), 90)), rest("Ham", 10, may_wait: 15)]
+  ham = [first(work("Ham", 10, may_hold: 90)), rest("Ham", 10, may_wait: 15)]
   job = job_with_cupboard(1, [work("Salad", 60)] + ham)
   old_slots = slots_at(job, [-60, -70, -25])
   expect propose(job, old_slots, 0) == old_slots
@@ -263,12 +263,12 @@ test "two dishes share a turn, in a small job or a large one" {
 }
 
 test "the dish that fits in the cupboard is held, in a small job or a large one" {
-  pies = [holding(bake("Pie", 30, 180, 2), 90), holding(bake("Tart", 30, 180, 3), 90)]
+  pies = [bake("Pie", 30, 180, 2, may_hold: 90), bake("Tart", 30, 180, 3, may_hold: 90)]
   expect starts_at_either_size(job_with_cupboard(2, pies)) == [-60, -30]
 }
 
 test "a hold is cut short by booking the next step early, in a small job or a large one" {
-  ham = [first(holding(work("Ham", 10), 90)), rest("Ham", 10, may_wait: 15)]
+  ham = [first(work("Ham", 10, may_hold: 90)), rest("Ham", 10, may_wait: 15)]
   job = job_with_cupboard(1, [work("Salad", 60)] + ham)
   expect starts_at_either_size(job) == [-60, -70, -25]
 }
@@ -276,9 +276,9 @@ test "a hold is cut short by booking the next step early, in a small job or a la
 // The ham has 40 minutes to pass. Only 30 can be in the cupboard, so it has to wait outside for 10.
 test "a dish waits outside to keep its holds within their total, in a small job or a large one" {
   ham = [
-    first(holding(work("Ham", 10), 15)),
-    first(holding(rest("Ham", 10, may_wait: 10), 30)),
-    holding(rest("Ham", 10), 15),
+    first(work("Ham", 10, may_hold: 15)),
+    first(rest("Ham", 10, may_wait: 10, may_hold: 30)),
+    rest("Ham", 10, may_hold: 15),
   ]
 
   job = job_with_cupboard(1, [work("Salad", 60)] + ham)

@@ -1,6 +1,4 @@
-import ./samples {
-  bake, first, holding, job_of, job_with_cupboard, pork, rest, slots_at, staying_in, work,
-}
+import ./samples { bake, first, job_of, job_with_cupboard, pork, rest, slots_at, staying_in, work }
 import ./schedule { Job, Minute }
 
 fn sheets_for(job: Job, starts: [Minute]) -> Text {
@@ -85,7 +83,7 @@ test "with no turn there's no Set line, and Stay and In lines are in the menu's 
 }
 
 test "the cupboard's sheet follows the ovens', even if nothing is held" {
-  job = job_with_cupboard(1, [holding(rest("Soup", 10, may_wait: 5), 60)])
+  job = job_with_cupboard(1, [rest("Soup", 10, may_wait: 5, may_hold: 60)])
   expect sheets_for(job, [-15]).ends_with("""
     == Oven: Big, room for 4 trays ==
     Nothing to do.
@@ -100,7 +98,7 @@ test "the cupboard's sheet follows the ovens', even if nothing is held" {
 }
 
 test "a dish that has stayed in its oven goes into the cupboard like any other" {
-  var steps = pork() + [first(holding(work("Gravy", 10), 60)), work("Gravy", 20)]
+  var steps = pork() + [first(work("Gravy", 10, may_hold: 60)), work("Gravy", 20)]
   steps[1].may_hold = 30
   expect sheets_for(job_with_cupboard(2, steps), [-100, -80, -50, -20]).ends_with("""
     == Cupboard: Hot box, room for 2 trays ==
