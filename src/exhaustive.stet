@@ -133,7 +133,7 @@ fn Draft.held(self, job: Job) -> List<Size> {
   var held = List<Size>()
   if job.cupboard is none { return held }
   for at, step in job.steps {
-    if @wait(job, at) > step.may_wait { held.push(at) }
+    if job.is_hold(step, @wait(job, at)) { held.push(at) }
   }
 
   held
@@ -156,7 +156,7 @@ fn Draft.shortest_wait(self, job: Job, at: Size) -> Int {
 
 fn Draft.shortest_hold(self, job: Job, at: Size) -> Int {
   shortest = @shortest_wait(job, at)
-  if shortest > job.steps[at].may_wait { shortest } else { 0 }
+  if job.is_hold(job.steps[at], shortest) { shortest } else { 0 }
 }
 
 fn Draft.needless_holding(self, job: Job, at: Size) -> Int {

@@ -105,6 +105,9 @@ pub fn Job.can_hold(self, step: Step) -> Bool {
   @cupboard is not none and step.may_hold > step.may_wait
 }
 
+// Whether a wait of this length after a step is spent in the cupboard.
+pub fn Job.is_hold(self, step: Step, wait: Int) -> Bool { @can_hold(step) and wait > step.may_wait }
+
 // The longest wait that a valid schedule can have after a step.
 pub fn Job.longest_wait(self, step: Step) -> Amount {
   cupboard = @cupboard else return step.may_wait
@@ -120,10 +123,10 @@ pub fn Job.hold_after(self, slots: [Slot], at: Size) -> Hold? {
   }
 
   step = @steps[at]
-  if not @can_hold(step) { return none }
+  if not @can_hold(step) { return none }  // Most can't, and the search asks this very often.
   wait = wait_after(@steps, slots, at)
   from = slots[at].start + step.minutes
-  if wait > step.may_wait { Hold { from, until: from + wait } } else { none }
+  if @is_hold(step, wait) { Hold { from, until: from + wait } } else { none }
 }
 
 // All of a batch's holds, and the most minutes that its recipe allows them together.

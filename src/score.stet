@@ -19,8 +19,11 @@ pub fn score_of(job: Job, slots: [Slot], overload: Int = 0) -> Score {
   for at, step in job.steps {
     wait = wait_after(job.steps, slots, at)
     excess += max(wait - job.longest_wait(step), 0)
-    if job.can_hold(step) and wait > step.may_wait { total_held += wait }
+    if job.is_hold(step, wait) { total_held += wait }
     total_wait += wait
+
+    // The search scores every order that it tries, so it saves adding up a batch's holds while
+    // nothing has been held. Their excess would be 0.
     if step.is_last and total_held > 0 { excess += job.hold_total(slots, at).excess() }
   }
 
