@@ -6,7 +6,7 @@
 // this isn't trusted.
 import ./gaps { Gaps }
 import ./schedule { Job, Place, Slot, minutes_to_reach }
-import ./score { score_of }
+import ./score { Score, score_of }
 
 // As in placement.stet, cook 0 stands for whoever is free. A bake has no place until it's given
 // one.
@@ -16,21 +16,20 @@ data Draft { gaps: Gaps, places: List<Place?> }
 // many minutes more would still be possible.
 data Way { first: Size, second: Size, minutes: Int, slack: Int }
 
+// The drafts that are left to try, with the next one last, and how many more tries are allowed.
+type Walk { job: read Job, drafts: List<Draft>, tries_left: Int }
+
 // Returns the valid schedule that starts latest, if one starts after `to_beat`. If it runs out of
 // drafts before it has tried everything, it returns the best so far.
 pub fn latest_schedule(job: Job, to_beat: Int?, max_drafts: Int) -> List<Slot>? {
-  var drafts: List<Draft> = [first_draft(job)], best: List<Slot>? = none, best_start = to_beat
-  for _ in 0..max_drafts {
-    var draft = drafts.pop() else break
-    if best_start is some(start) and not draft.open_after(job, start) { continue }
-
-    settled = settle(job, draft, edit drafts) else continue
-    slots = settled.slots()
+  var walk = Walk.new(job, max_drafts), best: List<Slot>? = none, best_start = to_beat
+  while walk.next_valid(draft => narrow_by_start(job, edit draft, best_start)) is some(valid) {
+    slots = valid.slots()
     best_start = job.kitchen_start(slots)
     best = slots
 
     // The same draft may open later still, if a dish is kept out of the cupboard.
-    if not settled.held(job).is_empty() { drafts.push(settled) }
+    if not valid.held(job).is_empty() { walk.drafts.push(valid) }
   }
 
   best
@@ -39,55 +38,75 @@ pub fn latest_schedule(job: Job, to_beat: Int?, max_drafts: Int) -> List<Slot>? 
 // Looks among the schedules that start no earlier than a valid one, for the fewest minutes of
 // holding and then the least waiting. Returns the best that it finds, if that beats `known`.
 pub fn least_held(job: Job, known: [Slot], max_drafts: Int) -> List<Slot>? {
-  var drafts: List<Draft> = [first_draft(job)], best: List<Slot>? = none
-  var to_beat = score_of(job, known)
-  for _ in 0..max_drafts {
-    var draft = drafts.pop() else break
-    if not draft.open_after(job, -to_beat.lead - 1) { continue }
-    if draft.least_holding_and_waiting(job) >= (to_beat.total_held, to_beat.total_wait) { continue }
-
-    settled = settle(job, draft, edit drafts) else continue
-    slots = settled.slots()
-    if score_of(job, slots) < to_beat {
-      to_beat = score_of(job, slots)
+  var walk = Walk.new(job, max_drafts), best: List<Slot>? = none, to_beat = score_of(job, known)
+  while walk.next_valid(draft => narrow_by_score(job, edit draft, to_beat)) is some(valid) {
+    slots = valid.slots()
+    score = score_of(job, slots)
+    if score < to_beat {
+      to_beat = score
       best = slots
     }
 
-    if settled.way_to_hold_less(job) is some(way) {
-      try_with_and_without(settled, way, edit drafts)
-    }
+    if valid.way_to_hold_less(job) is some(way) { walk.try_with_and_without(valid, way) }
   }
 
   best
 }
 
-// Returns the draft if it's a valid schedule. Otherwise it makes one more decision in each way that
-// it can, and adds those drafts to the ones that are left to try.
-fn settle(job: Job, take draft: Draft, edit drafts: List<Draft>) -> Draft? {
-  if draft.way_out_of_tightest_clash(job) is some(way) {
-    if way.slack >= 0 { try_with_and_without(draft, way, edit drafts) }
-    return none
-  }
+// Rules out starting at `to_beat` or before. Returns false if the draft can't start later.
+fn narrow_by_start(job: Job, edit draft: Draft, to_beat: Int?) -> Bool {
+  if to_beat is some(start) { draft.open_after(job, start) } else { true }
+}
 
-  at = draft.next_bake(job) else return draft
-  for number in reverse job.ovens_for(at) {
-    for bake in job.first_of_stint(at)..=job.last_of_stint(at) {
-      draft.places[bake] = :oven(number)
+// Rules out starting earlier than a score does. Returns false if the draft can't then hold less, or
+// hold as little and wait less.
+fn narrow_by_score(job: Job, edit draft: Draft, score: Score) -> Bool {
+  draft.open_after(job, -score.lead - 1)
+    and draft.least_holding_and_waiting(job) < (score.total_held, score.total_wait)
+}
+
+fn Walk.new(job: Job, max_drafts: Int) -> Walk {
+  Walk { job, drafts: [first_draft(job)], tries_left: max_drafts }
+}
+
+// Goes on to the next draft that's a valid schedule. Each draft is first given to `narrow`, which
+// rules out what's no longer wanted, and returns false if that leaves nothing.
+fn Walk.next_valid(edit self, narrow: fn(edit Draft) -> Bool) -> Draft? {
+  while @tries_left > 0 {
+    @tries_left -= 1
+    var draft = try @drafts.pop()
+    if not narrow(edit draft) { continue }
+
+    if draft.way_out_of_tightest_clash(@job) is some(way) {
+      if way.slack >= 0 { @try_with_and_without(draft, way) }
+    } else if draft.next_bake(@job) is some(at) {
+      @try_each_oven(draft, at)
+    } else {
+      return draft
     }
-
-    drafts.push(draft)
   }
 
   none
 }
 
 // Taking the way is tried first, and then every schedule that doesn't take it.
-fn try_with_and_without(take draft: Draft, way: Way, edit drafts: List<Draft>) {
+fn Walk.try_with_and_without(edit self, take draft: Draft, way: Way) {
   var without = copy draft
   without.gaps.keep_at_least(way.second, way.first, 1 - way.minutes)
   draft.gaps.keep_at_least(way.first, way.second, way.minutes)
-  drafts.push(without)
-  drafts.push(draft)
+  @drafts.push(without)
+  @drafts.push(draft)
+}
+
+// The first oven is tried first.
+fn Walk.try_each_oven(edit self, take draft: Draft, at: Size) {
+  for number in reverse @job.ovens_for(at) {
+    for bake in @job.first_of_stint(at)..=@job.last_of_stint(at) {
+      draft.places[bake] = :oven(number)
+    }
+
+    @drafts.push(draft)
+  }
 }
 
 // Only the recipes have had their say. Serving comes after the steps, as one more event.
