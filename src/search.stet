@@ -37,36 +37,39 @@ pub fn propose(job: Job, old_slots: [Slot], lookups: Int) -> List<Slot> {
     if found.score < best.score { best = found }
   }
 
-  can_hold = job.steps.any(step => job.can_hold(step))
-  if can_hold {
-    best = with_shorter_holds(job, best, lookups / rounds, edit rng)
+  best = with_shorter_holds(job, best, lookups / rounds, edit rng)
+  var slots = with_later_start(job, best, lookups)
+  if job.steps.any(step => job.can_hold(step)) {
+    slots = with_least_holding(job, slots, old_slots, lookups)
   }
 
-  var slots = improved(job, best, lookups) else best.slots
   crew.assign_cooks(job, edit slots)
-  if can_hold {
-    slots = least_held(job, slots, old_slots, lookups)
-    crew.assign_cooks(job, edit slots)
-  }
-
   slots
 }
 
+// Looks among all schedules for a valid one that beats what annealing found, and else keeps that.
+fn with_later_start(job: Job, found: Found, lookups: Int) -> List<Slot> {
+  if job.steps.size > max_exhaustive_steps { return found.slots }
+  to_beat: Int? = if found.score.excess == 0 { -found.score.lead } else { none }
+  exhaustive.latest_schedule(job, to_beat, lookups / job.steps.size) else found.slots
+}
+
 // Of the valid schedules that start as late as either of these, looks for the one that holds least.
-fn least_held(job: Job, new_slots: [Slot], old_slots: [Slot], lookups: Int) -> List<Slot> {
-  known = [new_slots, old_slots]
+fn with_least_holding(
+  job: Job,
+  take new_slots: List<Slot>,
+  old_slots: [Slot],
+  lookups: Int,
+) -> List<Slot> {
+  // The check needs real cooks, and so far cook 0 has every job. They're chosen again afterward,
+  // since steps may still move.
+  crew.assign_cooks(job, edit new_slots)
+  known = [new_slots[..], old_slots]
       .filter(slots => check.faults(job, slots).is_empty())
       .min_by(slots => score_of(job, slots))
     else return new_slots
   if job.steps.size > max_exhaustive_steps { return known }
   exhaustive.least_held(job, known, lookups / job.steps.size) else known
-}
-
-// Looks among all schedules for a valid one that beats what annealing found.
-fn improved(job: Job, found: Found, lookups: Int) -> List<Slot>? {
-  if job.steps.size > max_exhaustive_steps { return none }
-  to_beat: Int? = if found.score.excess == 0 { -found.score.lead } else { none }
-  exhaustive.latest_schedule(job, to_beat, lookups / job.steps.size)
 }
 
 // The steps that end latest go first, and any bake may take any oven.
@@ -104,7 +107,7 @@ fn anneal(job: Job, start: Order, lookups: Int, edit rng: Rng) -> Found {
 }
 
 // Annealing cares little for a few minutes of holding. This makes changes to the steps that are
-// held, and keeps only those that do no harm.
+// held, if there are any, and keeps only those that do no harm.
 fn with_shorter_holds(job: Job, take best: Found, lookups: Int, edit rng: Rng) -> Found {
   var placer = Placer.new(job)
   all: List<Size> = List.filled_by(job.steps.size, at => at)
