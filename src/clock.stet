@@ -1,6 +1,15 @@
-// Turns a schedule's times into what the kitchen's clock shows.
+// Reads a time of day, and turns a schedule's times into what the kitchen's clock shows.
 
 const minutes_per_day = 24 * 60
+
+// Reads a time such as 18:00, as minutes after midnight.
+pub fn parse(text: Str) -> Int? {
+  (hours, some(minutes)) = text.cut(':') else return none
+  if hours.size != 2 or minutes.size != 2 { return none }
+  hour = try hours.parse_digits(10)
+  minute = try minutes.parse_digits(10)
+  if hour < 24 and minute < 60 { Int(hour * 60 + minute) } else { none }
+}
 
 pub data WallClock { serving_minute: Int }
 

@@ -1,6 +1,7 @@
 // The menu file: who's cooking, in which ovens, and the dishes that are due.
 import json { Json }
-import unicode
+import ./clock
+import ./names { is_printable }
 import ./recipe_rules { can_bake, has_few_batches, is_few_loads }
 import ./schedule { minutes_to_reach }
 
@@ -24,7 +25,7 @@ pub type Celsius = Int where room_celsius < it <= 65_535
 pub type HoldingCelsius = Int where min_holding_celsius <= it <= 65_535
 
 pub type Name = Text where is_printable(it), "must be one line of text, and not blank"
-pub type ClockTime = Text where parse_clock(it) is not none, "must be a time such as 18:00"
+pub type ClockTime = Text where clock.parse(it) is not none, "must be a time such as 18:00"
 
 // Work takes one cook. A bake takes room in an oven, and a rest takes neither.
 pub type Kind is Json = work | bake | rest
@@ -118,13 +119,7 @@ pub fn read(source: [u8]) -> Menu {
     batches += if is_baked(dish) { batches_to_bake(dish, menu.ovens) } else { 1 }
   }
 
-  refuse_repeats(menu.cooks)
-  var heated_names = menu.ovens.map(oven => oven.name)
-  if menu.cupboard is some(cupboard) { heated_names.push(cupboard.name) }
-  refuse_repeats(heated_names)
-  dish_names = menu.dishes.map(dish => dish.name)
-  refuse_repeats(dish_names)
-  refuse_batch_names(dish_names)
+  refuse_confusing_names(menu)
   if batches > max_batches_in_all { fail MenuError.too_many_batches_in_all(batches) }
 
   menu
@@ -132,7 +127,7 @@ pub fn read(source: [u8]) -> Menu {
 
 // Serving time, in minutes after midnight.
 pub fn Menu.serving_minute(self) -> Int {
-  parse_clock(@serve_at) else panic("a ClockTime always parses")
+  clock.parse(@serve_at) else panic("a ClockTime always parses")
 }
 
 // A cupboard heats and cools as an oven does.
@@ -192,50 +187,13 @@ fn batches_to_bake(dish: Dish, ovens: [Oven]) -> Int {
   batches
 }
 
-fn refuse_repeats(names: [Name]) {
-  var seen = Set<Text>()
-  for name in names {
-    if not seen.add(as_read(name)) { fail MenuError.repeated_name(name) }
-  }
-}
-
-fn refuse_batch_names(dish_names: [Name]) {
-  dishes = Set.of(dish_names.map(name => as_read(name)))
-  for name in dish_names {
-    read_name = as_read(name)
-    if whole_dish(read_name) is some(whole) and dishes.has(whole) {
-      fail MenuError.named_like_a_batch(name)
-    }
-  }
-}
-
-// Names are compared as a cook would read them, so spacing, case and invisible marks don't count.
-fn as_read(name: Str) -> Text {
-  var visible = ""
-  for char in name.chars {
-    if unicode.is_default_ignorable(char) { continue }
-    visible.push_char(if char.is_space() { ' ' } else { char })
+fn refuse_confusing_names(menu: Menu) {
+  var heated_names = menu.ovens.map(oven => oven.name)
+  if menu.cupboard is some(cupboard) { heated_names.push(cupboard.name) }
+  dish_names = menu.dishes.map(dish => dish.name)
+  for group in [menu.cooks, heated_names, dish_names] {
+    if names.first_repeat(group) is some(name) { fail MenuError.repeated_name(name) }
   }
 
-  unicode.name_key(visible.words().list().join(" "))
-}
-
-// The sheets call a batch of Pie "Pie (1 of 2)". For a name of that form, this returns "Pie".
-fn whole_dish(name: Str) -> Str? {
-  (before, some(numbers)) = (try name.strip_suffix(")")).cut_last('(') else return none
-  (number, some(count)) = numbers.cut_text(" of ") else return none
-  if number.parse_digits(10) is none or count.parse_digits(10) is none { return none }
-  before.strip_suffix(" ")
-}
-
-fn is_printable(text: Str) -> Bool {
-  not text.is_blank() and not text.chars.any(char => char.is_unsafe_to_print())
-}
-
-fn parse_clock(text: Str) -> Int? {
-  (hours, some(minutes)) = text.cut(':') else return none
-  if hours.size != 2 or minutes.size != 2 { return none }
-  hour = try hours.parse_digits(10)
-  minute = try minutes.parse_digits(10)
-  if hour < 24 and minute < 60 { Int(hour * 60 + minute) } else { none }
+  if names.first_like_a_batch(dish_names) is some(name) { fail MenuError.named_like_a_batch(name) }
 }
