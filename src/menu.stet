@@ -1,8 +1,9 @@
 // The menu file: who's cooking, in which ovens, and the dishes that are due.
 import json { Json }
+import ./batches
 import ./clock
 import ./names { is_printable }
-import ./recipe_rules { can_bake, has_few_batches, is_few_loads }
+import ./recipe_rules { can_bake, is_each_dish_few_loads, is_few_loads }
 import ./schedule { minutes_to_reach }
 
 // Every oven starts the day at this temperature.
@@ -56,9 +57,7 @@ pub data Dish is Json {
   portions_per_tray: Count,
   max_trays: Count? = none,  // the most in one batch, however large the ovens are
   recipe: Recipe,
-}
-  where max_trays is none or recipe.any(step => step.kind == :bake),
-    "can only have max_trays if it has a bake"
+} where max_trays is none or is_baked(recipe), "can only have max_trays if it has a bake"
 
 pub data Oven is Json { name: Name, trays: Count, heats_per_minute: Count, cools_per_minute: Count }
 
@@ -109,18 +108,18 @@ MenuError is Shown {
 }
 
 pub fn read(source: [u8]) -> Menu {
-  claim if succeeds { has_few_batches(result) }
+  claim if succeeds { is_each_dish_few_loads(result) }
 
   menu = json.decode_strict<Menu>(source)
   if menu.cooks.is_empty() { fail MenuError.no_cooks }
   if menu.dishes.is_empty() { fail MenuError.no_dishes }
-  var batches = 0
   for dish in menu.dishes {
-    batches += if is_baked(dish) { batches_to_bake(dish, menu.ovens) } else { 1 }
+    if is_baked(dish.recipe) { refuse_unbakeable(dish, menu.ovens) }
   }
 
   refuse_confusing_names(menu)
-  if batches > max_batches_in_all { fail MenuError.too_many_batches_in_all(batches) }
+  count = menu.dishes.sum(dish => batches.count(dish, menu.ovens))
+  if count > max_batches_in_all { fail MenuError.too_many_batches_in_all(count) }
 
   menu
 }
@@ -165,26 +164,15 @@ fn can_stay_in(steps: [RecipeStep], at: Size) -> Bool {
 
 fn is_held_bake(step: RecipeStep) -> Bool { step.kind == :bake and step.may_hold > 0 }
 
-fn is_baked(dish: Dish) -> Bool { dish.recipe.any(step => step.kind == :bake) }
+pub fn is_baked(recipe: [RecipeStep]) -> Bool { recipe.any(step => step.kind == :bake) }
 
-// The old planner splits a baked dish evenly, into as few batches as the largest oven and its
-// `max_trays` allow. This fails if there are too many of those, or one has no oven.
-fn batches_to_bake(dish: Dish, ovens: [Oven]) -> Int {
+fn refuse_unbakeable(dish: Dish, ovens: [Oven]) {
   claim if succeeds { is_few_loads(dish, ovens) }
 
-  largest = ovens.max_by(oven => oven.trays) else fail MenuError.no_oven_for(dish.name)
-  trays = dish.portions.ceil_div(dish.portions_per_tray)
-  batches = trays.ceil_div(min(largest.trays, dish.max_trays else largest.trays))
-  if batches > max_batches { fail MenuError.too_many_batches(dish.name, batches) }
-
-  // Both sizes count, since a batch with a tray less can have less time for its turns.
-  for size in [trays / batches, trays.ceil_div(batches)] {
-    if not ovens.any(oven => dish.can_bake_in(oven, size)) {
-      fail MenuError.turns_too_fast(dish.name)
-    }
-  }
-
-  batches
+  if ovens.is_empty() { fail MenuError.no_oven_for(dish.name) }
+  count = batches.count(dish, ovens)
+  if count > max_batches { fail MenuError.too_many_batches(dish.name, count) }
+  if not batches.can_all_bake(dish, ovens) { fail MenuError.turns_too_fast(dish.name) }
 }
 
 fn refuse_confusing_names(menu: Menu) {

@@ -3,7 +3,7 @@ import glue
 import tasks
 import ./expansion { Mismatch }
 import ./menu { Menu }
-import ./recipe_rules { has_few_batches, is_job_for, makes_menu }
+import ./recipe_rules { is_each_dish_few_loads, is_job_for, makes_menu }
 import ./schedule { Job, Slot, Step }
 
 // A menu's timed steps, and the old planner's schedule for them, which may break any rule.
@@ -30,7 +30,7 @@ OldPlannerError is Shown {
 // Returns the job that a menu expands to, and the old schedule for it.
 pub fn expand_and_book(menu: Menu) -> (Job, List<Slot>) {
   // The old planner has no time limit, and takes minutes over a dish with hundreds of batches.
-  proved require has_few_batches(menu)
+  proved require is_each_dish_few_loads(menu)
 
   claim if succeeds { is_job_for(menu, result.0) }
   claim if succeeds {

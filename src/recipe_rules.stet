@@ -13,8 +13,8 @@ pub spec fn is_job_for(menu: Menu, job: Job) -> Bool {
 }
 
 // No baked dish is more than 100 loads of the largest oven, or of its `max_trays`. Other dishes
-// aren't split.
-pub spec fn has_few_batches(menu: Menu) -> Bool {
+// aren't split. This says nothing of the limit of 200 batches in all, which is only tested.
+pub spec fn is_each_dish_few_loads(menu: Menu) -> Bool {
   every dish in menu.dishes {
     if any written in dish.recipe { written.kind == :bake } { is_few_loads(dish, menu.ovens) }
   }
