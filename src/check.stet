@@ -1,7 +1,6 @@
 // Finds the rules that a schedule breaks. Both the old schedule and the new one come through here.
-import ./cupboard_load { fullest_as_a_hold_starts, has_room_to_hold }
+import ./load { fullest_as_a_hold_starts, fullest_at_a_start, has_room, has_room_to_hold }
 import ./menu { Oven }
-import ./oven_load { fullest_at_a_start, has_room }
 import ./rules
 import ./schedule { Job, Slot, Step, minutes_to_reach, wait_after }
 
