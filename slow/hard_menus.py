@@ -8,8 +8,8 @@ import sys
 
 sys.dont_write_bytecode = True
 sys.path.insert(0, str(pathlib.Path(__file__).resolve().parent.parent / "test"))
-from cookable import HARD_SEEDS, HARD_SEEDS_WITH_CUPBOARD, cookable_menu
-from kitchen import cook
+from kitchen.cookable import HARD_SEEDS, HARD_SEEDS_WITH_CUPBOARD, cookable_menu
+from kitchen.judge import cook
 
 for has_cupboard, seeds in [(False, HARD_SEEDS), (True, HARD_SEEDS_WITH_CUPBOARD)]:
     for seed in seeds:

@@ -4,8 +4,8 @@ import collections
 import sys
 
 sys.dont_write_bytecode = True
-from cookable import HARD_SEEDS, cookable_menu
-from kitchen import cook
+from kitchen.cookable import HARD_SEEDS, cookable_menu
+from kitchen.judge import cook
 
 
 def cook_within(menu, efforts):

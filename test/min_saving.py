@@ -6,8 +6,12 @@ import re
 import sys
 
 sys.dont_write_bytecode = True
-from cookable import cookable_menu
-from kitchen import PROJECT, add_cupboard, add_stays, judge_run, old_schedule, random_menu, run_program, verdict
+from kitchen import PROJECT
+from kitchen.cookable import cookable_menu
+from kitchen.judge import judge_run
+from kitchen.menus import add_cupboard, add_stays, random_menu
+from kitchen.old_schedule import old_schedule
+from kitchen.program import run_program, verdict
 
 MOST = 65535
 

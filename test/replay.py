@@ -6,7 +6,9 @@ import random
 import sys
 
 sys.dont_write_bytecode = True
-from kitchen import PROJECT, add_cupboard, add_max_trays, add_stays, cook, random_menu
+from kitchen import PROJECT
+from kitchen.judge import cook
+from kitchen.menus import add_cupboard, add_max_trays, add_stays, random_menu
 
 outcomes, unsearched = collections.Counter(), collections.Counter()
 for seed in range(120):

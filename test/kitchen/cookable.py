@@ -3,7 +3,11 @@ import collections
 import itertools
 import random
 
-from kitchen import add_stays, batch_without_oven, minutes_to_reach, planner, random_menu, suits, trays_at as trays_held
+import planner
+
+from .impossible import batch_without_oven
+from .menus import add_stays, random_menu
+from .rules import minutes_to_reach, suits, trays_at
 
 # A turn has a booking of its own, and is the only one in which `before` differs from `celsius`.
 Booking = collections.namedtuple("Booking", "start end before celsius trays")
@@ -21,12 +25,12 @@ def fits_oven(oven, booked, new):
         is_same_heat = (other.before, other.celsius) == (new.before, new.celsius)
         return is_same_heat and (new.before == new.celsius or other.start == new.start)
 
-    def trays_at(minute):
+    def load_at(minute):
         return new.trays + sum(other.trays for other in booked if other.start <= minute < other.end)
 
     return all(
         can_share(other) or leaves_time(new, other) or leaves_time(other, new) for other in booked
-    ) and all(trays_at(minute) <= oven["trays"] for minute in range(new.start, new.end))
+    ) and all(load_at(minute) <= oven["trays"] for minute in range(new.start, new.end))
 
 
 def bookings_for(stint, trays, start, oven):
@@ -75,7 +79,7 @@ def make_holds(menu, waits, rng):
             totals[batch["name"]] += end - start
             longest = max(recipe, key=lambda step: step.get("may_hold", 0))
             longest["may_hold"] = max(longest["may_hold"], totals[batch["name"]])
-    trays = max((trays_held(holds, start) for start, _, _ in holds), default=1)
+    trays = max((trays_at(holds, start) for start, _, _ in holds), default=1)
     menu["cupboard"] = {"name": "Box", "trays": trays, "celsius": 70, "heats_per_minute": 2, "cools_per_minute": 1}
 
 
