@@ -7,7 +7,7 @@ import planner
 
 from .impossible import batch_without_oven
 from .menus import add_stays, random_menu
-from .rules import minutes_to_reach, suits, trays_at
+from .rules import Hold, minutes_to_reach, suits, trays_at
 
 # A turn has a booking of its own, and is the only one in which `before` differs from `celsius`.
 Booking = collections.namedtuple("Booking", "start end before celsius trays")
@@ -75,11 +75,11 @@ def make_holds(menu, waits, rng):
     holds, totals = [], collections.Counter()
     for batch, recipe, written, start, end in waits:
         if end - start > written["may_wait"]:
-            holds.append((start, end, batch["trays"]))
+            holds.append(Hold(start, end, batch["trays"]))
             totals[batch["name"]] += end - start
             longest = max(recipe, key=lambda step: step.get("may_hold", 0))
             longest["may_hold"] = max(longest["may_hold"], totals[batch["name"]])
-    trays = max((trays_at(holds, start) for start, _, _ in holds), default=1)
+    trays = max((trays_at(holds, hold.start) for hold in holds), default=1)
     menu["cupboard"] = {"name": "Box", "trays": trays, "celsius": 70, "heats_per_minute": 2, "cools_per_minute": 1}
 
 

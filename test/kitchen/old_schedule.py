@@ -5,7 +5,7 @@ import itertools
 import planner
 
 from .program import times
-from .rules import ROOM_CELSIUS, largest_hold, longest_wait, minutes_to_reach, trays_at
+from .rules import ROOM_CELSIUS, Hold, largest_hold, longest_wait, minutes_to_reach, trays_at
 
 
 def judge_holds(menu, batches, schedule):
@@ -14,7 +14,7 @@ def judge_holds(menu, batches, schedule):
     for batch, slots in zip(batches, schedule, strict=True):
         for step, (start, _), due in zip(batch["steps"], slots, [start for start, _ in slots[1:]] + [0]):
             if "cupboard" in menu and step["may_wait"] < min(step["may_hold"], due - start - step["minutes"]):
-                holds.append((batch["name"], step, (start + step["minutes"], due, batch["trays"])))
+                holds.append((batch["name"], step, Hold(start + step["minutes"], due, batch["trays"])))
     openings, lines, stays = [], [], [stay for _, _, stay in holds]
     limits = {batch["name"]: largest_hold(batch["steps"]) for batch in batches}
     for name, step, (start, end, _) in holds:
@@ -24,8 +24,8 @@ def judge_holds(menu, batches, schedule):
         if trays_at(stays, start) > menu["cupboard"]["trays"]:
             lines.append(f'  {name} has no room in the cupboard after "{step["task"]}".')
         own = [stay for other, _, stay in holds if other == name]
-        total = sum(until - since for since, until, _ in own)
-        if len(own) > 1 and own[-1][0] == start and total > limits[name]:
+        total = sum(stay.end - stay.start for stay in own)
+        if len(own) > 1 and own[-1].start == start and total > limits[name]:
             lines.append(f"  {name} is held {total} min in all, and may only be held {limits[name]}.")
     return openings, lines
 

@@ -1,8 +1,12 @@
 """What a menu allows, as README.md gives it."""
+import collections
 import itertools
 import math
 
 ROOM_CELSIUS = 20
+
+# A batch's time in the cupboard.
+Hold = collections.namedtuple("Hold", "start end trays")
 
 
 def is_baked(recipe):
@@ -18,7 +22,7 @@ def largest_hold(recipe):
 
 
 def trays_at(holds, minute):
-    return sum(trays for start, end, trays in holds if start <= minute < end)
+    return sum(hold.trays for hold in holds if hold.start <= minute < hold.end)
 
 
 def minutes_to_reach(oven, current, wanted):

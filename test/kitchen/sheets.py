@@ -5,6 +5,9 @@ import re
 from .program import count, times
 from .rules import ROOM_CELSIUS, is_baked, largest_hold, longest_wait, minutes_to_reach
 
+# One step of a batch, as a sheet gives it. The cupboard's sheet gives a hold as a bake.
+Step = collections.namedtuple("Step", "start end task kind celsius stays_in trays")
+
 
 def replay_tasks(rows, kind, done):
     free_at = float("-inf")
@@ -12,7 +15,7 @@ def replay_tasks(rows, kind, done):
         start, end = times(span)
         assert kind == "rest" or start >= free_at, "a cook has two jobs at once"
         free_at = end
-        done[batch].append((start, end, task, kind, None, False, count(trays)))
+        done[batch].append(Step(start, end, task, kind, celsius=None, stays_in=False, trays=count(trays)))
 
 
 def should_be_off(oven, celsius, emptied, rows):
@@ -52,15 +55,16 @@ def replay_oven(rows, oven, done):
             batch, trays, (task, until) = cells[0], count(cells[1]), cells[2].split(" until ")
             assert (batch in inside) == (verb == "Stay")
             if verb == "Stay":
-                assert inside[batch][1] == now, "a dish stays in before its last bake is over"
+                assert inside[batch].end == now, "a dish stays in before its last bake is over"
                 done[batch].append(inside[batch])
             assert now >= ready_at or (verb == "Stay" and now == turned_at), "the oven wasn't ready"
             assert times(until)[0] >= ready_at, "a bake is over before its turn is"
-            inside[batch] = (now, times(until)[0], task, "bake", celsius, verb == "Stay", trays)
-            assert sum(bake[-1] for bake in inside.values()) <= oven["trays"], "too many trays"
+            inside[batch] = Step(now, times(until)[0], task, "bake", celsius, stays_in=verb == "Stay", trays=trays)
+            assert sum(bake.trays for bake in inside.values()) <= oven["trays"], "too many trays"
         elif verb == "Out":
-            assert inside[cells[0]][1] == now and inside[cells[0]][-1] == count(cells[1])
-            done[cells[0]].append(inside.pop(cells[0]))
+            batch, trays = cells[0], count(cells[1])
+            assert inside[batch].end == now and inside[batch].trays == trays
+            done[batch].append(inside.pop(batch))
         else:
             assert verb == "Off" and not inside
             celsius = ROOM_CELSIUS
@@ -78,17 +82,18 @@ def check_split(menu, dish, sizes):
 
 def check_dish(menu, dish, batches, held):
     """Checks a dish's batches, and takes each hold that they need out of `held`."""
-    check_split(menu, dish, [steps[0][-1] for steps in batches.values()])
+    check_split(menu, dish, [steps[0].trays for steps in batches.values()])
     for batch, steps in batches.items():
-        assert sum(end - start for start, end, *_ in held[batch]) <= largest_hold(dish["recipe"]), "a batch is held too long in all"
-        due = [step[0] for step in steps[1:]] + times(menu["serve_at"])
-        for (start, end, task, kind, celsius, stays_in, trays), wanted, next_start in zip(steps, dish["recipe"], due, strict=True):
-            assert (task, kind, celsius, trays) == (wanted["task"], wanted["kind"], wanted.get("celsius"), steps[0][-1])
-            assert stays_in == wanted.get("stays_in", False), "a dish stays in, or comes out, against its recipe"
-            assert end - start == wanted["minutes"] + trays * wanted.get("minutes_per_tray", 0)
-            assert 0 <= next_start - end <= longest_wait(menu, wanted), "a wait isn't allowed"
-            if next_start - end > wanted.get("may_wait", 0):
-                hold = (end, next_start, "Hold", "bake", menu["cupboard"]["celsius"], False, trays)
+        assert sum(hold.end - hold.start for hold in held[batch]) <= largest_hold(dish["recipe"]), "a batch is held too long in all"
+        due = [step.start for step in steps[1:]] + times(menu["serve_at"])
+        for step, wanted, next_start in zip(steps, dish["recipe"], due, strict=True):
+            assert (step.task, step.kind, step.celsius) == (wanted["task"], wanted["kind"], wanted.get("celsius"))
+            assert step.trays == steps[0].trays
+            assert step.stays_in == wanted.get("stays_in", False), "a dish stays in, or comes out, against its recipe"
+            assert step.end - step.start == wanted["minutes"] + step.trays * wanted.get("minutes_per_tray", 0)
+            assert 0 <= next_start - step.end <= longest_wait(menu, wanted), "a wait isn't allowed"
+            if next_start - step.end > wanted.get("may_wait", 0):
+                hold = Step(step.end, next_start, "Hold", "bake", menu["cupboard"]["celsius"], stays_in=False, trays=step.trays)
                 assert hold in held[batch], "a dish is left out of the cupboard"
                 held[batch].remove(hold)
 
