@@ -9,7 +9,7 @@ sys.dont_write_bytecode = True
 from kitchen import PROJECT
 from kitchen.cookable import cookable_menu
 from kitchen.judge import judge_run
-from kitchen.menus import add_cupboard, add_stays, random_menu
+from kitchen.menus import add_cupboard, add_stays, family_menu, random_menu
 from kitchen.old_schedule import old_schedule
 from kitchen.program import run_program, verdict
 
@@ -68,7 +68,7 @@ def compare(menu, effort):
 # With no effort, the old schedule is often the best, and the two searches differ the most.
 outcomes = collections.Counter()
 for seed in range(60):
-    menu = random_menu(seed, dishes=2 + seed % 7, cooks=3 - seed % 5 // 2, ovens=2 - seed % 7 // 5, patience=720)
+    menu = family_menu(seed, dishes=2 + seed % 7, patience=720)
     print("seed", seed)
     outcomes[compare(add_cupboard(add_stays(menu, seed) if seed % 2 else menu, seed), effort=seed % 3)] += 1
     outcomes[compare(cookable_menu(seed, slack=15 * (seed % 2), has_cupboard=True), effort=seed % 3)] += 1

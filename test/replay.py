@@ -8,55 +8,51 @@ import sys
 sys.dont_write_bytecode = True
 from kitchen import PROJECT
 from kitchen.judge import cook
-from kitchen.menus import add_cupboard, add_max_trays, add_stays, random_menu
+from kitchen.menus import add_cupboard, add_max_trays, add_stays, family_menu, random_menu
 
-outcomes, unsearched = collections.Counter(), collections.Counter()
-for seed in range(120):
-    menu = random_menu(seed, dishes=1 + seed % 12, cooks=3 - seed % 5 // 2, ovens=2 - seed % 7 // 5, patience=360)
-    print("seed", seed)
-    if seed % 11 == 0:
-        # With no search at all, the old schedule is sometimes the one that's printed.
-        unsearched[cook(menu, effort=0)] += 1
-    outcome = cook(menu, effort=3)
-    assert outcome != "missed", "no schedule was found, and nothing shows that there's none"
-    outcomes[outcome] += 1
-print(outcomes, unsearched)
-assert outcomes["later"] >= 30 and outcomes["rescued"] >= 30, "the menus no longer try much"
-assert unsearched["kept"] >= 1, "no menu tries the old schedule's sheets"
 
-# These bake for about twice as long, so they may wait twice as long too.
-with_stays = collections.Counter()
-for seed in range(120):
-    menu = random_menu(seed, dishes=1 + seed % 12, cooks=3 - seed % 5 // 2, ovens=2 - seed % 7 // 5, patience=720)
-    print("seed", seed, "with stays")
-    outcome = cook(add_stays(menu, seed), effort=3)
-    assert outcome != "missed", "no schedule was found, and nothing shows that there's none"
-    with_stays[outcome] += 1
-print(with_stays)
-assert with_stays["later"] >= 30 and with_stays["rescued"] >= 30 and with_stays["refused"] >= 1, "the menus no longer try much"
+def plain(seed):
+    return family_menu(seed, dishes=1 + seed % 12, patience=360)
 
-# Every other one of these has dishes that stay in too.
-with_cupboard = collections.Counter()
-for seed in range(120):
-    menu = random_menu(seed, dishes=1 + seed % 12, cooks=3 - seed % 5 // 2, ovens=2 - seed % 7 // 5, patience=720)
-    print("seed", seed, "with a cupboard")
-    outcome = cook(add_cupboard(add_stays(menu, seed) if seed % 2 else menu, seed), effort=3)
-    assert outcome != "missed", "no schedule was found, and nothing shows that there's none"
-    with_cupboard[outcome] += 1
-print(with_cupboard)
-assert with_cupboard["later"] >= 30 and with_cupboard["rescued"] >= 30, "the menus no longer try much"
 
-# Half of these have dishes that stay in, and a third have a cupboard.
-with_max_trays = collections.Counter()
-for seed in range(60):
-    menu = random_menu(seed, dishes=1 + seed % 8, cooks=3 - seed % 5 // 2, ovens=2 - seed % 7 // 5, patience=1440)
-    print("seed", seed, "with max_trays")
+def with_stays(seed):
+    """These bake for about twice as long, so they may wait twice as long too."""
+    return add_stays(family_menu(seed, dishes=1 + seed % 12, patience=720), seed)
+
+
+def with_cupboard(seed):
+    """Every other one of these has dishes that stay in too."""
+    menu = family_menu(seed, dishes=1 + seed % 12, patience=720)
+    return add_cupboard(add_stays(menu, seed) if seed % 2 else menu, seed)
+
+
+def with_max_trays(seed):
+    """Half of these have dishes that stay in, and a third have a cupboard."""
+    menu = family_menu(seed, dishes=1 + seed % 8, patience=1440)
     menu = add_stays(menu, seed) if seed % 2 else menu
-    outcome = cook(add_max_trays(menu if seed % 3 else add_cupboard(menu, seed), seed), effort=3)
-    assert outcome != "missed", "no schedule was found, and nothing shows that there's none"
-    with_max_trays[outcome] += 1
-print(with_max_trays)
-assert with_max_trays["later"] >= 10 and with_max_trays["rescued"] >= 10, "the menus no longer try much"
+    return add_max_trays(menu if seed % 3 else add_cupboard(menu, seed), seed)
+
+
+def cook_all(draw, seeds, at_least):
+    """Each menu has to get sheets or be shown to have none, and each outcome in `at_least` has to come up that often."""
+    outcomes = collections.Counter()
+    for seed in seeds:
+        print(draw.__name__, "seed", seed)
+        outcome = cook(draw(seed), effort=3)
+        assert outcome != "missed", "no schedule was found, and nothing shows that there's none"
+        outcomes[outcome] += 1
+    print(outcomes)
+    assert all(outcomes[outcome] >= count for outcome, count in at_least.items()), "the menus no longer try much"
+
+
+cook_all(plain, range(120), at_least={"later": 30, "rescued": 30})
+cook_all(with_stays, range(120), at_least={"later": 30, "rescued": 30, "refused": 1})
+cook_all(with_cupboard, range(120), at_least={"later": 30, "rescued": 30})
+cook_all(with_max_trays, range(60), at_least={"later": 10, "rescued": 10})
+
+# With no search at all, the old schedule is sometimes the one that's printed.
+unsearched = [cook(plain(seed), effort=0) for seed in range(0, 120, 11)]
+assert "kept" in unsearched, "no menu tries the old schedule's sheets"
 
 # The doubled wedding needs its cupboard, and gets sheets however its dishes are listed.
 big_wedding = json.loads((PROJECT / "examples/big_wedding.json").read_text())

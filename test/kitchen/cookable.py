@@ -6,7 +6,7 @@ import random
 import planner
 
 from .impossible import batch_without_oven
-from .menus import add_stays, random_menu
+from .menus import add_stays, family_menu
 from .rules import Hold, minutes_to_reach, suits, trays_at
 
 # A turn has a booking of its own, and is the only one in which `before` differs from `celsius`.
@@ -85,7 +85,7 @@ def make_holds(menu, waits, rng):
 
 def cookable_menu(seed, slack, has_stays=False, has_cupboard=False):
     """Books 4 to 12 random dishes in a random order, and allows each wait that came of it plus `slack`."""
-    menu = random_menu(seed, dishes=4 + seed % 9, cooks=3 - seed % 5 // 2, ovens=2 - seed % 7 // 5, patience=360)
+    menu = family_menu(seed, dishes=4 + seed % 9, patience=360)
     if has_stays and batch_without_oven(add_stays(menu, seed)):
         # Any turn fits in the shortest bake at these rates.
         menu["ovens"] = [{**oven, "heats_per_minute": 10, "cools_per_minute": 7} for oven in menu["ovens"]]

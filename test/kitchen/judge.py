@@ -10,7 +10,16 @@ def cook(menu, effort, timeout=60):
 
 
 def judge_run(menu, run):
-    """Checks what the program printed, and says how the menu turned out."""
+    """Checks what the program printed, and says how the menu turned out.
+
+    refused     A batch has no oven that suits it.
+    impossible  There are no sheets, and no schedule is valid.
+    missed      There are no sheets, and nothing shows that no schedule is valid.
+    rescued     There are sheets, though the old schedule is invalid.
+    later       The new schedule starts later than a valid old one.
+    same        The new schedule starts with a valid old one.
+    kept        The sheets follow the old schedule.
+    """
     if batch := batch_without_oven(menu):
         assert (run.returncode, run.stdout) == (2, "") and f'"{batch["name"].split(" (")[0]}"' in run.stderr, run.stderr
         return "refused"

@@ -5,6 +5,7 @@ from .rules import is_baked
 
 
 def random_menu(seed, dishes, cooks, ovens, patience):
+    """`patience` is the longest wait that a step may allow, in minutes."""
     rng = random.Random(seed)
 
     def step(number, is_last):
@@ -28,6 +29,16 @@ def random_menu(seed, dishes, cooks, ovens, patience):
         "ovens": [oven(number) for number in range(ovens)],
         "dishes": [dish(number) for number in range(dishes)],
     }
+
+
+def family_menu(seed, dishes, patience):
+    """A random menu for the family's three cooks and two ovens or, for many seeds, for fewer.
+
+    The two cycles have different lengths, so any 35 seeds in a row give every mix of cooks and ovens.
+    """
+    cooks = (3, 3, 2, 2, 1)[seed % 5]
+    ovens = (2, 2, 2, 2, 2, 1, 1)[seed % 7]
+    return random_menu(seed, dishes, cooks, ovens, patience)
 
 
 def add_stays(menu, seed):
