@@ -1,19 +1,50 @@
 # Sharing the Catering Ovens
 
-Schedules a menu's dishes backward from serving time, through shared ovens and cooks, and prints a
-sheet for each cook and oven. If there's a hot cupboard, cooked food can be held in it, and it gets
-a sheet too.
+This command plans a catering kitchen's day. You give it a menu, with your cooks, your ovens and a
+serving time. It works backward from that time so that the kitchen can start as late as possible,
+and prints a sheet for each cook and oven.
 
-The old Python planner, legacy/planner.py, still expands the recipes into timed steps, and books
-them one dish at a time. This command then reorders the steps that force an early start, and lets
-dishes share an oven at one temperature. It checks both schedules, and prints the valid one that
-starts later.
+The kitchen's old Python planner, legacy/planner.py, still turns the recipes into timed steps, and
+books them one dish at a time. This command then looks for a better schedule, by reordering the steps
+and letting dishes share an oven at one temperature. It checks both schedules by the same rules, and
+prints the valid one that starts later.
 
 ## Running it
-Building needs Python 3.11 or later and a C compiler. Keep tmp/main.foreign beside the program.
+To build it, you need Stet, Python 3.11 or later and a C compiler. If you move the program, keep the
+folder tmp/main.foreign beside it.
 
-    stet build
-    tmp/main examples/supper.json
+```sh
+stet build
+tmp/main examples/supper.json
+```
+
+That file holds this menu.
+
+```json
+{
+  "serve_at": "18:00",
+  "cooks": ["Ana"],
+  "ovens": [{"name": "Range", "trays": 4, "heats_per_minute": 10, "cools_per_minute": 5}],
+  "dishes": [
+    {"name": "Chicken", "portions": 16, "portions_per_tray": 8, "recipe": [
+      {"task": "Season", "kind": "work", "minutes": 4, "minutes_per_tray": 3, "may_wait": 60},
+      {"task": "Roast", "kind": "bake", "minutes": 50, "celsius": 200},
+      {"task": "Rest", "kind": "rest", "minutes": 10, "may_wait": 15}
+    ]},
+    {"name": "Potatoes", "portions": 16, "portions_per_tray": 10, "recipe": [
+      {"task": "Peel", "kind": "work", "minutes": 15, "may_wait": 60},
+      {"task": "Roast", "kind": "bake", "minutes": 40, "celsius": 200, "may_wait": 60}
+    ]},
+    {"name": "Crumble", "portions": 16, "portions_per_tray": 16, "recipe": [
+      {"task": "Mix", "kind": "work", "minutes": 10, "may_wait": 60},
+      {"task": "Bake", "kind": "bake", "minutes": 30, "celsius": 180, "may_wait": 180}
+    ]}
+  ]
+}
+```
+
+The command prints these sheets. The chicken and the potatoes share the oven, so Ana can start 40
+minutes later than the old planner would have her.
 
 ```text
 The old schedule starts at 15:32 and keeps every rule.
@@ -40,9 +71,11 @@ These sheets follow the new schedule. Serve at 18:00.
 17:50 to 18:00  Chicken  Rest  2 trays
 ```
 
-examples/wedding.json has two ovens, three cooks and a dozen dishes, and takes a second or two.
-examples/big_wedding.json has twice the portions, and a cupboard to hold them in.
-`--effort 1000` searches ten times as long as usual.
+There are two larger examples. examples/wedding.json has two ovens, three cooks and a dozen dishes.
+examples/big_wedding.json has twice the portions, and a hot cupboard to hold them in.
+
+`--effort` sets how long the search runs. The default is 100, and `--effort 1000` takes about ten
+times as long. The same menu and effort always give the same sheets.
 
 | Exit code | Meaning |
 |-|-|
@@ -51,181 +84,138 @@ examples/big_wedding.json has twice the portions, and a cupboard to hold them in
 | 2 | The command line or the menu is wrong, or the old planner's Python can't start. |
 | 3 | The old planner failed, its steps don't match the menu, or the output couldn't be written. |
 
-The Python can't start if the folder main.foreign isn't beside the program, or is damaged. Stet's
-runtime then ends the run with 2 before any of this program's code runs, so the program has no say in
-that code. The message has `the foreign module src/old_planner can't start`. If only planner.py is
-missing or damaged, the code is 3.
-
-If the old planner's process dies, Stet's runtime logs that with a stack trace. The last line then
-says that the old planner failed, and the code is 3.
-
-## The menu file
-It's JSON, as in [examples/supper.json](examples/supper.json), with `serve_at`, `cooks`, `ovens` and
-`dishes`. An oven has room for `trays`, and heats and cools by so many degrees Celsius a minute. A
-dish's `portions` and `portions_per_tray` give its trays.
-
-A baked dish is split evenly, into as few batches as the largest oven allows. So **a larger oven can
-make things worse:** the batches may then fit no other oven, and the kitchen starts earlier or gets no
-sheets. The cure is to give the dish `max_trays`, from 1 to 65,535. It's then split into as few batches
-as both that number and the largest oven allow. That also helps a dish whose turn of the dial only a
-smaller oven is quick enough for. A dish with no bake is one batch, and can't have `max_trays`.
-
-Each step of a dish's `recipe` has these fields.
+## Writing a menu
+A menu is a JSON file like the one above. An oven has room for so many `trays`, and heats and cools by
+so many degrees Celsius a minute. A dish's `portions` and `portions_per_tray` give its trays. Each
+step of its `recipe` has these fields.
 
 | Field | Meaning |
 |-|-|
-| `task` | What the sheets call it. |
-| `kind` | `work` takes one cook, `bake` takes room in an oven, and `rest` takes neither. |
-| `minutes`, `minutes_per_tray` | It lasts the first, plus the second (if given) for each tray. |
-| `celsius` | The temperature, for a bake only. |
-| `may_wait` | The minutes that may pass before the next step, or before serving. It's 0 if left out. |
-| `may_hold` | The minutes that may pass instead, if the batch spends them in the cupboard. It's 0 if left out. |
+| `task` | This is what the sheets call the step. |
+| `kind` | A `work` step takes one cook, a `bake` takes room in an oven, and a `rest` takes neither. |
+| `minutes`, `minutes_per_tray` | The step lasts the first, plus the second (if given) for each tray. |
+| `celsius` | A bake needs this temperature. Other steps can't have one. |
+| `may_wait` | This many minutes may pass before the next step, or before serving. It's 0 if left out. |
+| `may_hold` | This many may pass instead, if the food spends them in the cupboard. It's 0 if left out. |
 | `stays_in` | If true, this bake follows straight on from the one before, in the same oven. |
 
-For a bake that stays in, any turn of the dial is made with the dish in, and counts toward its
-minutes. The sheet says Stay in place of Out and In. The bake before it can't have a wait or a hold.
+### Batches
+A baked dish is split evenly, into as few batches as the largest oven allows. If you give the dish
+a `max_trays` of 1 or more, it's split into as few as both that number and the oven allow. A dish
+with no bake is one batch, and can't have `max_trays`.
 
-An oven that's empty between two bakes is switched off, if it can stay off for an hour and go cold.
+### Staying in the oven
+For a bake with `stays_in`, any turn of the dial is made with the dish in, and counts toward the
+bake's minutes. The sheet says Stay in place of Out and In. The step before it has to be a bake with
+no `may_wait` or `may_hold`.
 
-A menu may have one `cupboard`, with an oven's four fields and `celsius`, which is 63 or more. A batch
-that waits for longer than `may_wait` is held there for the whole of that wait, up to `may_hold`. The
-two aren't added, and without a cupboard `may_hold` allows nothing. A batch's holds together may last
-no longer than the largest `may_hold` in its recipe, and waits outside don't count toward that. The
-cupboard is switched on and off as an oven is, and switching it on starts the kitchen too.
+### The hot cupboard
+A menu may have one `cupboard`, which has an oven's four fields and a `celsius` of 63 or more. It gets
+a sheet like an oven's.
 
-```text
-== Cupboard: Hot box, room for 1 tray ==
-16:50  On   70 °C                      Ready at 17:15
-17:15  In   Potatoes (2 of 2)  1 tray  Hold until 18:00
-18:00  Out  Potatoes (2 of 2)  1 tray
-18:00  Off
-```
+A batch that waits for longer than `may_wait` is held in the cupboard for the whole of that wait, up
+to `may_hold`. The two aren't added, and without a cupboard `may_hold` allows nothing. A batch's holds
+together may last no longer than the largest `may_hold` in its recipe. Waits outside the cupboard
+don't count toward that.
 
-Holding dries food out, so the cupboard may also have `min_saving`, from 1 to 65,535 minutes. The
-search is then run again without the cupboard. If holding would let the kitchen start later by less
-than `min_saving`, the best schedule that holds nothing becomes the new one. If any time is given up,
-this line comes before "These sheets follow":
-
-```text
-Holding food would save only 7 min, so the cupboard stays off.
-```
-
-Food is still held if no valid schedule is found that holds nothing, or if a valid old schedule would
-start later than the best of those.
+Holding dries food out, so the cupboard may also have a `min_saving` of 1 minute or more. The search
+is then run again without the cupboard. If holding would let the kitchen start later by less than
+`min_saving`, the best schedule that holds nothing becomes the new one. If that gives up any time, a
+line such as "Holding food would save only 7 min, so the cupboard stays off." comes before "These
+sheets follow". Food is still held if no valid schedule is found that holds nothing, or if a valid
+old schedule starts later than the best of those.
 
 ## Limits
-- A menu is refused with 2 if one dish needs more than 100 batches, or if it needs more than 200 in
-  all. A dish with no bake counts as one.
-- Clock changes are ignored. On such a night, the times before the change are printed an hour out.
-- The search may miss a valid schedule, the latest start or the least holding. "What's only tested"
-  says how often.
+**The search can miss.** It may not find a valid schedule, the latest start or the least holding.
+- Misses are commoner on menus of ten dishes or more with no minute to spare. In one trial, about 1
+  in 40 of those got no sheets. Above 64 steps, counting each batch's, no effort may be enough.
+- More effort doesn't always help. One wedding of ten dishes gets sheets at `--effort` 1, 5 and 20,
+  and none at 100 or 1000. At 100, it got them in 29 of 40 other orders of its dishes. So if a menu
+  gets no sheets, try a lower effort and another order, as well as a higher effort.
+- A change that should do no harm can make the kitchen start earlier. In trials, reversing the dishes
+  and ovens moved the start by up to 10 minutes, allowing longer waits cost up to 28, and adding a
+  cupboard cost 1 or 2. A `min_saving` of 1 won back the last of those.
+- When there are no sheets, the closest schedule may blame a dish that isn't the problem. If some
+  waits are very long, it may also start weeks early.
+
+**A larger oven can make things worse.** Dishes are split to suit the largest oven, so their batches
+may fit no other, and the kitchen then starts earlier or gets no sheets. For the same reason, a dish
+can be refused if only a smaller oven is quick enough for its turn of the dial. The output doesn't
+say so, but the cure for both is to give the dish `max_trays`.
+
+**The order of the dishes can decide whether `min_saving` works.** The old planner books them in that
+order. If its schedule holds food and starts later than any that doesn't, food is held however little
+that saves, and the output doesn't say why.
+
+**Large menus are slow, and the largest are refused.**
+- A menu is refused if one dish needs more than 100 batches, or if it needs more than 200 in all. No
+  number in it can be above 65,535.
+- Each wedding takes a second or two, 120 dishes take about five seconds, and 200 batches take 12 to
+  18. With `min_saving`, a run takes up to twice as long.
+- Nothing limits how many bakes in a row may stay in. A dish with 10 turns of the dial took 2 seconds,
+  one with 100 took a minute and a half, and one with 200 was stopped after four minutes.
+
+**Clock changes are ignored.** On such a night, the times before the change are printed an hour out.
+
+**A broken installation can look like a wrong menu.** If main.foreign is missing or damaged, Stet's
+runtime ends the run with 2 before this program starts, and says `the foreign module src/old_planner
+can't start`. If only planner.py is missing or damaged, the code is 3. It's also 3 if the old
+planner's process dies, and the runtime then logs a stack trace before the program's own message.
 
 ## What's proved
-The Python and the search aren't proved. What they hand back is **checked on every run**, and it's
-the checks that are proved.
+The old planner and the search aren't proved. What they hand back is **checked on every run**, and
+it's the checks that are proved. They pass exactly the schedules that follow the menu and keep the
+kitchen's rules, and no other schedule can get sheets. So all of this is true of any sheets.
 
-**The steps are the menu's** (src/recipe_rules.stet). If the call of the old planner finishes, its
-steps are accepted exactly when all of this holds, and otherwise there's no verdict and no sheets:
-- Every dish is there, in order, with enough trays for its portions and none to spare, and nothing
-  else is. A batch has its dish's name, and a number if there's more than one.
-- Each batch has every step of its recipe in order, with the task, kind, length, temperature,
-  allowed wait and hold, and `stays_in` that the menu gives. A baked batch has an oven that's both
-  large enough for it and quick enough for its turns.
-- No batch has more trays than its dish's `max_trays`.
+- Every portion on the menu is made by serving time, with each step as its recipe says and in order.
+  No batch has more trays than its dish's `max_trays`.
+- No oven holds too many trays or two temperatures at once, and each has time to heat or cool.
+- No cook has two jobs at once.
+- A dish that stays in never leaves its oven between those bakes.
+- No batch waits for longer than `may_wait`, unless it's in the cupboard throughout. No hold is longer
+  than its `may_hold`, and a batch's holds add up to no more than its recipe's largest.
+- The cupboard never holds too many trays.
 
-**The schedule keeps the rules** (src/rules.stet). A schedule passes exactly when it keeps these,
-and only one that passes can be given sheets:
-- At no minute does an oven hold too many trays or two temperatures, and it has time to heat or cool
-  between two.
-- A bake that stays in starts as the one before it ends, in the same oven, and its turn is over by
-  its end. Until the turn is over, the oven holds only batches that make that turn in that minute.
-- Each step is over before the next one, and by serving time. No wait is longer than `may_wait`,
-  unless it's a hold in a cupboard, of no more than `may_hold`.
-- A batch's holds add up to no more than the largest `may_hold` of its steps.
-- At no minute does the cupboard hold too many trays.
-- Each step has the cook or oven that it needs, and no cook has two jobs at once.
+What the program then does with a schedule is proved too.
 
-These are proved from there on, with no further check:
-- **Sheets are only made for the menu that was read,** so every portion is served, no batch is over
-  its `max_trays`, and no wait is longer than the menu allows (src/main.stet, src/guests.stet).
-- **No batch spends longer in the cupboard, in all, than its recipe's largest `may_hold`**
-  (src/guests.stet).
-- **If the old or the new schedule is valid, a valid one is chosen.** It starts no earlier than a valid
-  old one, counting the time to heat the ovens and the cupboard from cold. Nothing is switched on
-  before that start.
-- **An oven is at a dish's temperature for the whole of its bake,** also after being off. The one
-  exception is a dish that stays in, from its own turn of the dial until "Ready at". The oven is also
-  at temperature by each "Ready at" time (src/dial.stet, src/oven_heat.stet).
-- **A batch that waits for longer than `may_wait` is in the cupboard throughout,** with all its trays.
-  The list behind the cupboard's sheet has those waits and no others, in order of starting, and never
-  has too many trays in at once (src/bookings.stet).
-- **The cupboard is at its temperature for the whole of each hold** (src/oven_heat.stet).
-- **An oven or the cupboard is off for any hour or more** in which it can go cold and still be hot
-  when it's next needed. Between two settings of its dial, it's never off for less, or without going
-  cold (src/dial.stet).
-- **A dish that stays in never leaves its oven** between those bakes, and its trays are counted
-  against that oven's room in every minute (src/plan.stet).
-- **The list behind each sheet** has all of that cook's or oven's steps, and no others, in order of
-  starting. It marks just those bakes after which a dish is left in (src/bookings.stet).
+- If the old schedule or the new one is valid, there are sheets. They never start earlier than a valid
+  old schedule, counting the time to heat the ovens and the cupboard.
+- The list behind each sheet has all of that place's steps or holds, in order, and no others.
+- An oven that's run by its sheet is at a dish's temperature for the whole of the bake, except while a
+  dish that stays in makes its turn. The cupboard is at its temperature for the whole of each hold.
+- An oven or the cupboard is switched off for any hour or more in which it can go cold and still be
+  hot when it's next needed. It's never switched off between two uses for less than that.
+- With `min_saving`, holding is only given up if it would save less than that. The sheets then hold
+  nothing, and no batch waits for longer than `may_wait`.
 
-With `min_saving`, the search is run twice, with the cupboard and without it. These are proved of
-the choice that follows (src/saving.stet, src/main.stet):
-- **Leaving the cupboard off never makes a batch wait for longer than `may_wait`.**
-- **It's only left off for a saving of less than `min_saving`,** and a saving is only reported if the
-  sheets hold nothing.
-- **With it off, the kitchen starts no earlier** than under a valid old schedule, or a valid one from
-  the search without the cupboard.
-- **There are sheets if any of the three schedules is valid:** the old one, or either search's.
-
-A menu that gets sheets without `min_saving` also gets them with it. That follows from the last rule
-only if `min_saving` doesn't change what the search with the cupboard finds, which is only tested.
-
-It's also proved that the old planner is never given a baked dish of more than 100 loads of the
-largest oven, or of its `max_trays` (src/old_planner.stet).
-
-The proofs about heat assume that each oven and the cupboard is run by its On, Set and Off times,
-starts at 20 °C, and heats and cools at the menu's rates whatever is in it.
-
-All the proofs start from the menu once it's been read, and stop at the lists and times behind the
-sheets, before they become text. They cover runs that finish, and don't rule out a crash or a hang.
+The proofs about heat assume that each oven and the cupboard starts at 20 °C, and heats and cools at
+the menu's rates whatever is in it. All the proofs start from the menu once it's been read, and stop
+before the sheets become text. They don't rule out a crash or a hang.
 
 ## What's only tested
-- **Reading the menu, and the printing,** which includes which menus are refused (such as those of
-  over 200 batches), the clock times, the words and order of an oven's or the cupboard's lines, and
-  the verdicts. test/replay.py cooks 420 random menus from the printed sheets alone, half of them
-  with dishes that may stay in and a third with a cupboard, and compares them with the recipes. The
-  stated start has to be the first time on the sheets.
-- **The exit code when the old planner dies or can't start.** test/failed_planner.py kills it, ends
-  it in other ways, and takes its files away.
-- **The old schedule is the one that the old planner books.** The proofs take it as the Python hands
-  it over. The replay books it separately, judges it, and compares that with the program's verdict.
-- **How a dish is split.** The check accepts any split that fits, and doesn't read the 2 in
-  "(1 of 2)". test/old_planner.py tests that number. The replay tests that each split is even, and
-  into as few batches as the largest oven and `max_trays` allow.
-- **The search.** It reorders the steps, and then, if there are at most 64, goes through all the
-  other schedules for as long as `--effort` allows. So it can miss the latest start, or miss a valid
-  schedule when the old one is invalid. Above 64 steps, a higher effort may never find one.
-  - On 300 tiny jobs, and 600 more whose bakes stay in where they can, it does as well as trying
-    every schedule. On 900 with a cupboard, it also holds and waits as little.
-  - On larger jobs it shortens the holds for as long as `--effort` allows, and may leave some that
-    could be shorter.
-  - The doubled wedding gets sheets, also with its dishes in ten other orders.
-  - 2,000 jobs of two to four dishes are made from a valid schedule, and each gets one that starts
-    no earlier. In half of them, no batch has a minute of holding to spare.
-  - Each random menu that it finds no schedule for is shown to have none.
-  - test/finds_schedules.py builds menus of 4 to 12 dishes around a valid schedule. All 90 that have
-    15 minutes to spare on every wait get sheets. So do 89 of the 90 that have none to spare, and
-    the other does at `--effort 2000` (slow/hard_menus.py, which is run by hand). With dishes that
-    stay in, all 180 get sheets. So do all 180 with a cupboard that has no tray to spare.
-  - Misses are commoner on the largest of those. Of 300 menus with 10 to 12 dishes and no minute to
-    spare, measured once, 7 got no sheets at the usual effort. Nor did 5 of 600 such menus of 4 to
-    12 dishes in which some stay in, or 5 of 900 with a cupboard, which were also tried at two lower
-    efforts.
-- **That the cupboard is left off whenever it should be,** and that the two searches find what they
-  would for the same menu without `min_saving`, and without a cupboard. test/min_saving.py runs 180
-  random menus in all three ways, with a `min_saving` on each side of the saving, and cooks each from
-  its sheets. With 10, the doubled wedding keeps its sheets, and five eighths of it holds nothing.
-- **Speed.** 120 dishes take about five seconds. One dish in 100 batches takes about three, or ten
-  if it stays in for a turn. The doubled wedding takes about two, and 64 dishes that all compete for
-  the cupboard about seven. With `min_saving`, 36 menus took from 1.2 to 2 times as long.
-  A menu of 200 batches takes from 12 to 18 seconds.
+- Reading the menu is only tested, and so is which menus are refused. The exception is a proof that
+  the old planner is never given a dish that needs more than 100 batches.
+- The printed text is only tested. A separate Python program cooks random menus from the sheets alone,
+  and compares what it cooked with the recipes.
+- It's only tested that the old schedule is the one that the old planner books, and that each dish is
+  split evenly, into as few batches as can be, which are rightly numbered.
+- How well the search does is only tested. Tiny jobs are compared with trying every schedule, and
+  larger menus are built around a schedule that's known to be valid.
+- It's only tested that `min_saving` leaves the cupboard off whenever it should, and that it never
+  costs a menu its sheets.
+- The exit codes when the old planner fails are only tested, and the running times are only measured.
+
+## Working on it
+Start with src/main.stet. The rules that the proofs use are in src/rules.stet and
+src/recipe_rules.stet, and NOTES.md has the finer rules that this page leaves out. A change has to
+pass these two commands.
+
+```sh
+stet prove --thorough
+stet test --thorough --scripts
+```
+
+Each module's tests are beside it, and those of the whole command are in src/main.tests and
+src/end_to_end/. The scripts in test/ run the built program, with the helpers in test/kitchen/.
+slow/hard_menus.py is run by hand. The rules, the tests' slow models and test/kitchen/ look like the
+code that they check, and are kept apart from it on purpose, so that one slip can't change both.

@@ -6,6 +6,11 @@ examples=$(dirname "$0")/../examples
 "$PROGRAM" "$examples/supper.json" > out
 diff "$examples/supper.txt" out
 
+# README.md shows that menu and its sheets.
+shown() { sed -n '/^```'"$1"'$/,/^```$/p' "$examples/../README.md" | sed '1d;$d'; }
+shown json | diff "$examples/supper.json" -
+shown text | diff out -
+
 "$PROGRAM" "$examples/wedding.json" > out
 grep -qxF 'The old schedule starts at 14:14, but can'\''t be used:' out
 grep -qxF 'The new schedule starts at 15:11 and keeps every rule.' out
