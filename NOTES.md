@@ -22,6 +22,7 @@ These are the ones that neither SPEC.md nor README.md gives.
 
 ### Time and heat
 - Times are whole minutes, and heating and cooling are rounded up.
+- A schedule starts when its first step does, or when an oven or the cupboard is first switched on.
 - A time before the day of serving is printed as `23:30 (1 day before)`.
 - SPEC.md's "reheating time" is an oven's time to change temperature, up or down. Food is never
   reheated unless its recipe has a step for it.
