@@ -193,8 +193,9 @@ pub fn Job.warm_up_minutes(self) -> Amount {
   minutes_to_reach(cupboard.as_oven(), room_celsius, cupboard.celsius)
 }
 
-// How early the kitchen has to open for one step, and for any hold after it.
-pub fn Job.opening_at(self, slots: [Slot], at: Size) -> Int {
+// How early the kitchen has to open for one step, and for any hold after it. It's inline because
+// the search asks this of every step of every order that it tries.
+pub inline fn Job.opening_at(self, slots: [Slot], at: Size) -> Int {
   require at < slots.size and slots.size == @steps.size
   claim every minute: Int {
     (rules.can_prepare(self, @steps[at], slots[at], minute)
